@@ -1,0 +1,109 @@
+// Finds the patches of the dome that the sugar walls off from each other. The strands are stamped
+// on a fine grid over the chart, and what's left is flooded, one patch at a time. So strands that
+// only touch divide a patch just as those that cross do.
+import vectors { Vec2, Vec3, vec2 }
+import ./chart
+import ./sugar { Bead }
+
+// A cell is narrower than the neck between two beads, so a flood can't leak through a strand.
+const cell_mm = 0.4
+const side = 490
+
+// Going from a cell to its neighbors, counterclockwise.
+const steps = [1, side, -1, -side]
+
+// Any other label is a patch's number.
+const solid = -1
+const unflooded = -2
+
+// The outline runs just inside the sugar that surrounds the patch.
+pub data Patch { outline: List<Vec3<F64>>, area_mm2: F64 }
+pub type Patches { labels: List<i16>, pub readonly all: List<Patch> }
+
+pub fn Patches.new(beads: [Bead]) -> Patches {
+  var labels =
+    List.filled_by(side * side, cell => i16(if is_on_dome(cell) { unflooded } else { solid }))
+  for bead in beads { stamp(edit labels, bead) }
+
+  var all = List<Patch>()
+  for cell in 0..labels.size {
+    if labels[cell] != unflooded { continue }
+    area_mm2 = flood(edit labels, cell, i16(all.size))
+    all.push(Patch { outline: outline(labels, cell), area_mm2 })
+  }
+
+  Patches { labels, all }
+}
+
+// The number of the patch at a place on the chart. It's none on the sugar, and off the dome.
+pub fn Patches.at(self, place: Vec2<F64>) -> Int? {
+  label = Int(@labels[line_at(place.y) * side + line_at(place.x)])
+  if label >= 0 { label } else { none }
+}
+
+// The grid's outermost cells are off the dome, so they can stand for all that lies beyond them.
+fn line_at(mm: F64) -> Int {
+  (mm / cell_mm + F64(side / 2)).floor().to_int_clamped(0, side - 1)
+}
+
+fn center_of(cell: Int) -> Vec2<F64> {
+  vec2(F64(cell % side - side / 2) + 0.5, F64(cell / side - side / 2) + 0.5) * cell_mm
+}
+
+fn is_on_dome(cell: Int) -> Bool { center_of(cell).length() < chart.radius_mm }
+
+// On the chart a bead is an ellipse, which is longer in the direction that runs round the dome.
+fn stamp(edit labels: [i16], bead: Bead) {
+  center = chart.flatten(bead.center.direction())
+  outward = center.normalize() else vec2(1.0, 0.0)
+  stretch = chart.stretch(center)
+  reach = bead.radius_mm() * stretch
+  for row in line_at(center.y - reach)..=line_at(center.y + reach) {
+    for column in line_at(center.x - reach)..=line_at(center.x + reach) {
+      cell = row * side + column
+      offset = center_of(cell) - center
+      on_dome = vec2(offset.dot(outward), offset.cross(outward) / stretch)
+      if on_dome.length() <= bead.radius_mm() { labels[cell] = solid }
+    }
+  }
+}
+
+// Labels every cell that can be reached from `start`, and returns their area on the dome.
+fn flood(edit labels: [i16], start: Int, label: i16) -> F64 {
+  var waiting: List<Int> = [start], area = 0.0
+  labels[start] = label
+  while waiting.pop() is some(cell) {
+    area += cell_mm * cell_mm / chart.stretch(center_of(cell))
+    for step in steps {
+      if labels[cell + step] != unflooded { continue }
+      labels[cell + step] = label
+      waiting.push(cell + step)
+    }
+  }
+
+  area
+}
+
+// Walks once round a patch with a hand on the wall to the right. `start` is the patch's first cell,
+// so there's a wall below it.
+fn outline(labels: [i16], start: Int) -> List<Vec3<F64>> {
+  var walls = List<Int>(), cell = start, facing = 0
+  loop {
+    right = (facing + 3) % 4
+    walls.push(cell + steps[right])
+    ahead = cell + steps[facing]
+    if labels[ahead] != labels[start] {
+      facing = (facing + 1) % 4
+    } else if labels[ahead + steps[right]] != labels[start] {
+      cell = ahead
+    } else {
+      cell = ahead + steps[right]
+      facing = right
+    }
+
+    if cell == start and facing == 0 { break }
+  }
+
+  // Every third cell of the wall is enough to draw by.
+  List.filled_by(walls.size.ceil_div(3), i => chart.lift(center_of(walls[i * 3])))
+}

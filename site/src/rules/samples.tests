@@ -1,0 +1,19 @@
+// Cages that are simple enough to work out by hand.
+import math { tau }
+import vectors { Vec3, vec3 }
+import ./flick { Flick }
+import ./sugar { Strand }
+
+// A direction, by its degrees round the dome and up from the rim.
+pub fn place(round: F64, up: F64) -> Vec3<F64> {
+  level = up.to_radians().cos()
+  vec3(round.to_radians().cos() * level, round.to_radians().sin() * level, up.to_radians().sin())
+}
+
+// A strand 0.9 mm thick that goes straight over the top.
+pub fn arch(degrees: F64) -> Strand { Flick { heading: degrees.to_radians() }.strand() }
+
+// A level ring, 1 mm thick, this many degrees up from the rim.
+pub fn hoop(up: F64) -> Strand {
+  flick.trace_strand(progress => place(progress * 360.0, up), _ => 0.5)
+}
