@@ -6,7 +6,7 @@ import ./chart
 import ./sugar { Bead }
 
 // A cell is narrower than the neck between two beads, so a flood can't leak through a strand.
-const cell_mm = 0.4
+pub const cell_mm = 0.4
 const side = 490
 
 // Going from a cell to its neighbors, counterclockwise.

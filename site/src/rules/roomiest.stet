@@ -1,0 +1,80 @@
+// Finds the spot in a patch where a berry has the most room. It covers the patch with squares, and
+// keeps quartering those that could still hold a better spot than the best so far. This only
+// proposes where to aim, and fit.stet decides what passes there.
+import vectors { Vec2, Vec3, vec2 }
+import ./chart
+import ./patches { Patches }
+import ./sugar { Bead, Point, dome_radius_mm }
+
+const tolerance_mm = 0.01
+const quarters = [vec2(-1.0, -1.0), vec2(1.0, -1.0), vec2(-1.0, 1.0), vec2(1.0, 1.0)]
+
+// A bead, in the form that's quickest to measure from.
+pub type Obstacle { direction: Vec3<F64>, radius_mm: F64 }
+
+pub fn Obstacle.new(bead: Bead) -> Obstacle {
+  Obstacle { direction: bead.center.direction(), radius_mm: bead.radius_mm() }
+}
+
+// The radius of the berry that would just graze this obstacle. It's negative inside the sugar.
+fn Obstacle.room_at(self, aim: Vec3<F64>) -> F64 {
+  apart = if @direction.dot(aim) > 0.0 { @direction.cross(aim).length() } else { 1.0 }
+  apart * dome_radius_mm - @radius_mm
+}
+
+// `room` is measured at the center, and `near` has each obstacle that's nearest to some part of it.
+type Square { center: Vec2<F64>, half_side: F64, room: F64, near: List<Obstacle> }
+
+fn Square.new(center: Vec2<F64>, half_side: F64, obstacles: [Obstacle]) -> Square {
+  aim = chart.lift(center)
+  var room = dome_radius_mm
+  for obstacle in obstacles { room = min(room, obstacle.room_at(aim)) }
+
+  furthest = room + 2.0 * to_corner(half_side)
+  near = obstacles.filter(obstacle => obstacle.room_at(aim) <= furthest)
+  Square { center, half_side, room, near }
+}
+
+fn to_corner(half_side: F64) -> F64 { half_side * (2.0).sqrt() }
+
+fn Square.split(self) -> List<Square> {
+  half = @half_side / 2.0
+  quarters.map(quarter => Square(@center + quarter * half, half, @near))
+}
+
+// Room changes no faster than the aim moves. From a center that's outside the patch, the way in
+// leads through a solid cell, where there's hardly any.
+fn Square.most_room(self, is_in_patch: Bool) -> F64 {
+  to_corner(@half_side) + (if is_in_patch { @room } else { min(@room, patches.cell_mm) })
+}
+
+fn square_around(outline: [Vec3<F64>], obstacles: [Obstacle]) -> Square {
+  var low = chart.flatten(outline[0]), high = low
+  for direction in outline {
+    low = low.min(chart.flatten(direction))
+    high = high.max(chart.flatten(direction))
+  }
+
+  Square((low + high) / 2.0, (high - low).max_abs_component() / 2.0 + patches.cell_mm, obstacles)
+}
+
+// It's none if no spot in the patch has more than `least_room_mm`.
+pub fn spot(dome: Patches, patch: Int, obstacles: [Obstacle], least_room_mm: F64) -> Point? {
+  var best: Vec2<F64>? = none, best_room = least_room_mm
+  var squares: List<Square> = [square_around(dome.all[patch].outline, obstacles)]
+  while not squares.is_empty() {
+    for square in squares {
+      if square.room > best_room and dome.at(square.center) == patch {
+        best = square.center
+        best_room = square.room
+      }
+    }
+
+    squares.retain(
+      square => square.most_room(dome.at(square.center) == patch) > best_room + tolerance_mm
+    )
+    squares = squares.flat_map(square => square.split())
+  }
+
+  Point.toward(chart.lift(try best))
+}
