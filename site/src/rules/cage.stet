@@ -1,0 +1,59 @@
+// A cage that's fit to offer. It knows nothing of how it's turned or seen, and nothing can change
+// it once it's made. So an opening is known by its place in `openings` from every side.
+import vectors { Vec3 }
+import ./chart
+import ./fit { Width }
+import ./patches { Patches }
+import ./sugar { Bead, Strand }
+import ./survey { Opening, is_measured }
+
+pub const smallest_berry = 30
+pub const largest_berry = 400
+
+pub type Berry = Int where smallest_berry <= it <= largest_berry
+
+pub type Cage {
+  pub readonly strands: List<Strand>,
+  pub readonly beads: List<Bead>,
+  pub readonly openings: List<Opening>,
+  dome: Patches,
+}
+  claim @beads == @strands.flat_map(strand => strand.beads)
+  claim every opening in @openings { is_measured(opening, @beads) }
+  // The first opening beats every other by at least a tenth, and by at least 1.5 mm.
+  claim @openings.size >= 2
+  claim every other in 1..@openings.size {
+    @openings[0].width * 100 >= @openings[other].width * 110
+      and @openings[0].width >= @openings[other].width + 15
+  }
+  // There's a berry that fills it exactly, so a perfect score is always possible.
+  claim smallest_berry <= @openings[0].width <= largest_berry
+
+pub fn clearly_beats(best: Width, runner_up: Width) -> Bool {
+  claim result == (best * 100 >= runner_up * 110 and best >= runner_up + 15)
+
+  best - runner_up >= max(15, runner_up.ceil_div(10))
+}
+
+// It's none if the strands leave no clear winner, or one that no berry fills.
+pub fn Cage.offer(take strands: List<Strand>) -> Cage? {
+  beads = sugar.all_beads(strands)
+  dome = Patches(beads)
+  openings = survey.openings(beads, dome)
+  if openings.size < 2 or not clearly_beats(openings[0].width, openings[1].width) { return none }
+  if Berry.of(openings[0].width) is none { return none }
+  Cage { strands, beads, openings, dome }
+}
+
+pub fn Cage.widest(self) -> Berry { @openings[0].width }
+
+// The widest opening has rank 1, and those that admit the same berry share a rank.
+pub fn Cage.rank(self, opening: Int) -> Int {
+  1 + @openings.count(other => other.width > @openings[opening].width)
+}
+
+// The opening in a direction from the middle of the dome. It's none on the sugar.
+pub fn Cage.opening_at(self, direction: Vec3<F64>) -> Int? {
+  patch = try @dome.at(chart.flatten(direction))
+  @openings.find_where(opening => opening.patch == patch)
+}
