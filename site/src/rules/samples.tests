@@ -1,5 +1,4 @@
 // Cages that are simple enough to work out by hand.
-import math { tau }
 import vectors { Vec3, vec3 }
 import ./flick { Flick }
 import ./sugar { Strand }

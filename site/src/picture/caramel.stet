@@ -1,0 +1,86 @@
+// Paints the strands, each as wide as its beads really are. Every coat goes over all of the strands
+// before the next, so they seem to melt together where they cross.
+import browser
+import vectors { Vec2, vec2 }
+import ../rules/sugar { Strand }
+import ./camera { Lens, dome_size, per_mm }
+import ./shapes { Pen, add_polygon, glow }
+
+const beads_per_joint = 3
+const toward_light = vec2(-0.6, -0.8)
+
+// A place along a strand. `normal` points across it, and `glint` is how much it catches the light.
+type Joint { center: Vec2<F64>, normal: Vec2<F64>, radius: F64, glint: F64 }
+
+// The strands, cut where they cross the dome's outline, so that a berry can go between the halves.
+pub type Ribbons { far: List<List<Joint>> = [], near: List<List<Joint>> = [] }
+
+pub fn Ribbons.new(strands: [Strand], lens: Lens) -> Ribbons {
+  var ribbons = Ribbons {}
+  for strand in strands { ribbons.add(strand, lens) }
+  ribbons
+}
+
+fn Ribbons.add(edit self, strand: Strand, lens: Lens) {
+  last = strand.beads.size - 1
+  var run = List<Joint>(), was_near = lens.nearness(strand.beads[0].center.direction()) >= 0.0
+  for step in 0..=last.ceil_div(beads_per_joint) {
+    at = min(step * beads_per_joint, last)
+    joint = joint_at(strand, at, lens)
+    is_near = lens.nearness(strand.beads[at].center.direction()) >= 0.0
+    run.push(joint)
+    if is_near != was_near or at == last {
+      edit half = if was_near { @near } else { @far }
+      half.push(replace(edit run, [joint]))
+      was_near = is_near
+    }
+  }
+}
+
+fn joint_at(strand: Strand, at: Int, lens: Lens) -> Joint {
+  beads = strand.beads
+  before = beads[max(at - 1, 0)].center.direction()
+  after = beads[min(at + 1, beads.size - 1)].center.direction()
+  along = (after - before).normalize_or_zero()
+  flat = vec2(along.dot(lens.right), along.dot(lens.down))
+
+  // A thread glints where it runs square to the line halfway between the light and the eye.
+  slant = flat.dot(toward_light) * 0.45 + lens.nearness(along) * 0.9
+  Joint {
+    center: lens.project(beads[at].center.direction()),
+    normal: flat.normalize_or_zero().perpendicular(),
+    radius: beads[at].radius_mm() * per_mm,
+    glint: max(0.0, 1.0 - slant.abs() * 3.0),
+  }
+}
+
+// The far side is kept dim, so that it isn't mistaken for the edge of a near gap.
+pub fn Ribbons.draw_far(self, pen: Pen, lens: Lens) {
+  pen.fill_style = glow(pen, lens.center, dome_size, ["#38200f", "#38200f", "#3d220f", "#5c3211"])
+  fill_coat(pen, @far, 0.0, _ => 1.0)
+}
+
+pub fn Ribbons.draw_near(self, pen: Pen, lens: Lens) {
+  lit = lens.center + toward_light * (dome_size * 0.45)
+  pen.fill_style = glow(pen, lit, dome_size * 1.5, ["#b4600f", "#8f450b", "#642d08"])
+  fill_coat(pen, @near, 0.0, _ => 1.0)
+  pen.fill_style = glow(pen, lit, dome_size * 1.5, ["#ffc955", "#f0a02a", "#c26e16"])
+  fill_coat(pen, @near, 0.22, _ => 0.62)
+  pen.fill_style = "#fff6d8"
+  fill_coat(pen, @near, 0.4, joint => joint.glint * 0.3)
+}
+
+// `width` and `shift`, which is toward the light, are shares of the strand's own radius.
+fn fill_coat(pen: Pen, runs: [List<Joint>], shift: F64, width: fn(Joint) -> F64) {
+  for run in runs {
+    pen.begin_path()
+    for joint in run { add_edge(pen, joint, shift, width(joint)) }
+    for joint in reverse run { add_edge(pen, joint, shift, -width(joint)) }
+    pen.fill()
+  }
+}
+
+fn add_edge(pen: Pen, joint: Joint, shift: F64, across: F64) {
+  out = (across + shift * joint.normal.dot(toward_light)) * joint.radius
+  pen.line_to(joint.center.x + joint.normal.x * out, joint.center.y + joint.normal.y * out)
+}
