@@ -9,11 +9,11 @@ import ./sugar { Strand }
 // aimed.
 pub table Recipe | sweeps: Int | flicks: Int | twist: F64 | spread: F64 | lean: F64 | scatter: F64
     | curl: F64 {
-  trellis | 2 | 7 | 1.5  | 1.25 | 0.0  | 0.12 | 0.0
-  fan     | 2 | 9 | 0.75 | 0.1  | 1.35 | 0.1  | 0.0
-  crown   | 5 | 3 | 0.63 | 0.75 | 0.0  | 0.15 | 0.0
-  curls   | 3 | 4 | 1.05 | 0.85 | 0.3  | 0.2  | 0.17
-  nest    | 5 | 5 | 0.63 | 0.7  | 0.65 | 0.3  | 0.0
+  trellis | 2 | 8 | 1.5  | 1.05 | 0.3  | 0.1  | 0.0
+  fan     | 2 | 9 | 0.6  | 0.35 | 1.05 | 0.08 | 0.0
+  crown   | 5 | 4 | 0.63 | 0.95 | 0.0  | 0.15 | 0.0
+  curls   | 3 | 5 | 1.05 | 0.65 | 0.65 | 0.15 | 0.17
+  nest    | 5 | 6 | 0.63 | 0.65 | 0.75 | 0.3  | 0.0
 }
 
 pub fn Recipe.spin(self, edit rng: Rng) -> List<Strand> {
@@ -34,7 +34,7 @@ fn Recipe.throw(self, edit rng: Rng, heading: F64, place: F64) -> Flick {
   Flick {
     heading: heading + jitter(edit rng, @scatter),
     offset: place * @spread,
-    lean: place * @lean,
+    lean: -place * @lean,
     wobble: 0.02 + rng.float() * 0.05,
     curl: @curl * (1.0 + jitter(edit rng, 0.2)),
     phase: jitter(edit rng, pi),
