@@ -1,15 +1,5 @@
 import ./flick
-import ./samples { arch, hoop, place }
-
-// There's a round hole at the top, and twelve equal panes round it that each admit about 29 mm.
-fn lantern(hoop_up: F64) -> List<Strand> {
-  var strands: List<Strand> = [flick.rim(), hoop(hoop_up)]
-  for round in 0..360 by 30 {
-    strands.push(flick.trace_strand(progress => place(F64(round), progress * hoop_up), _ => 0.5))
-  }
-
-  strands
-}
+import ./samples { lantern, place }
 
 test "a lead is clear if it's at least a tenth, and at least 1.5 mm" {
   expect clearly_beats(220, 200) and not clearly_beats(219, 200)

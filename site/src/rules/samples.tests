@@ -16,3 +16,13 @@ pub fn arch(degrees: F64) -> Strand { Flick { heading: degrees.to_radians() }.st
 pub fn hoop(up: F64) -> Strand {
   flick.trace_strand(progress => place(progress * 360.0, up), _ => 0.5)
 }
+
+// There's a round hole at the top, and twelve equal panes round it that each admit about 29 mm.
+pub fn lantern(hoop_up: F64) -> List<Strand> {
+  var strands: List<Strand> = [flick.rim(), hoop(hoop_up)]
+  for round in 0..360 by 30 {
+    strands.push(flick.trace_strand(progress => place(F64(round), progress * hoop_up), _ => 0.5))
+  }
+
+  strands
+}

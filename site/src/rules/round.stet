@@ -1,0 +1,92 @@
+// One cage, from its first turn to its verdict. A step that comes at the wrong stage does nothing.
+import ./cage { Berry, Cage }
+import ./fit
+import ./overlap { an_overlap_blocks, overlaps_at }
+import ./verdict { Verdict }
+
+const first_berry = 150
+
+pub type Stage = ready | turning | choosing | trying | judged
+
+pub type Round {
+  pub readonly cage: Frozen<Cage>,
+  pub readonly stage: Stage = :ready,
+  pub readonly choice: Int? = none,
+  pub readonly berry: Berry = first_berry,
+  pub readonly verdict: Verdict? = none,
+}
+  claim if @choice is some(opening) { 0 <= opening < @cage.openings.size }
+  claim if @stage is :ready | :turning { @choice is none }
+  claim (@verdict is not none) == (@stage is :trying | :judged)
+  // The verdict is about this cage, this opening and this berry.
+  claim if @verdict is some(verdict) {
+    @choice is some(opening)
+      and verdict.berry == @berry
+      and verdict.gap == @cage.openings[opening].width
+      and verdict.widest == @cage.openings[0].width
+      and verdict.rank == @cage.rank(opening)
+      and verdict.passed == fit.passes(@cage.beads, @cage.openings[opening].aim, @berry)
+  }
+
+pub fn Round.new(take cage: Cage) -> Round { Round { cage: Frozen.of(cage) } }
+
+pub fn Round.start_turn(edit self) {
+  if @stage == :ready { @stage = :turning }
+}
+
+pub fn Round.end_turn(edit self) {
+  if @stage == :turning { @stage = :choosing }
+}
+
+pub fn Round.choose(edit self, opening: Int) {
+  require 0 <= opening < @cage.openings.size
+
+  if @stage == :choosing { @choice = opening }
+}
+
+pub fn Round.size_berry(edit self, berry: Berry) {
+  if @stage == :choosing { @berry = berry }
+}
+
+pub fn Round.try_berry(edit self) {
+  // There's one try to a cage.
+  claim if old @verdict is not none { identical(self, old self) }
+
+  if @stage != :choosing { return }
+  chosen = @choice else return
+  opening = @cage.openings[chosen]
+  passed = fit.passes(@cage.beads, opening.aim, @berry)
+  @verdict = Verdict {
+    rank: @cage.rank(chosen),
+    gap: opening.width,
+    widest: @cage.widest(),
+    berry: @berry,
+    passed,
+  }
+
+  @stage = :trying
+}
+
+pub fn Round.end_try(edit self) {
+  if @stage == :trying { @stage = :judged }
+}
+
+// A berry that has passed overlapped no bead of any strand, at any point of its way.
+pub proof fn a_berry_that_overlaps_never_passes(round: Round, step: Int, steps: Int) {
+  claim if round.verdict is some(verdict) and verdict.passed and round.choice is some(opening) {
+    every strand in round.cage.strands {
+      every bead in strand.beads {
+        not overlaps_at(bead, round.cage.openings[opening].aim, round.berry, step, steps)
+      }
+    }
+  }
+
+  if round.choice is some(opening) {
+    aim = round.cage.openings[opening].aim
+    prove every bead in round.cage.beads {
+      if overlaps_at(bead, aim, round.berry, step, steps) { fit.blocks(bead, aim, round.berry) }
+    } by {
+      an_overlap_blocks(bead, aim, round.berry, step, steps)
+    }
+  }
+}
