@@ -1,25 +1,17 @@
-import browser
-import ./picture/camera { Camera }
-import ./picture/scene
-import ./rules/cook
+// The Widest Gap in Sugar: pick the opening in a caramel cage that would admit the biggest berry.
+import site
+import ./dome { Dome }
+import ./game
+import ./panel { Panel }
 
-fn show_cage(canvas: HTMLCanvasElement) {
-  pen = canvas.get_context("2d") else return
-  cage = cook.make_cage(:curls, 1)
-  loop {
-    now = await Window.next_frame()
-    scene.draw(pen, cage, Camera { round: now / 2000.0, up: 0.6 })
-  }
-}
+const config = site.Config { base: "./" }
+
+task open_kitchen { game.serve(:trellis, 1) }
 
 view Page() {
   <main class="dark">
-    <canvas
-      width="1000"
-      height="880"
-      role="img"
-      aria-label="A cage of caramel"
-      on.mount={await show_cage(element)}
-    ></canvas>
+    <header><h1>"The Widest Gap " <em>"in Sugar"</em></h1></header>
+    <div class="stage"><Dome/></div>
+    <Panel/>
   </main>
 }

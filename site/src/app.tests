@@ -1,8 +1,32 @@
-import test_tabs { css, open_tab, wait }
+import test_tabs { BrowserTab, becomes_true, css, open_blank_tab, wait }
 
-test "a cage is drawn on its plate" with test_tabs {
-  tab = open_tab("/")
+with test_tabs
+
+fn open_game() -> BrowserTab {
+  tab = open_blank_tab()
+  tab.resize(1280, 800)
+  tab.set_frame_rate(5)
+  tab.visit("/")
+  expect becomes_true(30s, () => tab.is_visible("Turn the cage"))
+  tab
+}
+
+test "the cage waits to be turned, turns for nine seconds, and then asks for a gap" {
+  tab = open_game()
+  wait(12s)
+  tab.click("Turn the cage")
+  wait(8s)
+  expect tab.is_visible("Watch closely.")
+  wait(2s)
+  expect tab.is_visible("Pick the widest gap.")
+}
+
+test "the turn isn't used up while the tab is hidden" {
+  tab = open_game()
+  tab.click("Turn the cage")
+  tab.hide()
+  wait(1m)
+  tab.show()
   wait(1s)
-  expect tab.color_at(css("canvas"), 470.0, 450.0).a == 255
-  expect tab.color_at(css("canvas"), 5.0, 5.0).a == 0
+  expect tab.is_visible("Watch closely.")
 }

@@ -1,0 +1,72 @@
+// The canvas, and what the pointer does on it.
+import browser
+import extra/gestures
+import ./game
+import ./picture/camera { picture_height, picture_width }
+
+var resize_count = 0
+
+task count_resizes {
+  loop {
+    await Window.wait_for(["resize"])
+    @resize_count += 1
+  }
+}
+
+fn paint(canvas: HTMLCanvasElement) {
+  pen = canvas.get_context("2d") else return
+  scale = F64(canvas.client_width) * min(window.device_pixel_ratio, 2.0) / picture_width
+  width = (picture_width * scale).round().to_int_clamped()
+  if canvas.width != width {
+    canvas.width = width
+    canvas.height = (picture_height * scale).round().to_int_clamped()
+  }
+
+  pen.reset_transform()
+  pen.scale(scale, scale)
+  game.picture.draw(pen)
+}
+
+// An event measures in the screen's pixels, and the picture may be drawn at any size.
+fn units_per_pixel(event: PointerEvent) -> F64 { picture_width / event.width }
+
+pub view Dome() {
+  var pointers = gestures.Pointers()
+  var flick = gestures.Flick()
+
+  task repaint {
+    restart on game.picture, @resize_count
+
+    await next_draw()
+    paint(document.element("canvas#dome"))
+  }
+
+  fn press(event: PointerEvent) {
+    @pointers.press(event)
+    @flick = gestures.Flick()
+  }
+
+  fn move(event: PointerEvent) {
+    motion = @pointers.move(event) else return
+    @flick.add(motion, event.time_stamp)
+    game.drag(motion.dx * units_per_pixel(event), motion.dy * units_per_pixel(event))
+  }
+
+  fn lift(event: PointerEvent) {
+    @pointers.lift(event)
+    if @flick.speed(event.time_stamp) is some((across, _)) {
+      game.fling(across * 1000.0 * units_per_pixel(event))
+    }
+  }
+
+  <canvas
+    id="dome"
+    role="img"
+    aria-label="A cage of caramel"
+    class.handled={game.can_be_handled}
+    on.pointerdown={press(event)}
+    on.pointermove={move(event)}
+    on.pointerup={lift(event)}
+    on.pointercancel={@pointers.cancel(event)}
+  ></canvas>
+}

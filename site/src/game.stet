@@ -1,0 +1,78 @@
+// The state of the cage that's being played, and the clock that moves it along.
+import worker
+import ./picture/scene { Scene }
+import ./picture/turntable { Turntable, camera_in_turn, turn_seconds }
+import ./rules/cook
+import ./rules/recipe { Recipe }
+import ./rules/round { Round, Stage }
+
+pub var current: Round? = none
+var table = Turntable(camera_in_turn(0.0))
+var seconds = 0.0
+
+pub live stage = @current?.stage
+pub live picture = Scene { round: @current, camera: @table.camera, seconds: @seconds }
+pub live can_be_handled = @stage == :choosing or @stage == :judged
+
+// How long each stage's own animation lasts.
+table length_of(stage: Stage?) -> F64 {
+  some(:turning) => turn_seconds
+  else           => 0.0
+}
+
+// The cook may survey a dozen cages before one will do, so that happens off the page's thread.
+pub action serve(recipe: Recipe, seed: Int) {
+  restart if running
+
+  @current = none
+  @table.glide_to(camera_in_turn(0.0))
+  cage = await worker.run(() => cook.make_cage(recipe, seed)) else cook.make_cage(recipe, seed)
+  @current = Round(cage)
+  @seconds = 0.0
+}
+
+pub fn start_turn() {
+  if edit @current is some(round) and round.stage == :ready {
+    round.start_turn()
+    @seconds = 0.0
+  }
+}
+
+pub fn end_turn() {
+  if edit @current is some(round) and round.stage == :turning {
+    round.end_turn()
+    @table = Turntable(camera_in_turn(turn_seconds))
+    @seconds = 0.0
+  }
+}
+
+// The cage can be spun while the player chooses, but it can't be tilted until it has been judged.
+pub fn drag(across: F64, down: F64) {
+  if @can_be_handled {
+    @table.drag(across, if @stage == :judged { down } else { 0.0 })
+  }
+}
+
+pub fn fling(across_a_second: F64) {
+  if @can_be_handled { @table.fling(across_a_second) }
+}
+
+task animate {
+  run while @seconds < length_of(@stage) or @table.is_moving()
+
+  var last_frame = await Window.next_frame()
+  loop {
+    now = await Window.next_frame()
+
+    // A hidden tab gets no frames, so a long gap counts as a short one, and the turn isn't missed.
+    advance(min(now - last_frame, 250.0) / 1000.0)
+    last_frame = now
+  }
+}
+
+fn advance(elapsed: F64) {
+  @seconds = min(@seconds + elapsed, length_of(@stage))
+  @table.advance(elapsed)
+  if @stage == :turning { @table = Turntable(camera_in_turn(@seconds)) }
+  if @seconds == length_of(@stage) { end_turn() }
+}
