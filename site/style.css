@@ -53,6 +53,7 @@ h1 em { color: var(--caramel); }
 }
 
 #dome.handled { cursor: grab; }
+#dome.pointing { cursor: pointer; }
 #dome.handled:active { cursor: grabbing; }
 
 /* The panel */
@@ -74,6 +75,20 @@ h1 em { color: var(--caramel); }
 
 button.primary { background: linear-gradient(#ffc955, #ee9a22); color: #2a1505; font-weight: 700; }
 button.primary:hover:enabled { filter: brightness(1.08); }
+
+.sizer {
+  display: grid;
+  grid-template-columns: auto 1fr auto;
+  align-items: center;
+  gap: 0.2rem 0.7rem;
+  padding: 0.7rem 0.9rem 0.9rem;
+  border: 1px solid var(--line);
+  border-radius: var(--radius);
+}
+
+.sizer p { grid-column: 1 / -1; display: flex; align-items: baseline; justify-content: space-between; }
+.sizer input { width: 100%; min-width: 0; }
+.berry-size { color: var(--cream); font: 1.9rem var(--font-heading); font-variant-numeric: lining-nums tabular-nums; }
 
 @media (max-width: 52rem) and (orientation: portrait), (max-width: 40rem) {
   main.dark {

@@ -1,15 +1,7 @@
-import test_tabs { BrowserTab, becomes_true, css, open_blank_tab, wait }
+import test_tabs { wait }
+import ./player { open_game }
 
 with test_tabs
-
-fn open_game() -> BrowserTab {
-  tab = open_blank_tab()
-  tab.resize(1280, 800)
-  tab.set_frame_rate(5)
-  tab.visit("/")
-  expect becomes_true(30s, () => tab.is_visible("Turn the cage"))
-  tab
-}
 
 test "the cage waits to be turned, turns for nine seconds, and then asks for a gap" {
   tab = open_game()

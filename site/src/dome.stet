@@ -1,5 +1,6 @@
 // The canvas, and what the pointer does on it.
 import browser
+import vectors { Vec2, vec2 }
 import extra/gestures
 import ./game
 import ./picture/camera { picture_height, picture_width }
@@ -30,6 +31,8 @@ fn paint(canvas: HTMLCanvasElement) {
 // An event measures in the screen's pixels, and the picture may be drawn at any size.
 fn units_per_pixel(event: PointerEvent) -> F64 { picture_width / event.width }
 
+fn place_of(event: PointerEvent) -> Vec2<F64> { vec2(event.x, event.y) * units_per_pixel(event) }
+
 pub view Dome() {
   var pointers = gestures.Pointers()
   var flick = gestures.Flick()
@@ -47,14 +50,17 @@ pub view Dome() {
   }
 
   fn move(event: PointerEvent) {
+    if @pointers.count() == 0 and not event.touch { game.point_at(place_of(event)) }
     motion = @pointers.move(event) else return
+    game.point_at(none)
     @flick.add(motion, event.time_stamp)
     game.drag(motion.dx * units_per_pixel(event), motion.dy * units_per_pixel(event))
   }
 
   fn lift(event: PointerEvent) {
-    @pointers.lift(event)
-    if @flick.speed(event.time_stamp) is some((across, _)) {
+    if @pointers.lift(event) {
+      game.tap(place_of(event))
+    } else if @flick.speed(event.time_stamp) is some((across, _)) {
       game.fling(across * 1000.0 * units_per_pixel(event))
     }
   }
@@ -64,9 +70,11 @@ pub view Dome() {
     role="img"
     aria-label="A cage of caramel"
     class.handled={game.can_be_handled}
+    class.pointing={game.pointed is not none}
     on.pointerdown={press(event)}
     on.pointermove={move(event)}
     on.pointerup={lift(event)}
+    on.pointerleave={game.point_at(none)}
     on.pointercancel={@pointers.cancel(event)}
   ></canvas>
 }

@@ -1,7 +1,9 @@
 // The state of the cage that's being played, and the clock that moves it along.
+import vectors { Vec2 }
 import worker
 import ./picture/scene { Scene }
 import ./picture/turntable { Turntable, camera_in_turn, turn_seconds }
+import ./rules/cage { largest_berry, smallest_berry }
 import ./rules/cook
 import ./rules/recipe { Recipe }
 import ./rules/round { Round, Stage }
@@ -10,8 +12,24 @@ pub var current: Round? = none
 var table = Turntable(camera_in_turn(0.0))
 var seconds = 0.0
 
+// Where the mouse is in the picture, unless it's dragging.
+var pointer: Vec2<F64>? = none
+
 pub live stage = @current?.stage
-pub live picture = Scene { round: @current, camera: @table.camera, seconds: @seconds }
+
+pub live pointed = if @pointer is some(place) and @can_be_handled {
+  opening_under(place)
+} else {
+  none
+}
+
+pub live picture = Scene {
+  round: @current,
+  camera: @table.camera,
+  seconds: @seconds,
+  pointed: @pointed,
+}
+
 pub live can_be_handled = @stage == :choosing or @stage == :judged
 
 // How long each stage's own animation lasts.
@@ -44,6 +62,22 @@ pub fn end_turn() {
     @table = Turntable(camera_in_turn(turn_seconds))
     @seconds = 0.0
   }
+}
+
+fn opening_under(place: Vec2<F64>) -> Int? {
+  round = try @current
+  round.cage.opening_at(try @table.camera.lens().point_at(place))
+}
+
+pub fn point_at(place: Vec2<F64>?) { @pointer = place }
+
+pub fn tap(place: Vec2<F64>) {
+  opening = opening_under(place) else return
+  if edit @current is some(round) { round.choose(opening) }
+}
+
+pub fn size_berry(width: Int) {
+  if edit @current is some(round) { round.size_berry(width.clamp(smallest_berry, largest_berry)) }
 }
 
 // The cage can be spun while the player chooses, but it can't be tilted until it has been judged.

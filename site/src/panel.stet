@@ -1,14 +1,22 @@
 // The words and controls beside the cage, for each stage of a round.
+import icons { Icon }
 import ./game
+import ./picture/fruit
 import ./picture/turntable
+import ./rules/cage { Berry, largest_berry, smallest_berry }
+import ./rules/round { Round }
+import ./wording { millimeters }
 
 pub view Panel() {
   <section class="panel" tabindex="-1">
-    match game.stage {
-      none => <p role="status">"The cook is melting the sugar…"</p>
-      some(:ready) => <Ready/>
-      some(:turning) => <Turning/>
-      else => <Choosing/>
+    if game.current is some(round) {
+      match round.stage {
+        :ready => <Ready/>
+        :turning => <Turning/>
+        else => <Choosing round={round}/>
+      }
+    } else {
+      <p role="status">"The cook is melting the sugar…"</p>
     }
   </section>
 }
@@ -25,6 +33,33 @@ view Turning() {
   <button on.click={game.end_turn()}>"I've seen enough"</button>
 }
 
-view Choosing() {
-  <p class="lead" role="status">"Pick the widest gap."</p>
+view Choosing(round: Round) {
+  <p class="lead" role="status">
+    if round.choice is none { "Pick the widest gap." } else { "Now size a berry for it." }
+  </p>
+  <p>"Tap a gap to choose it, and drag to spin the plate. The berry in the saucer is to scale."</p>
+  <BerrySizer berry={round.berry}/>
+}
+
+view BerrySizer(berry: Berry) {
+  <div class="sizer">
+    <p>
+      <span class="berry-size">{millimeters(berry)}</span> <span>{fruit.kind(berry).name}</span>
+    </p>
+    <button class="icon" aria-label="Smaller berry" on.click={game.size_berry(berry - 5)}>
+      <Icon name={icons.minus}/>
+    </button>
+    <input
+      type="range"
+      aria-label="Berry size"
+      aria-valuetext={millimeters(berry)}
+      min={smallest_berry}
+      max={largest_berry}
+      value={berry}
+      on.input={game.size_berry(value)}
+    />
+    <button class="icon" aria-label="Bigger berry" on.click={game.size_berry(berry + 5)}>
+      <Icon name={icons.plus}/>
+    </button>
+  </div>
 }

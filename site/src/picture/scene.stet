@@ -3,11 +3,14 @@ import browser
 import ../rules/round { Round }
 import ./camera { Camera, picture_height, picture_width }
 import ./caramel { Ribbons }
+import ./fruit
+import ./gaps
 import ./plate
 import ./shapes { Pen }
 
-// There's no round while the cook is at work. `seconds` is the time since its stage began.
-pub data Scene { round: Round?, camera: Camera, seconds: F64 }
+// There's no round while the cook is at work. `seconds` is the time since its stage began, and
+// `pointed` is the opening that's under the pointer.
+pub data Scene { round: Round?, camera: Camera, seconds: F64, pointed: Int? }
 
 pub fn Scene.draw(self, pen: Pen) {
   lens = @camera.lens()
@@ -16,5 +19,17 @@ pub fn Scene.draw(self, pen: Pen) {
   round = @round else return
   ribbons = Ribbons(round.cage.strands, lens)
   ribbons.draw_far(pen, lens)
+  if @pointed is some(opening) {
+    gaps.fill(pen, lens, round.cage.openings[opening], "#fbeed722")
+  }
+
+  if round.choice is some(opening) {
+    gaps.fill(pen, lens, round.cage.openings[opening], "#cfe6ff88")
+  }
+
   ribbons.draw_near(pen, lens)
+  if round.stage == :choosing {
+    fruit.draw_saucer(pen)
+    fruit.draw(pen, fruit.saucer, round.berry)
+  }
 }

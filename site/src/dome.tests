@@ -1,0 +1,81 @@
+import test_tabs { BrowserTab, css, open_blank_tab, wait }
+import vectors { Vec2, vec2 }
+import ./picture/camera { Camera }
+import ./player {
+  after_turn, click_at, color, drag_by, first_cage, in_view, open_game, point_to, skip_turn,
+  spot_of,
+}
+
+with test_tabs
+
+fn looks_chosen(tab: BrowserTab, place: Vec2<F64>) -> Bool { color(tab, place).b > 100 }
+
+test "the strands are drawn where their beads are, and the gaps are clear" {
+  cage = first_cage()
+  lens = after_turn()
+  tab = open_game()
+  skip_turn(tab)
+  for i in 0..cage.beads.size by 67 {
+    bead = cage.beads[i].center.direction()
+    if lens.nearness(bead) > 0.2 { expect color(tab, lens.project(bead)).r > 130 }
+  }
+
+  for opening in in_view(cage, lens) { expect color(tab, spot_of(cage, opening, lens)).r < 100 }
+}
+
+test "a click chooses one gap at a time, and a click off the cage keeps the choice" {
+  cage = first_cage()
+  spots = in_view(cage, after_turn()).map(opening => spot_of(cage, opening, after_turn()))
+  tab = open_game()
+  skip_turn(tab)
+  click_at(tab, spots[0])
+  expect looks_chosen(tab, spots[0]) and not looks_chosen(tab, spots[1])
+  click_at(tab, spots[1])
+  click_at(tab, vec2(20.0, 20.0))
+  expect looks_chosen(tab, spots[1]) and not looks_chosen(tab, spots[0])
+}
+
+test "a drag spins the cage without tilting it, and the choice goes round with its gap" {
+  cage = first_cage()
+  turned = Camera { round: -0.8, up: 1.0 }.lens()
+  opening = in_view(cage, after_turn()).first_where(i => in_view(cage, turned).has(i))
+    else panic("some gap stays in view")
+  tab = open_game()
+  skip_turn(tab)
+  click_at(tab, spot_of(cage, opening, after_turn()))
+  drag_by(tab, 0.8 * 345.0, -250.0)
+  for other in in_view(cage, turned) {
+    expect looks_chosen(tab, spot_of(cage, other, turned)) == (other == opening)
+  }
+}
+
+test "a tap chooses, but not before the turn has ended, or if the touch is canceled" {
+  cage = first_cage()
+  tab = open_blank_tab()
+  tab.add_touch_screen()
+  tab.set_frame_rate(5)
+  tab.resize(390, 800)
+  tab.visit("/")
+  wait(5s)
+  spot = spot_of(cage, in_view(cage, after_turn())[0], after_turn()) * 0.39
+  tab.finger_down(css("#dome"), spot.x, spot.y)
+  tab.finger_up()
+  skip_turn(tab)
+  tab.finger_down(css("#dome"), spot.x, spot.y)
+  tab.cancel_touch()
+  expect tab.is_visible("Pick the widest gap.")
+  tab.finger_down(css("#dome"), spot.x, spot.y)
+  tab.finger_up()
+  expect tab.is_visible("Now size a berry for it.")
+}
+
+test "the berry is drawn to the cage's scale" {
+  tab = open_game()
+  skip_turn(tab)
+  tab.type("Berry size", "240")
+  expect tab.texts(css(".berry-size")) == ["24.0 mm"] and tab.is_visible("gooseberry")
+
+  // The dome is 120 mm and 690 units across, so this berry's radius is 69 units.
+  expect color(tab, vec2(868.0 - 66.0, 748.0)).g > 120
+  expect color(tab, vec2(868.0 - 72.0, 748.0)).g < 60
+}

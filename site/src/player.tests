@@ -1,0 +1,67 @@
+// What the page tests do as a player.
+import test_tabs { BrowserTab, TestColor, becomes_true, css, open_blank_tab }
+import vectors { Vec2 }
+import ./picture/camera { Camera, Lens }
+import ./rules/cage { Cage }
+import ./rules/cook
+
+pub fn first_cage() -> Cage { cook.make_cage(:trellis, 1) }
+
+pub fn open_game() -> BrowserTab {
+  tab = open_blank_tab()
+  tab.resize(1280, 800)
+  tab.set_frame_rate(5)
+  tab.visit("/")
+  expect becomes_true(30s, () => tab.is_visible("Turn the cage"))
+  tab
+}
+
+pub fn skip_turn(tab: BrowserTab) {
+  expect becomes_true(30s, () => tab.is_visible("Turn the cage"))
+  tab.click("Turn the cage")
+  tab.click("I've seen enough")
+}
+
+// How the cage is seen when its turn has just ended.
+pub fn after_turn() -> Lens { Camera { round: 0.0, up: 1.0 }.lens() }
+
+pub fn spot_of(cage: Cage, opening: Int, lens: Lens) -> Vec2<F64> {
+  lens.project(cage.openings[opening].aim.direction())
+}
+
+// The openings that face the player and are easy to hit, widest first.
+pub fn in_view(cage: Cage, lens: Lens) -> List<Int> {
+  List.filled_by(cage.openings.size, i => i).filter(i => {
+    cage.openings[i].width >= 50 and lens.nearness(cage.openings[i].aim.direction()) > 0.4
+  })
+}
+
+fn in_pixels(tab: BrowserTab, place: Vec2<F64>) -> Vec2<F64> {
+  place * (tab.bounding_box(css("#dome")).width / 1000.0)
+}
+
+pub fn point_to(tab: BrowserTab, place: Vec2<F64>) {
+  pixel = in_pixels(tab, place)
+  tab.point_at(css("#dome"), pixel.x, pixel.y)
+}
+
+pub fn click_at(tab: BrowserTab, place: Vec2<F64>) {
+  point_to(tab, place)
+  tab.pointer_down()
+  tab.pointer_up()
+}
+
+// The pointer rests before it lets go, so the cage isn't flung.
+pub fn drag_by(tab: BrowserTab, across: F64, down: F64) {
+  start = vectors.vec2(470.0, 440.0)
+  point_to(tab, start)
+  tab.pointer_down()
+  point_to(tab, start + vectors.vec2(across, down))
+  test_tabs.wait(1s)
+  tab.pointer_up()
+}
+
+pub fn color(tab: BrowserTab, place: Vec2<F64>) -> TestColor {
+  pixel = in_pixels(tab, place)
+  tab.color_at(css("#dome"), pixel.x, pixel.y)
+}
