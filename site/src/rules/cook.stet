@@ -1,19 +1,34 @@
 // The cook spins cage after cage, and melts them down until one makes a good puzzle.
 import random
 import ./cage { Cage }
+import ./fit
+import ./patches { Patches }
 import ./recipe { Recipe }
+import ./roomiest { Obstacle }
+import ./sugar { Bead }
+
+const patches_in_a_glance = 5
 
 // The same seed always gives the same cage.
 pub fn make_cage(recipe: Recipe, seed: Int) -> Cage {
   var rng = random.stream(seed, Int(recipe))
   loop {
-    cage = Cage.offer(recipe.spin(edit rng)) else continue
-    if is_puzzling(cage) { return cage }
+    strands = recipe.spin(edit rng)
+    if not looks_promising(sugar.all_beads(strands)) { continue }
+    if Cage.offer(strands) is some(offered) { return offered }
   }
 }
 
-// A cage is too easy if the winner is far ahead, and is also the opening with the most area.
-fn is_puzzling(cage: Cage) -> Bool {
-  has_decoy = cage.openings.any(opening => opening.area_mm2 > cage.openings[0].area_mm2)
-  has_decoy or cage.widest() * 100 <= cage.openings[1].width * 120
+// A glance at the patches with the most area spares most cages a full survey. It also weeds out
+// the easy ones, where the winner is far ahead and has the most area too.
+fn looks_promising(beads: [Bead]) -> Bool {
+  dome = Patches(beads)
+  obstacles = beads.map(bead => Obstacle(bead))
+  var largest = List.filled_by(dome.all.size, i => i).sorted_by(i => -dome.all[i].area_mm2)
+  largest.truncate(patches_in_a_glance)
+  widths =
+    largest.filter_map(patch => fit.widest_berry(beads, try roomiest.spot(dome, patch, obstacles)))
+  [.., runner_up, best] = widths.sorted() else return false
+  is_easy = best == widths[0] and best * 100 > runner_up * 120
+  cage.clearly_beats(best, runner_up) and not is_easy
 }

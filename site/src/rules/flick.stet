@@ -44,7 +44,7 @@ fn Flick.path(self, angle: F64, progress: F64) -> Vec3<F64> {
   over = forward.cross(side)
 
   // The flourishes die away at both ends, so that every strand is anchored in the rim.
-  freedom = min(1.0, 3.0 * (progress * pi).sin())
+  freedom = (3.0 * (progress * pi).sin()).tanh()
   wrist = angle * 9.0 + @phase
   sway = (angle * 2.3 + @phase).sin() + 0.35 * (angle * 5.9 - @phase).sin()
   along = angle + freedom * @curl * wrist.sin()

@@ -9,11 +9,11 @@ import ./sugar { Strand }
 // aimed.
 pub table Recipe | sweeps: Int | flicks: Int | twist: F64 | spread: F64 | lean: F64 | scatter: F64
     | curl: F64 {
-  trellis | 2 | 8 | 1.5  | 1.05 | 0.3  | 0.1  | 0.0
-  fan     | 2 | 9 | 0.6  | 0.35 | 1.05 | 0.08 | 0.0
+  trellis | 2 | 9 | 1.5  | 1.05 | 0.15 | 0.1  | 0.0
+  fan     | 2 | 9 | 0.55 | 0.35 | 1.0  | 0.08 | 0.0
   crown   | 5 | 4 | 0.63 | 0.95 | 0.0  | 0.15 | 0.0
-  curls   | 3 | 5 | 1.05 | 0.65 | 0.65 | 0.15 | 0.17
-  nest    | 5 | 6 | 0.63 | 0.65 | 0.75 | 0.3  | 0.0
+  curls   | 3 | 5 | 1.05 | 0.65 | 0.6  | 0.15 | 0.17
+  nest    | 5 | 5 | 0.63 | 0.65 | 0.62 | 0.3  | 0.0
 }
 
 pub fn Recipe.spin(self, edit rng: Rng) -> List<Strand> {

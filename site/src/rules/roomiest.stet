@@ -6,20 +6,20 @@ import ./chart
 import ./patches { Patches }
 import ./sugar { Bead, Point, dome_radius_mm }
 
-const tolerance_mm = 0.01
+const tolerance_mm = 0.02
 const quarters = [vec2(-1.0, -1.0), vec2(1.0, -1.0), vec2(-1.0, 1.0), vec2(1.0, 1.0)]
 
 // A bead, in the form that's quickest to measure from.
 pub type Obstacle { direction: Vec3<F64>, radius_mm: F64 }
 
 pub fn Obstacle.new(bead: Bead) -> Obstacle {
-  Obstacle { direction: bead.center.direction(), radius_mm: bead.radius_mm() }
+  Obstacle { direction: bead.center.direction().normalize_or_zero(), radius_mm: bead.radius_mm() }
 }
 
 // The radius of the berry that would just graze this obstacle. It's negative inside the sugar.
 fn Obstacle.room_at(self, aim: Vec3<F64>) -> F64 {
-  apart = if @direction.dot(aim) > 0.0 { @direction.cross(aim).length() } else { 1.0 }
-  apart * dome_radius_mm - @radius_mm
+  along = max(0.0, @direction.dot(aim))
+  max(0.0, 1.0 - along * along).sqrt() * dome_radius_mm - @radius_mm
 }
 
 // `room` is measured at the center, and `near` has each obstacle that's nearest to some part of it.
@@ -58,9 +58,9 @@ fn square_around(outline: [Vec3<F64>], obstacles: [Obstacle]) -> Square {
   Square((low + high) / 2.0, (high - low).max_abs_component() / 2.0 + patches.cell_mm, obstacles)
 }
 
-// It's none if no spot in the patch has more than `least_room_mm`.
-pub fn spot(dome: Patches, patch: Int, obstacles: [Obstacle], least_room_mm: F64) -> Point? {
-  var best: Vec2<F64>? = none, best_room = least_room_mm
+// It's none if the patch is a mere chink, with no more room than a cell of the grid.
+pub fn spot(dome: Patches, patch: Int, obstacles: [Obstacle]) -> Point? {
+  var best: Vec2<F64>? = none, best_room = patches.cell_mm
   var squares: List<Square> = [square_around(dome.all[patch].outline, obstacles)]
   while not squares.is_empty() {
     for square in squares {

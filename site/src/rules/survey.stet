@@ -27,7 +27,7 @@ pub fn openings(beads: [Bead], dome: Patches) -> List<Opening> {
   obstacles = beads.map(bead => Obstacle(bead))
   var found = List<Opening>()
   for number, patch in dome.all {
-    aim = roomiest.spot(dome, number, obstacles, patches.cell_mm) else continue
+    aim = roomiest.spot(dome, number, obstacles) else continue
     width = fit.widest_berry(beads, aim)
     if width < narrowest { continue }
     found.push(Opening {

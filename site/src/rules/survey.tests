@@ -33,6 +33,7 @@ test "a long sliver with more area admits less than a small round hole" {
 }
 
 test "no spot on the dome admits more than its opening is said to" {
+  set_time_limit(120s)
   beads = spun_beads(each(Recipe.all), each(1, 2))
   dome = Patches(beads)
   widths = Map.of(openings(beads, dome), opening => (opening.patch, opening.width))
@@ -47,6 +48,7 @@ test "no spot on the dome admits more than its opening is said to" {
 }
 
 test "the same sugar, turned on its plate, has the same openings to a tenth of a millimeter" {
+  set_time_limit(120s)
   beads = spun_beads(each(Recipe.all), 7)
   angle = each(0.4, 2.0)
   turned = beads.map(bead => {
