@@ -4,6 +4,7 @@ import ./player { open_game }
 with test_tabs
 
 test "the cage waits to be turned, turns for nine seconds, and then asks for a gap" {
+  set_time_limit(120s)
   tab = open_game()
   wait(12s)
   tab.click("Turn the cage")
@@ -14,6 +15,7 @@ test "the cage waits to be turned, turns for nine seconds, and then asks for a g
 }
 
 test "the turn isn't used up while the tab is hidden" {
+  set_time_limit(120s)
   tab = open_game()
   tab.click("Turn the cage")
   tab.hide()

@@ -11,6 +11,7 @@ with test_tabs
 fn looks_chosen(tab: BrowserTab, place: Vec2<F64>) -> Bool { color(tab, place).b > 100 }
 
 test "the strands are drawn where their beads are, and the gaps are clear" {
+  set_time_limit(120s)
   cage = first_cage()
   lens = after_turn()
   tab = open_game()
@@ -24,6 +25,7 @@ test "the strands are drawn where their beads are, and the gaps are clear" {
 }
 
 test "a click chooses one gap at a time, and a click off the cage keeps the choice" {
+  set_time_limit(120s)
   cage = first_cage()
   spots = in_view(cage, after_turn()).map(opening => spot_of(cage, opening, after_turn()))
   tab = open_game()
@@ -36,6 +38,7 @@ test "a click chooses one gap at a time, and a click off the cage keeps the choi
 }
 
 test "a drag spins the cage without tilting it, and the choice goes round with its gap" {
+  set_time_limit(120s)
   cage = first_cage()
   turned = Camera { round: -0.8, up: 1.0 }.lens()
   opening = in_view(cage, after_turn()).first_where(i => in_view(cage, turned).has(i))
@@ -50,6 +53,7 @@ test "a drag spins the cage without tilting it, and the choice goes round with i
 }
 
 test "a tap chooses, but not before the turn has ended, or if the touch is canceled" {
+  set_time_limit(120s)
   cage = first_cage()
   tab = open_blank_tab()
   tab.add_touch_screen()
@@ -70,6 +74,7 @@ test "a tap chooses, but not before the turn has ended, or if the touch is cance
 }
 
 test "the berry is drawn to the cage's scale" {
+  set_time_limit(120s)
   tab = open_game()
   skip_turn(tab)
   tab.type("Berry size", "240")

@@ -1,6 +1,7 @@
 // The state of the cage that's being played, and the clock that moves it along.
 import vectors { Vec2 }
 import worker
+import ./picture/flight { Flight, flight_seconds }
 import ./picture/scene { Scene }
 import ./picture/turntable { Turntable, camera_in_turn, turn_seconds }
 import ./rules/cage { largest_berry, smallest_berry }
@@ -35,6 +36,7 @@ pub live can_be_handled = @stage == :choosing or @stage == :judged
 // How long each stage's own animation lasts.
 table length_of(stage: Stage?) -> F64 {
   some(:turning) => turn_seconds
+  some(:trying)  => flight_seconds
   else           => 0.0
 }
 
@@ -80,6 +82,22 @@ pub fn size_berry(width: Int) {
   if edit @current is some(round) { round.size_berry(width.clamp(smallest_berry, largest_berry)) }
 }
 
+pub fn try_berry() {
+  if edit @current is some(round) and round.stage == :choosing {
+    round.try_berry()
+    flight = Flight.of(round) else return
+    @table.glide_to(flight.camera())
+    @seconds = 0.0
+  }
+}
+
+fn end_try() {
+  if edit @current is some(round) and round.stage == :trying {
+    round.end_try()
+    @seconds = 0.0
+  }
+}
+
 // The cage can be spun while the player chooses, but it can't be tilted until it has been judged.
 pub fn drag(across: F64, down: F64) {
   if @can_be_handled {
@@ -108,5 +126,10 @@ fn advance(elapsed: F64) {
   @seconds = min(@seconds + elapsed, length_of(@stage))
   @table.advance(elapsed)
   if @stage == :turning { @table = Turntable(camera_in_turn(@seconds)) }
-  if @seconds == length_of(@stage) { end_turn() }
+  if @seconds < length_of(@stage) { return }
+  match @stage {
+    some(:turning) => end_turn()
+    some(:trying) => end_try()
+    else => {}
+  }
 }

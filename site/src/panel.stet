@@ -1,6 +1,7 @@
 // The words and controls beside the cage, for each stage of a round.
 import icons { Icon }
 import ./game
+import ./outcome { Outcome }
 import ./picture/fruit
 import ./picture/turntable
 import ./rules/cage { Berry, largest_berry, smallest_berry }
@@ -13,7 +14,9 @@ pub view Panel() {
       match round.stage {
         :ready => <Ready/>
         :turning => <Turning/>
-        else => <Choosing round={round}/>
+        :choosing => <Choosing round={round}/>
+        :trying => <p class="lead" role="status">"Gently does it…"</p>
+        :judged => if round.verdict is some(verdict) { <Outcome verdict={verdict}/> }
       }
     } else {
       <p role="status">"The cook is melting the sugar…"</p>
@@ -39,6 +42,9 @@ view Choosing(round: Round) {
   </p>
   <p>"Tap a gap to choose it, and drag to spin the plate. The berry in the saucer is to scale."</p>
   <BerrySizer berry={round.berry}/>
+  <button class="primary" disabled={round.choice is none} on.click={game.try_berry()}>
+    "Try the berry"
+  </button>
 }
 
 view BerrySizer(berry: Berry) {

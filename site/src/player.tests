@@ -1,6 +1,6 @@
 // What the page tests do as a player.
-import test_tabs { BrowserTab, TestColor, becomes_true, css, open_blank_tab }
-import vectors { Vec2 }
+import test_tabs { BrowserTab, TestColor, becomes_true, css, open_blank_tab, wait }
+import vectors { Vec2, vec2 }
 import ./picture/camera { Camera, Lens }
 import ./rules/cage { Cage }
 import ./rules/cook
@@ -53,15 +53,31 @@ pub fn click_at(tab: BrowserTab, place: Vec2<F64>) {
 
 // The pointer rests before it lets go, so the cage isn't flung.
 pub fn drag_by(tab: BrowserTab, across: F64, down: F64) {
-  start = vectors.vec2(470.0, 440.0)
+  start = vec2(470.0, 440.0)
   point_to(tab, start)
   tab.pointer_down()
-  point_to(tab, start + vectors.vec2(across, down))
-  test_tabs.wait(1s)
+  point_to(tab, start + vec2(across, down))
+  wait(1s)
   tab.pointer_up()
 }
 
 pub fn color(tab: BrowserTab, place: Vec2<F64>) -> TestColor {
   pixel = in_pixels(tab, place)
   tab.color_at(css("#dome"), pixel.x, pixel.y)
+}
+
+// Spins the cage, from where its turn ended, until this opening is at the front, and clicks it.
+pub fn choose(tab: BrowserTab, cage: Cage, opening: Int) {
+  // Each drag spins the plate by one radian.
+  round = Camera.facing(cage.openings[opening].aim.direction()).round.round()
+  for _ in 0..round.abs().to_int_clamped() { drag_by(tab, -round.sign() * 345.0, 0.0) }
+  click_at(tab, spot_of(cage, opening, Camera { round, up: 1.0 }.lens()))
+}
+
+pub fn play(tab: BrowserTab, cage: Cage, opening: Int, berry: Int) {
+  skip_turn(tab)
+  choose(tab, cage, opening)
+  tab.type("Berry size", "{berry}")
+  tab.click("Try the berry")
+  wait(7s)
 }

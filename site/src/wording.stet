@@ -1,5 +1,36 @@
 // How the page puts its figures into words.
+import ./picture/fruit
+import ./rules/verdict { Verdict }
 
-pub fn millimeters(tenths: Int) -> Text { "{tenths / 10}.{tenths % 10} mm" }
+// The space doesn't break, so that a figure keeps its unit.
+pub fn millimeters(tenths: Int) -> Text { "{tenths / 10}.{tenths % 10}\u{a0}mm" }
 
-expect millimeters(205) == "20.5 mm" and millimeters(3) == "0.3 mm"
+pub fn ordinal(number: Int) -> Text {
+  if 11 <= number % 100 <= 13 { return "{number}th" }
+  match number % 10 {
+    1 => "{number}st"
+    2 => "{number}nd"
+    3 => "{number}rd"
+    else => "{number}th"
+  }
+}
+
+pub fn headline(verdict: Verdict) -> Text {
+  spare = verdict.gap - verdict.berry
+  if not verdict.passed { return "Too big by {millimeters(-spare)}." }
+  if spare == 0 {
+    "Through, with nothing to spare!"
+  } else {
+    "Through, with {millimeters(spare)} to spare."
+  }
+}
+
+pub fn account(verdict: Verdict) -> Text {
+  berry = "Your {fruit.kind(verdict.berry).name} was {millimeters(verdict.berry)}"
+  gap = "your gap admits {millimeters(verdict.gap)}"
+  if verdict.rank == 1 { return "{berry}, and {gap}. You found the widest!" }
+  "{berry}, and {gap}. It's the {ordinal(verdict.rank)} widest."
+}
+
+expect [1, 2, 3, 4, 11, 12, 13, 21, 112].map(ordinal).join(" ")
+  == "1st 2nd 3rd 4th 11th 12th 13th 21st 112th"

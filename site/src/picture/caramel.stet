@@ -2,7 +2,7 @@
 // before the next, so they seem to melt together where they cross.
 import browser
 import vectors { Vec2, vec2 }
-import ../rules/sugar { Strand }
+import ../rules/sugar { Bead, Strand }
 import ./camera { Lens, dome_size, per_mm }
 import ./shapes { Pen, add_polygon, glow }
 
@@ -12,22 +12,23 @@ const toward_light = vec2(-0.6, -0.8)
 // A place along a strand. `normal` points across it, and `glint` is how much it catches the light.
 type Joint { center: Vec2<F64>, normal: Vec2<F64>, radius: F64, glint: F64 }
 
-// The strands, cut where they cross the dome's outline, so that a berry can go between the halves.
+// The strands, cut into the parts that are nearer and further than something. That's the dome's
+// outline, unless `cut_at` gives another nearness.
 pub type Ribbons { far: List<List<Joint>> = [], near: List<List<Joint>> = [] }
 
-pub fn Ribbons.new(strands: [Strand], lens: Lens) -> Ribbons {
+pub fn Ribbons.new(strands: [Strand], lens: Lens, cut_at: F64 = 0.0) -> Ribbons {
   var ribbons = Ribbons {}
-  for strand in strands { ribbons.add(strand, lens) }
+  for strand in strands { ribbons.add(strand, lens, cut_at) }
   ribbons
 }
 
-fn Ribbons.add(edit self, strand: Strand, lens: Lens) {
+fn Ribbons.add(edit self, strand: Strand, lens: Lens, cut_at: F64) {
   last = strand.beads.size - 1
-  var run = List<Joint>(), was_near = lens.nearness(strand.beads[0].center.direction()) >= 0.0
+  var run = List<Joint>(), was_near = lens.nearness(strand.beads[0].center.direction()) >= cut_at
   for step in 0..=last.ceil_div(beads_per_joint) {
     at = min(step * beads_per_joint, last)
     joint = joint_at(strand, at, lens)
-    is_near = lens.nearness(strand.beads[at].center.direction()) >= 0.0
+    is_near = lens.nearness(strand.beads[at].center.direction()) >= cut_at
     run.push(joint)
     if is_near != was_near or at == last {
       edit half = if was_near { @near } else { @far }
@@ -68,6 +69,15 @@ pub fn Ribbons.draw_near(self, pen: Pen, lens: Lens) {
   fill_coat(pen, @near, 0.22, _ => 0.62)
   pen.fill_style = "#fff6d8"
   fill_coat(pen, @near, 0.4, joint => joint.glint * 0.3)
+}
+
+pub fn redden(pen: Pen, lens: Lens, beads: [Bead]) {
+  pen.fill_style = "#ff3040"
+  for bead in beads {
+    if lens.nearness(bead.center.direction()) < 0.0 { continue }
+    shapes.begin_disk(pen, lens.project(bead.center.direction()), bead.radius_mm() * per_mm + 0.5)
+    pen.fill()
+  }
 }
 
 // `width` and `shift`, which is toward the light, are shares of the strand's own radius.

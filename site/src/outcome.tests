@@ -1,0 +1,56 @@
+import test_tabs { css, wait }
+import vectors { vec2 }
+import ./player {
+  after_turn, choose, click_at, first_cage, in_view, open_game, play, skip_turn, spot_of,
+}
+
+with test_tabs
+
+// The figures in these tests are worked out by hand from these widths.
+expect first_cage().openings[..4].map(opening => opening.width) == [266, 229, 220, 220]
+
+test "the widest gap, filled exactly, scores in full" {
+  set_time_limit(120s)
+  tab = open_game()
+  play(tab, first_cage(), 0, 266)
+  expect tab.texts(css(".verdict p")) == [
+    "Through, with nothing to spare!",
+    "Your gooseberry was 26.6 mm, and your gap admits 26.6 mm. You found the widest!",
+  ]
+  expect tab.texts(css(".points dd")) == ["30 of 30", "70 of 70"]
+}
+
+test "a berry through the runner-up scores by its weight" {
+  set_time_limit(120s)
+  tab = open_game()
+  play(tab, first_cage(), 1, 200)
+  expect tab.texts(css(".verdict p")) == [
+    "Through, with 2.9 mm to spare.",
+    "Your cranberry was 20.0 mm, and your gap admits 22.9 mm. It's the 2nd widest.",
+  ]
+  expect tab.texts(css(".points dd")) == ["0 of 30", "29 of 70"]
+}
+
+test "a berry that's a tenth too big is stopped, and comes back to its saucer" {
+  set_time_limit(120s)
+  tab = open_game()
+  play(tab, first_cage(), 0, 267)
+  expect tab.texts(css(".verdict .lead")) == ["Too big by 0.1 mm."]
+  expect tab.texts(css(".points dd")) == ["30 of 30", "0 of 70"]
+  expect player.color(tab, vec2(868.0, 748.0)).g > 120
+}
+
+test "a berry can't be tried without a gap, and a click during its flight changes nothing" {
+  set_time_limit(120s)
+  cage = first_cage()
+  tab = open_game()
+  skip_turn(tab)
+  expect tab.is_disabled("Try the berry")
+  choose(tab, cage, 3)
+  tab.click("Bigger berry")
+  tab.click("Try the berry")
+  click_at(tab, vec2(470.0, 300.0))
+  wait(7s)
+  expect tab.texts(css(".verdict p"))[1]
+    == "Your blueberry was 15.5 mm, and your gap admits 22.0 mm. It's the 3rd widest."
+}

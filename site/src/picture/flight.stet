@@ -1,0 +1,73 @@
+// The berry's way from the saucer to the chosen gap, and then through it or back again. This only
+// acts out a verdict that has already been reached. Lengths are in dome radii, and times in
+// seconds.
+import math
+import vectors { Vec3, vec3 }
+import ../rules/fit
+import ../rules/round { Round }
+import ../rules/sugar { Bead, dome_radius_mm }
+import ./camera { Camera }
+import ./easing { ease, progress }
+
+const lined_up_at = 1.1
+pub const meets_sugar_at = 2.0
+const falls_at = 2.6
+pub const flight_seconds = 3.5
+const hover_height = 1.55
+
+// `stoppers` are the beads that are in the berry's way.
+pub data Flight { aim: Vec3<F64>, radius: F64, passed: Bool, stoppers: List<Bead> }
+
+pub fn Flight.of(round: Round) -> Flight? {
+  verdict = try round.verdict
+  aim = round.cage.openings[try round.choice].aim
+  Flight {
+    aim: aim.direction().normalize_or_zero(),
+    radius: F64(round.berry) / 20.0 / dome_radius_mm,
+    passed: verdict.passed,
+    stoppers: round.cage.beads.filter(bead => fit.blocks(bead, aim, round.berry)),
+  }
+}
+
+// The try is watched from a little to one side, so that the berry is seen to move.
+pub fn Flight.camera(self) -> Camera {
+  facing = Camera.facing(@aim)
+  Camera { round: facing.round - 0.6, up: (facing.up - 0.2).clamp(0.4, 0.9) }
+}
+
+// How far the berry is from the middle of the dome when it's stopped, or is halfway through.
+fn Flight.meeting_height(self) -> F64 {
+  heights = @stoppers.map(bead => {
+    center = bead.center.direction()
+    radii = @radius + bead.radius_mm() / dome_radius_mm
+    center.dot(@aim) + max(0.0, radii * radii - center.cross(@aim).length_squared()).sqrt()
+  })
+
+  heights.max() else (1.0 - @radius * @radius).sqrt()
+}
+
+pub fn Flight.position(self, time: F64) -> Vec3<F64> {
+  meeting = @aim * @meeting_height()
+  if time < meets_sugar_at {
+    return (@aim * hover_height).mix(meeting, ease(time, lined_up_at, meets_sugar_at))
+  }
+
+  if not @passed {
+    return meeting + @aim * (0.12 * bounce(progress(time, meets_sugar_at, falls_at)))
+  }
+
+  inside = meeting.mix(@aim * (0.95 - @radius), progress(time, meets_sugar_at, falls_at).powi(2))
+  on_plate = vec3(@aim.x * 0.1, @aim.y * 0.1, @radius)
+  lands_at = falls_at + 0.4
+  hop = vec3(0.0, 0.0, 0.15 * bounce(progress(time, lands_at, flight_seconds)))
+  inside.mix(on_plate, progress(time, falls_at, lands_at)) + hop
+}
+
+// It's 1 while the berry lies in its saucer, and 0 while it's at `position`.
+pub fn Flight.in_saucer(self, time: F64) -> F64 {
+  if time < lined_up_at { return 1.0 - ease(time, 0.2, lined_up_at) }
+  if @passed { 0.0 } else { ease(time, falls_at, flight_seconds) }
+}
+
+// Two hops, of which the second is smaller.
+fn bounce(share: F64) -> F64 { (share * math.tau).sin().abs() * (1.0 - share) }

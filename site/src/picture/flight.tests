@@ -1,0 +1,29 @@
+import ../rules/cook
+
+test "the berry that's shown never overlaps a strand, and ends up inside only if it fits" {
+  set_time_limit(120s)
+  cage = cook.make_cage(each(:crown, :curls), 2)
+  for opening in 0..8 {
+    for excess in [-40, 0, 1, 60] {
+      var round = Round(cage)
+      round.start_turn()
+      round.end_turn()
+      round.choose(opening)
+      round.size_berry(cage.openings[opening].width + excess)
+      round.try_berry()
+      flight = Flight.of(round) else panic("the berry was tried")
+      expect (flight.position(flight_seconds).length() < 0.5) == (excess <= 0)
+      for step in 0..=70 {
+        expect least_room_mm(flight, cage.beads, F64(step) / 20.0) > -1e-6
+      }
+    }
+  }
+}
+
+fn least_room_mm(flight: Flight, beads: [Bead], time: F64) -> F64 {
+  center = flight.position(time)
+  rooms = beads.map(
+    bead => ((bead.center.direction() - center).length() - flight.radius) * 60.0 - bead.radius_mm()
+  )
+  rooms.min() else panic("a cage has beads")
+}
