@@ -90,6 +90,41 @@ button.primary:hover:enabled { filter: brightness(1.08); }
 .sizer input { width: 100%; min-width: 0; }
 .berry-size { color: var(--cream); font: 1.9rem var(--font-heading); font-variant-numeric: lining-nums tabular-nums; }
 
+/* The verdict */
+
+.verdict { display: grid; gap: 0.4rem; }
+.panel p.lead.good { color: var(--good); }
+.panel p.lead.bad { color: var(--bad); }
+
+.ranking { margin: 0; padding: 0; list-style: none; }
+.ranking li { margin: 0; }
+
+.ranking button {
+  display: grid;
+  grid-template-columns: auto 1fr auto;
+  align-items: center;
+  gap: 0.7rem;
+  width: 100%;
+  padding: 0.35rem 0.7rem;
+  border-radius: 0.5rem;
+  font-variant-numeric: tabular-nums;
+  text-align: start;
+}
+
+.ranking button:hover, .ranking [aria-pressed="true"] { background: #fbeed714; }
+.ranking .swatch { width: 1rem; height: 1rem; border-radius: 50%; outline: 1px solid #fff3; }
+.ranking em { margin-inline-start: 0.3rem; color: var(--caramel); }
+
+.key { margin: 0; }
+.key > div { display: flex; height: 0.5rem; overflow: hidden; border-radius: 1rem; }
+.key .swatch { flex: 1; }
+.key figcaption { display: flex; justify-content: space-between; margin-top: 0.3rem; color: var(--faded); font-size: 0.8rem; }
+
+.points { display: grid; grid-template-columns: 1fr 1fr; margin: 0; padding-top: 0.7rem; border-top: 1px solid var(--line); }
+.points > div { display: block; }
+.points dt, .points small { color: var(--faded); font: 0.85rem var(--font-sans); }
+.points dd { margin: 0; font: 1.7rem var(--font-heading); }
+
 @media (max-width: 52rem) and (orientation: portrait), (max-width: 40rem) {
   main.dark {
     grid-template: "header" auto "stage" auto "panel" 1fr / minmax(0, 1fr);

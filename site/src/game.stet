@@ -1,8 +1,9 @@
 // The state of the cage that's being played, and the clock that moves it along.
 import vectors { Vec2 }
 import worker
+import ./picture/camera { Camera }
 import ./picture/flight { Flight, flight_seconds }
-import ./picture/scene { Scene }
+import ./picture/scene { Scene, reveal_seconds }
 import ./picture/turntable { Turntable, camera_in_turn, turn_seconds }
 import ./rules/cage { largest_berry, smallest_berry }
 import ./rules/cook
@@ -13,30 +14,30 @@ pub var current: Round? = none
 var table = Turntable(camera_in_turn(0.0))
 var seconds = 0.0
 
+// The opening that the player last asked about, once the cage has been judged.
+pub var inspected = 0
+
 // Where the mouse is in the picture, unless it's dragging.
 var pointer: Vec2<F64>? = none
 
 pub live stage = @current?.stage
 
-pub live pointed = if @pointer is some(place) and @can_be_handled {
-  opening_under(place)
-} else {
-  none
-}
-
-pub live picture = Scene {
-  round: @current,
-  camera: @table.camera,
-  seconds: @seconds,
-  pointed: @pointed,
-}
-
 pub live can_be_handled = @stage == :choosing or @stage == :judged
+pub live pointed = if @pointer is some(place) { opening_under(place) } else { none }
+pub live notable = notable_openings()
+pub live picture = Scene { round: @current, camera: @table.camera, seconds: @seconds, pointed: @pointed, notable: @notable }
+
+// They're those that rank in the first three, the player's own, and the one that's being inspected.
+fn notable_openings() -> List<Int> {
+  round = @current else return []
+  List.filled_by(round.cage.openings.size, i => i).filter(i => round.cage.rank(i) <= 3 or i == round.choice or i == @inspected)
+}
 
 // How long each stage's own animation lasts.
 table length_of(stage: Stage?) -> F64 {
   some(:turning) => turn_seconds
   some(:trying)  => flight_seconds
+  some(:judged) => reveal_seconds
   else           => 0.0
 }
 
@@ -67,6 +68,7 @@ pub fn end_turn() {
 }
 
 fn opening_under(place: Vec2<F64>) -> Int? {
+  if not @can_be_handled { return none }
   round = try @current
   round.cage.opening_at(try @table.camera.lens().point_at(place))
 }
@@ -75,7 +77,16 @@ pub fn point_at(place: Vec2<F64>?) { @pointer = place }
 
 pub fn tap(place: Vec2<F64>) {
   opening = opening_under(place) else return
+  if @stage == :judged { @inspected = opening }
   if edit @current is some(round) { round.choose(opening) }
+}
+
+// Turns an opening to face the player, so that it's seen with no foreshortening.
+pub fn inspect(opening: Int) {
+  if @current is some(round) and round.stage == :judged {
+    @inspected = opening
+    @table.glide_to(Camera.facing(round.cage.openings[opening].aim.direction()))
+  }
 }
 
 pub fn size_berry(width: Int) {
@@ -96,6 +107,8 @@ fn end_try() {
     round.end_try()
     @seconds = 0.0
   }
+
+  inspect(0)
 }
 
 // The cage can be spun while the player chooses, but it can't be tilted until it has been judged.

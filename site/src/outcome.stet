@@ -1,15 +1,17 @@
 // What the panel says once a berry has been tried.
+import ./ranking { Ranking }
 import ./rules/round { Round }
 import ./rules/verdict { Verdict, eye_points, most_berry_points }
 import ./wording
 
-pub view Outcome(verdict: Verdict) {
+pub view Outcome(round: Round, verdict: Verdict) {
   <div class="verdict" role="status">
     <p class="lead" class.good={verdict.passed} class.bad={not verdict.passed}>
       {wording.headline(verdict)}
     </p>
     <p>{wording.account(verdict)}</p>
   </div>
+  <Ranking round={round}/>
   <dl class="points">
     <div>
       <dt>"For the gap"</dt><dd>"{verdict.points_for_eye()}" <small>" of {eye_points}"</small></dd>

@@ -16,7 +16,7 @@ pub view Panel() {
         :turning => <Turning/>
         :choosing => <Choosing round={round}/>
         :trying => <p class="lead" role="status">"Gently does it…"</p>
-        :judged => if round.verdict is some(verdict) { <Outcome verdict={verdict}/> }
+        :judged => if round.verdict is some(verdict) { <Outcome round={round} verdict={verdict}/> }
       }
     } else {
       <p role="status">"The cook is melting the sugar…"</p>

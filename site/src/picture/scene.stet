@@ -1,6 +1,7 @@
 // Puts the whole picture together, from the back to the front.
 import browser
 import ../rules/round { Round }
+import ../wording { millimeters, ordinal }
 import ./camera { Camera, Lens, picture_height, picture_width }
 import ./caramel { Ribbons }
 import ./flight { Flight, flight_seconds, meets_sugar_at }
@@ -9,39 +10,55 @@ import ./gaps
 import ./plate
 import ./shapes { Pen, begin_disk }
 
-// There's no round while the cook is at work. `seconds` is the time since its stage began, and
-// `pointed` is the opening that's under the pointer.
-pub data Scene { round: Round?, camera: Camera, seconds: F64, pointed: Int? }
+pub const reveal_seconds = 1.8
+
+// There's no round while the cook is at work. `seconds` is the time since its stage began.
+// `pointed` is the opening that's under the pointer, and the `notable` ones are labeled.
+pub data Scene { round: Round?, camera: Camera, seconds: F64, pointed: Int?, notable: List<Int> }
 
 pub fn Scene.draw(self, pen: Pen) {
   lens = @camera.lens()
   pen.clear_rect(0, 0, picture_width, picture_height)
   plate.draw(pen, lens)
   round = @round else return
-  ribbons = Ribbons(round.cage.strands, lens)
-  ribbons.draw_far(pen, lens)
-  @draw_panes(pen, lens, round)
-  ribbons.draw_near(pen, lens)
-  if round.stage is :ready | :turning { return }
-
-  fruit.draw_saucer(pen)
-  if Flight.of(round) is some(flight) {
-    draw_flight(
-      pen,
-      lens,
-      round,
-      flight,
-      if round.stage == :trying { @seconds } else { flight_seconds },
-    )
-  } else {
-    fruit.draw(pen, fruit.saucer, round.berry)
-  }
+  if round.stage is not :ready | :turning { fruit.draw_saucer(pen) }
+  if round.stage == :judged { @draw_judged(pen, lens, round) } else { @draw_in_play(pen, lens, round) }
 }
 
-fn Scene.draw_panes(self, pen: Pen, lens: Lens, round: Round) {
+fn Scene.draw_in_play(self, pen: Pen, lens: Lens, round: Round) {
   openings = round.cage.openings
+  ribbons = Ribbons(round.cage.strands, lens)
+  ribbons.draw_far(pen, lens)
   if @pointed is some(opening) { gaps.fill(pen, lens, openings[opening], "#fbeed722") }
-  if round.choice is some(opening) { gaps.fill(pen, lens, openings[opening], "#cfe6ff88") }
+  if round.choice is some(opening) { gaps.fill(pen, lens, openings[opening], "#3fe0d09c") }
+  ribbons.draw_near(pen, lens)
+  if round.stage == :choosing { fruit.draw(pen, fruit.saucer, round.berry) }
+  if Flight.of(round) is some(flight) { draw_flight(pen, lens, round, flight, @seconds) }
+}
+
+fn Scene.draw_judged(self, pen: Pen, lens: Lens, round: Round) {
+  flight = Flight.of(round) else panic("a round that's judged has had a berry tried")
+  ribbons = Ribbons(round.cage.strands, lens)
+  ribbons.draw_far(pen, lens)
+  resting = if flight.passed { lens.project(flight.position(flight_seconds)) } else { fruit.saucer }
+  fruit.draw(pen, resting, round.berry)
+  gaps.shade_all(pen, lens, round.cage.value, @seconds / reveal_seconds)
+  ribbons.draw_near(pen, lens)
+  caramel.redden(pen, lens, flight.stoppers)
+  if @seconds == reveal_seconds { @draw_marks(pen, lens, round) }
+}
+
+fn Scene.draw_marks(self, pen: Pen, lens: Lens, round: Round) {
+  openings = round.cage.openings
+  for opening in @notable {
+    if opening == @pointed { continue }
+    label = if opening == round.choice { "yours" } else { ordinal(round.cage.rank(opening)) }
+    gaps.mark(pen, lens, openings[opening], label)
+  }
+
+  opening = @pointed else return
+  label = "{ordinal(round.cage.rank(opening))}, {millimeters(openings[opening].width)}"
+  gaps.mark(pen, lens, openings[opening], label)
 }
 
 fn draw_flight(pen: Pen, lens: Lens, round: Round, flight: Flight, time: F64) {

@@ -1,0 +1,49 @@
+// The key to the shading, and a list of the gaps that matter. Each row turns the cage to its gap.
+import ./game
+import ./picture/shades { shade }
+import ./rules/cage { Berry }
+import ./rules/round { Round }
+import ./wording { millimeters, ordinal }
+
+const key_steps = 24
+
+pub view Ranking(round: Round) {
+  <ul class="ranking" aria-label="The widest gaps">
+    for opening in game.notable { <li><Row round={round} opening={opening}/></li> }
+  </ul>
+  <Key widest={round.cage.widest()} count={round.cage.openings.size}/>
+}
+
+view Row(round: Round, opening: Int) {
+  live width = round.cage.openings[opening].width
+
+  <button class="plain" aria-pressed={game.inspected == opening} on.click={game.inspect(opening)}>
+    <Swatch width={@width} widest={round.cage.widest()}/>
+    <span>
+      {ordinal(round.cage.rank(opening))} if round.choice == opening { <em>" yours"</em> }
+    </span>
+    " "
+    <span>{millimeters(@width)}</span>
+  </button>
+}
+
+view Key(widest: Berry, count: Int) {
+  <figure class="key">
+    <div>
+      for step in 0..=key_steps {
+        <Swatch width={widest * step / key_steps} widest={widest}/>
+      }
+    </div>
+    <figcaption>
+      <span>"0"</span>
+      <span>"What each of the {count} gaps admits"</span>
+      <span>{millimeters(widest)}</span>
+    </figcaption>
+  </figure>
+}
+
+view Swatch(width: Int, widest: Berry) {
+  live color = shade(width, widest)
+
+  <span class="swatch" style.background-color="rgb({@color.x} {@color.y} {@color.z})"></span>
+}

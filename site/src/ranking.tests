@@ -1,0 +1,55 @@
+import test_tabs { css, wait }
+import vectors { vec2 }
+import ./picture/camera { Camera }
+import ./player { click_at, color, drag_by, first_cage, in_view, open_game, play, spot_of }
+
+with test_tabs
+
+test "the list has the three widest gaps and the player's own, and a tie shares its rank" {
+  set_time_limit(120s)
+  cage = first_cage()
+  tab = open_game()
+  play(tab, cage, 3, 300)
+  expect tab.texts(css(".ranking button"))
+    == ["1st 26.6 mm", "2nd 22.9 mm", "3rd 22.0 mm", "3rd yours 22.0 mm"]
+  expect tab.texts(css(".key figcaption span"))
+    == ["0", "What each of the {cage.openings.size} gaps admits", "26.6 mm"]
+}
+
+test "the cage turns to its widest gap, and the more a gap admits the lighter it's shaded" {
+  set_time_limit(120s)
+  cage = first_cage()
+  tab = open_game()
+  play(tab, cage, 1, 300)
+  lens = Camera.facing(cage.openings[0].aim.direction()).lens()
+
+  // The four widest have labels over their middles.
+  expect color(tab, lens.center + vec2(0.0, 55.0)).g > 200
+  panes = in_view(cage, lens)
+    .filter(i => i > 3)
+    .map(i => (cage.openings[i].width, color(tab, spot_of(cage, i, lens)).g))
+  expect panes.size > 20
+  for (width, green) in panes {
+    for (other_width, other_green) in panes {
+      if width >= other_width + 25 { expect green > other_green }
+    }
+  }
+}
+
+test "a gap keeps its rank when the cage is turned and tilted" {
+  set_time_limit(120s)
+  cage = first_cage()
+  tab = open_game()
+  play(tab, cage, 0, 200)
+  facing = Camera.facing(cage.openings[1].aim.direction())
+  for (round, up) in [(0.7, 0.3), (-0.9, -0.4)] {
+    tab.click(css(".ranking li:nth-child(2) button"))
+    wait(3s)
+    drag_by(tab, -round * 345.0, up * 345.0)
+    lens = Camera { round: facing.round + round, up: facing.up + up }.lens()
+    click_at(tab, spot_of(cage, in_view(cage, lens)[8], lens))
+    expect tab.count(css(".ranking button")) == 5
+    click_at(tab, spot_of(cage, 1, lens))
+    expect tab.texts(css(".ranking [aria-pressed=true]")) == ["2nd 22.9 mm"]
+  }
+}
