@@ -64,7 +64,7 @@ h1 em { color: var(--caramel); }
   display: flex;
   flex-direction: column;
   gap: 0.9rem;
-  min-height: 26rem;
+  min-height: 39rem;
   outline: none;
 }
 
@@ -75,6 +75,30 @@ h1 em { color: var(--caramel); }
 
 button.primary { background: linear-gradient(#ffc955, #ee9a22); color: #2a1505; font-weight: 700; }
 button.primary:hover:enabled { filter: brightness(1.08); }
+
+.panel hgroup { margin: 0.4rem 0 0; }
+.panel hgroup p { font-size: 0.75rem; letter-spacing: 0.12em; text-transform: uppercase; }
+.panel h2 { margin: 0; color: var(--caramel); font: italic 2.3rem / 1.2 var(--font-heading); letter-spacing: 0; }
+
+.progress { display: flex; align-items: end; justify-content: space-between; }
+.progress ol { display: flex; gap: 0.35rem; margin: 0; padding: 0; list-style: none; }
+.progress p { line-height: 1; }
+.progress strong { color: var(--cream); font: 1.5rem / 1 var(--font-heading); }
+
+.progress li {
+  display: grid;
+  place-items: end center;
+  width: 2.6rem;
+  height: 1.5rem;
+  margin: 0;
+  border: 1px solid var(--line);
+  border-radius: 2rem 2rem 0.2rem 0.2rem;
+  font-size: 0.75rem;
+  font-weight: 700;
+}
+
+.progress li[aria-current] { border-color: var(--caramel); }
+.progress li.done { background: var(--caramel); color: #2a1505; }
 
 .sizer {
   display: grid;

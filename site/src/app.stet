@@ -1,12 +1,9 @@
 // The Widest Gap in Sugar: pick the opening in a caramel cage that would admit the biggest berry.
 import site
 import ./dome { Dome }
-import ./game
 import ./panel { Panel }
 
 const config = site.Config { base: "./" }
-
-task open_kitchen { game.serve(:trellis, 1) }
 
 view Page() {
   <main class="dark">

@@ -59,7 +59,7 @@ test "a tap chooses, but not before the turn has ended, or if the touch is cance
   tab.add_touch_screen()
   tab.set_frame_rate(5)
   tab.resize(390, 800)
-  tab.visit("/")
+  tab.visit("/?batch=1")
   wait(5s)
   spot = spot_of(cage, in_view(cage, after_turn())[0], after_turn()) * 0.39
   tab.finger_down(css("#dome"), spot.x, spot.y)

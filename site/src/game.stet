@@ -25,19 +25,28 @@ pub live stage = @current?.stage
 pub live can_be_handled = @stage == :choosing or @stage == :judged
 pub live pointed = if @pointer is some(place) { opening_under(place) } else { none }
 pub live notable = notable_openings()
-pub live picture = Scene { round: @current, camera: @table.camera, seconds: @seconds, pointed: @pointed, notable: @notable }
+
+pub live picture = Scene {
+  round: @current,
+  camera: @table.camera,
+  seconds: @seconds,
+  pointed: @pointed,
+  notable: @notable,
+}
 
 // They're those that rank in the first three, the player's own, and the one that's being inspected.
 fn notable_openings() -> List<Int> {
   round = @current else return []
-  List.filled_by(round.cage.openings.size, i => i).filter(i => round.cage.rank(i) <= 3 or i == round.choice or i == @inspected)
+  List
+    .filled_by(round.cage.openings.size, i => i)
+    .filter(i => round.cage.rank(i) <= 3 or i == round.choice or i == @inspected)
 }
 
 // How long each stage's own animation lasts.
 table length_of(stage: Stage?) -> F64 {
   some(:turning) => turn_seconds
   some(:trying)  => flight_seconds
-  some(:judged) => reveal_seconds
+  some(:judged)  => reveal_seconds
   else           => 0.0
 }
 

@@ -1,4 +1,5 @@
 // What the panel says once a berry has been tried.
+import ./batch
 import ./ranking { Ranking }
 import ./rules/round { Round }
 import ./rules/verdict { Verdict, eye_points, most_berry_points }
@@ -21,4 +22,7 @@ pub view Outcome(round: Round, verdict: Verdict) {
       <dd>"{verdict.points_for_berry()}" <small>" of {most_berry_points}"</small></dd>
     </div>
   </dl>
+  <button class="primary" on.click={batch.next_cage()}>
+    if batch.recipe == :nest { "See your results" } else { "Next cage" }
+  </button>
 }

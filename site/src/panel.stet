@@ -1,32 +1,48 @@
 // The words and controls beside the cage, for each stage of a round.
 import icons { Icon }
+import ./batch
 import ./game
 import ./outcome { Outcome }
 import ./picture/fruit
 import ./picture/turntable
+import ./progress { Progress }
 import ./rules/cage { Berry, largest_berry, smallest_berry }
+import ./rules/recipe { Recipe }
 import ./rules/round { Round }
 import ./wording { millimeters }
 
 pub view Panel() {
   <section class="panel" tabindex="-1">
-    if game.current is some(round) {
-      match round.stage {
-        :ready => <Ready/>
-        :turning => <Turning/>
-        :choosing => <Choosing round={round}/>
-        :trying => <p class="lead" role="status">"Gently does it…"</p>
-        :judged => if round.verdict is some(verdict) { <Outcome round={round} verdict={verdict}/> }
-      }
-    } else {
-      <p role="status">"The cook is melting the sugar…"</p>
+    <Progress/>
+    if batch.recipe is some(recipe) {
+      <hgroup>
+        <p>"{batch.name} · Cage {Int(recipe) + 1} of {Recipe.all.size}"</p>
+        <h2>{wording.title(recipe)}</h2>
+      </hgroup>
+      <Controls recipe={recipe}/>
     }
   </section>
 }
 
-view Ready() {
-  <p class="lead">"One gap in this cage would let a bigger berry through than any other."</p>
-  <p>"You'll see it turn once from the side. Then you choose from above."</p>
+view Controls(recipe: Recipe) {
+  if game.current is some(round) {
+    match round.stage {
+      :ready => <Ready recipe={recipe}/>
+      :turning => <Turning/>
+      :choosing => <Choosing round={round}/>
+      :trying => <p class="lead" role="status">"Gently does it…"</p>
+      :judged => if round.verdict is some(verdict) { <Outcome round={round} verdict={verdict}/> }
+    }
+  } else {
+    <p class="lead" role="status">"The cook is melting the sugar…"</p>
+  }
+}
+
+view Ready(recipe: Recipe) {
+  <p class="lead">{wording.introduction(recipe)}</p>
+  <p>
+    "You'll see the cage turn once from the side. Then you choose a gap from above, and size a berry to try."
+  </p>
   <button class="primary" autofocus on.click={game.start_turn()}>"Turn the cage"</button>
 }
 
@@ -42,7 +58,7 @@ view Choosing(round: Round) {
   </p>
   <p>"Tap a gap to choose it, and drag to spin the plate. The berry in the saucer is to scale."</p>
   <BerrySizer berry={round.berry}/>
-  <button class="primary" disabled={round.choice is none} on.click={game.try_berry()}>
+  <button class="primary" disabled={round.choice is none} on.click={batch.try_berry()}>
     "Try the berry"
   </button>
 }

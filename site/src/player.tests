@@ -11,7 +11,7 @@ pub fn open_game() -> BrowserTab {
   tab = open_blank_tab()
   tab.resize(1280, 800)
   tab.set_frame_rate(5)
-  tab.visit("/")
+  tab.visit("/?batch=1")
   expect becomes_true(30s, () => tab.is_visible("Turn the cage"))
   tab
 }

@@ -1,6 +1,23 @@
-// How the page puts its figures into words.
+// How the page puts its cages and figures into words.
 import ./picture/fruit
+import ./rules/recipe { Recipe }
 import ./rules/verdict { Verdict }
+
+pub table title(recipe: Recipe) -> Str {
+  :trellis => "The Trellis"
+  :fan     => "The Fan"
+  :crown   => "The Crown"
+  :curls   => "The Curls"
+  :nest    => "The Nest"
+}
+
+pub table introduction(recipe: Recipe) -> Str {
+  :trellis => "One gap in this cage would let a bigger berry through than any other."
+  :fan     => "A long sliver can look roomy, but a berry is round."
+  :crown   => "From above, the gaps near the rim look smaller than they are."
+  :curls   => "The cook is showing off. A sprawling gap is only as good as its roomiest spot."
+  :nest    => "The last of the caramel, all at once. Take your time."
+}
 
 // The space doesn't break, so that a figure keeps its unit.
 pub fn millimeters(tenths: Int) -> Text { "{tenths / 10}.{tenths % 10}\u{a0}mm" }

@@ -38,7 +38,8 @@ pub fn shade_all(pen: Pen, lens: Lens, cage: Cage, shown: F64) {
   }
 }
 
-// Rings the widest berry that an opening admits, and labels it. Both fade toward the dome's outline.
+// Rings the widest berry that an opening admits, and labels it. Both fade toward the dome's
+// outline.
 pub fn mark(pen: Pen, lens: Lens, opening: Opening, label: Str) {
   aim = opening.aim.direction()
   radius = F64(opening.width) / 20.0 / dome_radius_mm
@@ -63,7 +64,11 @@ pub fn mark(pen: Pen, lens: Lens, opening: Opening, label: Str) {
 
   // A small ring would be hidden by its label, which goes above it instead.
   size = radius * dome_size
-  draw_label(pen, lens.project(center) - vec2(0.0, if size < 45.0 { size + 24.0 } else { 0.0 }), label)
+  draw_label(
+    pen,
+    lens.project(center) - vec2(0.0, if size < 45.0 { size + 24.0 } else { 0.0 }),
+    label,
+  )
   pen.global_alpha = 1
 }
 

@@ -22,7 +22,11 @@ pub fn Scene.draw(self, pen: Pen) {
   plate.draw(pen, lens)
   round = @round else return
   if round.stage is not :ready | :turning { fruit.draw_saucer(pen) }
-  if round.stage == :judged { @draw_judged(pen, lens, round) } else { @draw_in_play(pen, lens, round) }
+  if round.stage == :judged {
+    @draw_judged(pen, lens, round)
+  } else {
+    @draw_in_play(pen, lens, round)
+  }
 }
 
 fn Scene.draw_in_play(self, pen: Pen, lens: Lens, round: Round) {

@@ -1,4 +1,5 @@
 // What came of trying a berry, and what that scores.
+import json { Json }
 import ./cage { Berry }
 import ./fit { Width }
 
@@ -9,6 +10,8 @@ pub const most_points = eye_points + most_berry_points
 // `gap` is what the chosen opening admits, and `widest` is what the cage's best one does.
 pub data Verdict { rank: Int, gap: Width, widest: Berry, berry: Berry, passed: Bool }
   where gap <= widest and passed == (berry <= gap) and (rank == 1) == (gap == widest)
+
+pub Verdict is Json
 
 pub fn Verdict.points_for_eye(self) -> Int {
   if @rank == 1 { eye_points } else { 0 }

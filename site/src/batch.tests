@@ -1,0 +1,51 @@
+import test_tabs { BrowserTab, css, wait }
+import ./player { choose, first_cage, open_game, play, skip_turn }
+
+with test_tabs
+
+fn title(tab: BrowserTab) -> Text { tab.texts(css(".panel h2")).join("") }
+fn score(tab: BrowserTab) -> Text { tab.texts(css(".progress p")).join("") }
+
+test "the score doesn't give the verdict away, and a reload in mid-flight gives no second try" {
+  set_time_limit(120s)
+  tab = open_game()
+  skip_turn(tab)
+  choose(tab, first_cage(), 0)
+  tab.type("Berry size", "300")
+  tab.click("Try the berry")
+  wait(1s)
+  expect score(tab) == "0 points" and title(tab) == "The Trellis"
+  tab.reload()
+  wait(3s)
+  expect score(tab) == "30 points" and title(tab) == "The Fan"
+}
+
+test "when two tabs play the same cage, the first try stands" {
+  set_time_limit(120s)
+  cage = first_cage()
+  (first, second) = (open_game(), open_game())
+  play(first, cage, 1, 200)
+  play(second, cage, 0, 266)
+  second.click("Next cage")
+  expect score(first) == "29 points" and score(second) == "29 points"
+  expect title(first) == "The Trellis" and title(second) == "The Fan"
+}
+
+test "the score is kept for the visit even if it can't be saved" {
+  set_time_limit(120s)
+  tab = open_game()
+  tab.set_storage_full(true)
+  play(tab, first_cage(), 0, 266)
+  tab.click("Next cage")
+  expect score(tab) == "100 points" and title(tab) == "The Fan"
+}
+
+test "an address with no batch, or a nonsense one, gets today's" {
+  set_time_limit(120s)
+  tab = open_game()
+  expect tab.is_visible("Batch 1 · Cage 1 of 5")
+  for address in ["/", "/?batch=jam", "/?batch=-4"] {
+    tab.visit(address)
+    expect tab.is_visible("Today's batch · Cage 1 of 5")
+  }
+}

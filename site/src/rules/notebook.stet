@@ -1,0 +1,45 @@
+// The player's results. A batch is one cage of each recipe, and its number is the cook's seed.
+import json { Json }
+import time
+import ./recipe { Recipe }
+import ./verdict { Verdict }
+
+pub const cages_in_a_batch = Recipe.all.size
+const batches_kept = 60
+
+pub type BatchNumber = Int where 1 <= it <= 99_999_999
+
+// Everyone gets the same batch on the same day, such as 20270108.
+pub fn batch_of_the_day(day: time.Date) -> BatchNumber {
+  day.year * 10_000 + Int(day.month) * 100 + Int(day.day)
+}
+
+pub fn total(verdicts: [Verdict]) -> Int { verdicts.sum(verdict => verdict.points()) }
+
+data Batch { number: BatchNumber, verdicts: List<Verdict> } where verdicts.size <= cages_in_a_batch
+Batch is Json
+
+// The batch that was played last comes last. `best` is the best total of any that was finished.
+pub type Notebook { batches: List<Batch> = [], pub readonly best: Int = 0 }
+pub Notebook is Json
+
+pub fn Notebook.new() -> Notebook { Notebook {} }
+
+pub fn Notebook.verdicts(self, number: BatchNumber) -> List<Verdict> {
+  @batches.last_where(batch => batch.number == number)?.verdicts else []
+}
+
+// Only the first try at a cage counts, even if it's played again in another tab.
+pub fn Notebook.record(edit self, number: BatchNumber, recipe: Recipe, verdict: Verdict) {
+  claim if Int(recipe) < (old self).verdicts(number).size { identical(self, old self) }
+  claim @best >= old @best
+
+  var verdicts = @verdicts(number)
+  if verdicts.size != Int(recipe) { return }
+  verdicts.push(verdict)
+  if verdicts.size == cages_in_a_batch { @best = max(@best, total(verdicts)) }
+
+  @batches.retain(batch => batch.number != number)
+  if @batches.size >= batches_kept { _ = @batches.remove(0) }
+  @batches.push(Batch { number, verdicts })
+}
