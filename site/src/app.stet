@@ -1,5 +1,6 @@
 // The Widest Gap in Sugar: pick the opening in a caramel cage that would admit the biggest berry.
 import site
+import widgets/toasts
 import ./dome { Dome }
 import ./panel { Panel }
 
@@ -10,5 +11,6 @@ view Page() {
     <header><h1>"The Widest Gap " <em>"in Sugar"</em></h1></header>
     <div class="stage"><Dome/></div>
     <Panel/>
+    <toasts.ToastList/>
   </main>
 }

@@ -48,3 +48,5 @@ pub fn next_cage() {
   @cages_cleared = max(@cages_cleared + 1, @recorded.size)
   if @recipe is some(recipe) { game.serve(recipe, @number) }
 }
+
+pub fn start_another() { router.push("?batch={100_000 + Random.below(900_000)}") }

@@ -6,6 +6,7 @@ import ./outcome { Outcome }
 import ./picture/fruit
 import ./picture/turntable
 import ./progress { Progress }
+import ./results { Results }
 import ./rules/cage { Berry, largest_berry, smallest_berry }
 import ./rules/recipe { Recipe }
 import ./rules/round { Round }
@@ -20,6 +21,8 @@ pub view Panel() {
         <h2>{wording.title(recipe)}</h2>
       </hgroup>
       <Controls recipe={recipe}/>
+    } else {
+      <Results/>
     }
   </section>
 }

@@ -49,5 +49,18 @@ pub fn account(verdict: Verdict) -> Text {
   "{berry}, and {gap}. It's the {ordinal(verdict.rank)} widest."
 }
 
+pub fn summary(verdict: Verdict) -> Text {
+  gap: Text = if verdict.rank == 1 { "Widest gap" } else { "{ordinal(verdict.rank)} widest gap" }
+  "{gap}, {millimeters(verdict.berry)} {if verdict.passed { "passed" } else { "stuck" }}"
+}
+
+pub table standing(total: Int) -> Str {
+  440..=500 => "Sugar Sculptor"
+  350..=439 => "Head Pâtissier"
+  250..=349 => "Pastry Cook"
+  130..=249 => "Apprentice"
+  else      => "Pot Washer"
+}
+
 expect [1, 2, 3, 4, 11, 12, 13, 21, 112].map(ordinal).join(" ")
   == "1st 2nd 3rd 4th 11th 12th 13th 21st 112th"

@@ -1,0 +1,43 @@
+import test_tabs { css, wait }
+import ./player { open_game, play }
+import ./rules/cook
+import ./rules/recipe { Recipe }
+
+with test_tabs
+
+test "a whole batch is played, added up, shared and remembered" {
+  set_time_limit(5m)
+  cages = Recipe.all.map(recipe => cook.make_cage(recipe, 1))
+  expect cages.map(cage => Int(cage.widest())) == [266, 217, 262, 297, 270]
+
+  tab = open_game()
+  for i, (opening, berry) in [(1, 200), (0, 217), (0, 400), (1, 400), (0, 150)] {
+    play(tab, cages[i], opening, berry)
+    tab.click(if i < 4 { "Next cage" } else { "See your results" })
+  }
+
+  // The last berry scores 70 × (15 / 27)³, which is 12.
+  for _ in 0..2 {
+    expect tab.texts(css(".results strong")) == ["29", "100", "30", "0", "42"]
+    expect tab.texts(css(".progress li")) == ["29", "100", "30", "0", "42"]
+    expect tab.texts(css(".results small"))[..3] == [
+      "2nd widest gap, 20.0 mm passed",
+      "Widest gap, 21.7 mm passed",
+      "Widest gap, 40.0 mm stuck",
+    ]
+    expect tab.is_visible("Batch 1 · 201 of 500") and tab.is_visible("Apprentice")
+    expect tab.is_visible("Your best batch scored 201.")
+    tab.reload()
+  }
+
+  tab.click("Challenge a friend")
+  expect tab.copied() is some(text)
+    and text.starts_with("I scored 201 of 500")
+    and text.ends_with("/?batch=1")
+
+  tab.click("Spin another batch")
+  wait(5s)
+  expect tab.texts(css(".progress p")) == ["0 points"] and tab.is_visible("Turn the cage")
+  tab.back()
+  expect tab.is_visible("Batch 1 · 201 of 500")
+}
