@@ -73,6 +73,8 @@ h1 em { color: var(--caramel); }
 .panel > button { min-height: 3rem; }
 .panel progress { width: 100%; }
 
+main button:not(.primary, .plain, .ghost) { background: #3a2418; color: var(--cream); }
+main button:not(.primary, .plain):hover { background: var(--line); }
 button.primary { background: linear-gradient(#ffc955, #ee9a22); color: #2a1505; font-weight: 700; }
 button.primary:hover:enabled { filter: brightness(1.08); }
 
@@ -148,6 +150,13 @@ button.primary:hover:enabled { filter: brightness(1.08); }
 .points > div { display: block; }
 .points dt, .points small { color: var(--faded); font: 0.85rem var(--font-sans); }
 .points dd { margin: 0; font: 1.7rem var(--font-heading); }
+
+.results { margin: 0; }
+.results small { color: var(--faded); }
+
+dialog.help { border: 1px solid var(--line); background: #21130f; color: var(--cream); }
+dialog.help p { color: var(--faded); }
+dialog.help h2 { color: var(--caramel); font: italic 1.8rem var(--font-heading); outline: none; }
 
 @media (max-width: 52rem) and (orientation: portrait), (max-width: 40rem) {
   main.dark {

@@ -2,13 +2,18 @@
 import site
 import widgets/toasts
 import ./dome { Dome }
+import ./help { Help }
+import ./keys
 import ./panel { Panel }
 
 const config = site.Config { base: "./" }
 
 view Page() {
-  <main class="dark">
-    <header><h1>"The Widest Gap " <em>"in Sugar"</em></h1></header>
+  <main class="dark" on.keydown={keys.press(event)}>
+    <header>
+      <h1>"The Widest Gap " <em>"in Sugar"</em></h1>
+      <Help/>
+    </header>
     <div class="stage"><Dome/></div>
     <Panel/>
     <toasts.ToastList/>

@@ -85,7 +85,20 @@ fn opening_under(place: Vec2<F64>) -> Int? {
 pub fn point_at(place: Vec2<F64>?) { @pointer = place }
 
 pub fn tap(place: Vec2<F64>) {
-  opening = opening_under(place) else return
+  if opening_under(place) is some(opening) { pick(opening) }
+}
+
+// Moves up or down the line of openings at the front of the cage.
+pub fn pick_at_front(step: Int) {
+  round = @current else return
+  front = round.cage.openings_up_from(@table.goal().round)
+  picked = if round.stage == :judged { some(@inspected) } else { round.choice }
+  from =
+    front.find_where(opening => opening == picked) else (if step > 0 { -1 } else { front.size })
+  if front.get(from + step) is some(opening) { pick(opening) }
+}
+
+fn pick(opening: Int) {
   if @stage == :judged { @inspected = opening }
   if edit @current is some(round) { round.choose(opening) }
 }
@@ -100,6 +113,11 @@ pub fn inspect(opening: Int) {
 
 pub fn size_berry(width: Int) {
   if edit @current is some(round) { round.size_berry(width.clamp(smallest_berry, largest_berry)) }
+}
+
+// A step is half a millimeter.
+pub fn grow_berry(steps: Int) {
+  if @current?.berry is some(berry) { size_berry(berry + steps * 5) }
 }
 
 pub fn try_berry() {
@@ -124,6 +142,13 @@ fn end_try() {
 pub fn drag(across: F64, down: F64) {
   if @can_be_handled {
     @table.drag(across, if @stage == :judged { down } else { 0.0 })
+  }
+}
+
+pub fn spin(angle: F64) {
+  goal = @table.goal()
+  if @can_be_handled {
+    @table.glide_to(Camera { ..goal, round: goal.round + angle })
   }
 }
 

@@ -71,7 +71,7 @@ view BerrySizer(berry: Berry) {
     <p>
       <span class="berry-size">{millimeters(berry)}</span> <span>{fruit.kind(berry).name}</span>
     </p>
-    <button class="icon" aria-label="Smaller berry" on.click={game.size_berry(berry - 5)}>
+    <button class="icon" aria-label="Smaller berry" on.click={game.grow_berry(-1)}>
       <Icon name={icons.minus}/>
     </button>
     <input
@@ -82,8 +82,9 @@ view BerrySizer(berry: Berry) {
       max={largest_berry}
       value={berry}
       on.input={game.size_berry(value)}
+      on.keydown={if event.key.starts_with("Arrow") { event.stop_propagation() }}
     />
-    <button class="icon" aria-label="Bigger berry" on.click={game.size_berry(berry + 5)}>
+    <button class="icon" aria-label="Bigger berry" on.click={game.grow_berry(1)}>
       <Icon name={icons.plus}/>
     </button>
   </div>

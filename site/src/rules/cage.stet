@@ -1,6 +1,6 @@
 // A cage that's fit to offer. It knows nothing of how it's turned or seen, and nothing can change
 // it once it's made. So an opening is known by its place in `openings` from every side.
-import vectors { Vec3 }
+import vectors { Vec3, vec3 }
 import ./chart
 import ./fit { Width }
 import ./patches { Patches }
@@ -56,4 +56,17 @@ pub fn Cage.rank(self, opening: Int) -> Int {
 pub fn Cage.opening_at(self, direction: Vec3<F64>) -> Int? {
   patch = try @dome.at(chart.flatten(direction))
   @openings.find_where(opening => opening.patch == patch)
+}
+
+// The openings that are met on the way from the rim to the top, at this angle round the dome.
+pub fn Cage.openings_up_from(self, round: F64) -> List<Int> {
+  var met = List<Int>()
+  for degrees in 0..=90 {
+    up = F64(degrees).to_radians()
+    opening =
+      @opening_at(vec3(round.cos() * up.cos(), round.sin() * up.cos(), up.sin())) else continue
+    if not met.has(opening) { met.push(opening) }
+  }
+
+  met
 }

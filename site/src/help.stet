@@ -1,0 +1,30 @@
+// The button that explains the game.
+import icons { Icon }
+import widgets/dialog
+import widgets/shortcuts
+import ./keys
+import ./rules/verdict { eye_points, most_berry_points }
+
+pub view Help() {
+  var is_open = false
+
+  <button class="icon ghost" aria-label="How to play" on.click={@is_open = true}>
+    <Icon name={icons.circle_help}/>
+  </button>
+  if @is_open {
+    <dialog.Dialog class="help" aria-label="How to play" on.close={@is_open = false}>
+      <h2 tabindex="-1" autofocus>"How to play"</h2>
+      <p>
+        "Watch the cage turn, pick the gap that would pass the biggest round berry, and size a "
+        "berry to try. It's aimed at the gap's roomiest spot for you, and you get one try."
+      </p>
+      <p>
+        "The widest gap scores {eye_points}, and is always at least a tenth wider than the next. A "
+        "berry that gets through scores up to {most_berry_points}, by its weight against the biggest "
+        "that the cage could admit. One that sticks scores nothing."
+      </p>
+      <shortcuts.Sheet commands={keys.commands}/>
+      <button class="primary" on.click={@is_open = false}>"Got it"</button>
+    </dialog.Dialog>
+  }
+}

@@ -1,0 +1,44 @@
+// The keyboard, which can play the whole game.
+import math { tau }
+import widgets/shortcuts { Command }
+import ./batch
+import ./game
+
+const spin_step = tau / 48.0
+
+pub type Action = spin_left | spin_right | gap_above | gap_below | bigger | smaller | go_on
+
+pub const commands: List<Command<Action>> = [
+  Command { id: :spin_left, label: "Spin the plate left", keys: "left" },
+  Command { id: :spin_right, label: "Spin the plate right", keys: "right" },
+  Command { id: :gap_above, label: "Pick the next gap up the front", keys: "up" },
+  Command { id: :gap_below, label: "Pick the next gap down the front", keys: "down" },
+  Command { id: :bigger, label: "Make the berry bigger", keys: "b" },
+  Command { id: :smaller, label: "Make the berry smaller", keys: "s" },
+  Command { id: :go_on, label: "Go on to the next step", keys: "g" },
+]
+
+var listener = shortcuts.Listener()
+
+pub fn press(event: KeyEvent) {
+  match @listener.press(event, commands) else return {
+    :spin_left => game.spin(spin_step)
+    :spin_right => game.spin(-spin_step)
+    :gap_above => game.pick_at_front(1)
+    :gap_below => game.pick_at_front(-1)
+    :bigger => game.grow_berry(1)
+    :smaller => game.grow_berry(-1)
+    :go_on => if not event.repeat { go_on() }
+  }
+}
+
+fn go_on() {
+  if batch.recipe is none { return }
+  match game.stage else return {
+    :ready => game.start_turn()
+    :turning => game.end_turn()
+    :choosing => batch.try_berry()
+    :trying => {}
+    :judged => batch.next_cage()
+  }
+}

@@ -1,0 +1,48 @@
+import test_tabs { css, wait }
+import ./player { first_cage, open_game, skip_turn }
+
+with test_tabs
+
+test "the widest gap can be found and filled with the keyboard alone" {
+  set_time_limit(120s)
+
+  // This gap stands on the rim, so it's the first one up once it's at the front.
+  aim = first_cage().openings[0].aim.direction()
+  steps = (aim.y.atan2(aim.x).floor_mod(tau) / spin_step).round().to_int_clamped()
+  tab = open_game()
+  for key in ["g", "g", "g"] { tab.press(key) }
+  expect tab.is_visible("Pick the widest gap.")
+  for _ in 0..steps { tab.press("left") }
+  for key in ["left", "right", "up", "up", "down", "b", "b", "s", "g", "g"] { tab.press(key) }
+  wait(7s)
+  expect tab.texts(css(".verdict p"))[1]
+    == "Your blueberry was 15.5 mm, and your gap admits 26.6 mm. You found the widest!"
+  tab.key_down("g")
+  wait(5s)
+  tab.key_repeat("g")
+  expect tab.is_visible("The Fan") and tab.is_visible("Turn the cage")
+}
+
+test "the slider keeps its own arrow keys, and the berry stays within its limits" {
+  set_time_limit(120s)
+  tab = open_game()
+  skip_turn(tab)
+  tab.press_in("Berry size", "right")
+  expect tab.texts(css(".berry-size")) == ["15.1 mm"]
+  tab.type("Berry size", "398")
+  tab.press("b")
+  expect tab.texts(css(".berry-size")) == ["40.0 mm"]
+  tab.type("Berry size", "31")
+  tab.click("Smaller berry")
+  expect tab.texts(css(".berry-size")) == ["3.0 mm"]
+}
+
+test "the keys do nothing while the help is open" {
+  set_time_limit(120s)
+  tab = open_game()
+  tab.click("How to play")
+  expect tab.is_visible("Spin the plate left")
+  tab.press("g")
+  tab.click("Got it")
+  expect tab.is_visible("Turn the cage")
+}
