@@ -1,5 +1,6 @@
-import test_tabs { wait }
-import ./player { open_game }
+import test_tabs { BrowserTab, wait }
+import vectors { vec2 }
+import ./player { color, open_game }
 
 with test_tabs
 
@@ -23,4 +24,21 @@ test "the turn isn't used up while the tab is hidden" {
   tab.show()
   wait(1s)
   expect tab.is_visible("Watch closely.")
+}
+
+// The dome's upper half has nothing behind it, so it can be seen through once the bowl has gone.
+fn has_bowl(tab: BrowserTab) -> Bool {
+  [400.0, 440.0, 480.0, 520.0].all(x => color(tab, vec2(x, 290.0)).a == 255)
+}
+
+test "the cage is made over a bowl, unless the player asks for less motion" {
+  set_time_limit(120s)
+  tab = open_game()
+  expect has_bowl(tab)
+  wait(4s)
+  expect not has_bowl(tab)
+  tab.set_reduced_motion(true)
+  tab.reload()
+  wait(500ms)
+  expect not has_bowl(tab)
 }

@@ -1,6 +1,7 @@
 // The state of the cage that's being played, and the clock that moves it along.
 import vectors { Vec2 }
 import worker
+import ./picture/bowl { making_seconds }
 import ./picture/camera { Camera }
 import ./picture/flight { Flight, flight_seconds }
 import ./picture/scene { Scene, reveal_seconds }
@@ -44,6 +45,7 @@ fn notable_openings() -> List<Int> {
 
 // How long each stage's own animation lasts.
 table length_of(stage: Stage?) -> F64 {
+  some(:ready)   => making_seconds
   some(:turning) => turn_seconds
   some(:trying)  => flight_seconds
   some(:judged)  => reveal_seconds
@@ -58,8 +60,11 @@ pub action serve(recipe: Recipe, seed: Int) {
   @table.glide_to(camera_in_turn(0.0))
   cage = await worker.run(() => cook.make_cage(recipe, seed)) else cook.make_cage(recipe, seed)
   @current = Round(cage)
-  @seconds = 0.0
+  @seconds = if prefers_stillness() { making_seconds } else { 0.0 }
 }
+
+// Then the making is skipped, and the camera cuts instead of gliding.
+fn prefers_stillness() -> Bool { Window.matches_media("(prefers-reduced-motion: reduce)") }
 
 pub fn start_turn() {
   if edit @current is some(round) and round.stage == :ready {
@@ -171,7 +176,7 @@ task animate {
 
 fn advance(elapsed: F64) {
   @seconds = min(@seconds + elapsed, length_of(@stage))
-  @table.advance(elapsed)
+  if prefers_stillness() { @table = Turntable(@table.goal()) } else { @table.advance(elapsed) }
   if @stage == :turning { @table = Turntable(camera_in_turn(@seconds)) }
   if @seconds < length_of(@stage) { return }
   match @stage {

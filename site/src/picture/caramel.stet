@@ -55,9 +55,12 @@ fn joint_at(strand: Strand, at: Int, lens: Lens) -> Joint {
   }
 }
 
-// The far side is kept dim, so that it isn't mistaken for the edge of a near gap.
+// The far side is kept dim, so that it isn't mistaken for the edge of a near gap. It brightens at
+// the dome's outline, where it joins the near side.
 pub fn Ribbons.draw_far(self, pen: Pen, lens: Lens) {
-  pen.fill_style = glow(pen, lens.center, dome_size, ["#38200f", "#38200f", "#3d220f", "#5c3211"])
+  paint = glow(pen, lens.center, dome_size, ["#331d0e", "#a85d14"])
+  paint.add_color_stop(0.93, "#3d220f")
+  pen.fill_style = paint
   fill_coat(pen, @far, 0.0, _ => 1.0)
 }
 

@@ -2,6 +2,7 @@
 import browser
 import ../rules/round { Round }
 import ../wording { millimeters, ordinal }
+import ./bowl
 import ./camera { Camera, Lens, picture_height, picture_width }
 import ./caramel { Ribbons }
 import ./flight { Flight, flight_seconds, meets_sugar_at }
@@ -20,16 +21,16 @@ pub fn Scene.draw(self, pen: Pen) {
   lens = @camera.lens()
   pen.clear_rect(0, 0, picture_width, picture_height)
   plate.draw(pen, lens)
-  round = @round else return
-  if round.stage is not :ready | :turning { fruit.draw_saucer(pen) }
-  if round.stage == :judged {
-    @draw_judged(pen, lens, round)
-  } else {
-    @draw_in_play(pen, lens, round)
+  round = @round else return bowl.draw(pen, lens)
+  match round.stage {
+    :ready => bowl.draw_making(pen, lens, round.cage.strands, @seconds)
+    :turning | :choosing | :trying => @draw_in_play(pen, lens, round)
+    :judged => @draw_judged(pen, lens, round)
   }
 }
 
 fn Scene.draw_in_play(self, pen: Pen, lens: Lens, round: Round) {
+  if round.stage != :turning { fruit.draw_saucer(pen) }
   openings = round.cage.openings
   ribbons = Ribbons(round.cage.strands, lens)
   ribbons.draw_far(pen, lens)
@@ -42,6 +43,7 @@ fn Scene.draw_in_play(self, pen: Pen, lens: Lens, round: Round) {
 
 fn Scene.draw_judged(self, pen: Pen, lens: Lens, round: Round) {
   flight = Flight.of(round) else panic("a round that's judged has had a berry tried")
+  if not flight.passed { fruit.draw_saucer(pen) }
   ribbons = Ribbons(round.cage.strands, lens)
   ribbons.draw_far(pen, lens)
   resting = if flight.passed { lens.project(flight.position(flight_seconds)) } else { fruit.saucer }
