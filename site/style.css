@@ -13,10 +13,11 @@
   --font-size: 1rem;
   --radius: 0.7rem;
   color-scheme: dark;
+  background: #150c0b;
 }
 
 body {
-  background: radial-gradient(ellipse 70% 80% at 36% 38%, #2c1812, #150c0b 75%) fixed #150c0b;
+  background: radial-gradient(ellipse 70% 80% at 36% 38%, #2c1812, #150c0b 75%);
 }
 
 /* The frame */
@@ -52,7 +53,7 @@ h1 em { color: var(--caramel); }
   user-select: none;
 }
 
-#dome.handled { cursor: grab; }
+#dome.handled { cursor: grab; touch-action: pinch-zoom; }
 #dome.pointing { cursor: pointer; }
 #dome.handled:active { cursor: grabbing; }
 
@@ -141,6 +142,8 @@ button.primary:hover:enabled { filter: brightness(1.08); }
 .ranking .swatch { width: 1rem; height: 1rem; border-radius: 50%; outline: 1px solid #fff3; }
 .ranking em { margin-inline-start: 0.3rem; color: var(--caramel); }
 
+.panel p.hint { font-size: 0.85rem; }
+
 .key { margin: 0; }
 .key > div { display: flex; height: 0.5rem; overflow: hidden; border-radius: 1rem; }
 .key .swatch { flex: 1; }
@@ -158,6 +161,13 @@ dialog.help { border: 1px solid var(--line); background: #21130f; color: var(--c
 dialog.help p { color: var(--faded); }
 dialog.help h2 { color: var(--caramel); font: italic 1.8rem var(--font-heading); outline: none; }
 
+/* In a short window the cage stays in view while the panel scrolls. */
+@media (max-height: 44rem) and (min-width: 40.01rem) {
+  h1 { font-size: 1.35rem; }
+  .stage { position: sticky; top: 0.5rem; align-self: start; }
+  .panel { align-self: start; min-height: 0; padding-top: 0.7rem; }
+}
+
 @media (max-width: 52rem) and (orientation: portrait), (max-width: 40rem) {
   main.dark {
     grid-template: "header" auto "stage" auto "panel" 1fr / minmax(0, 1fr);
@@ -165,7 +175,14 @@ dialog.help h2 { color: var(--caramel); font: italic 1.8rem var(--font-heading);
   }
 
   h1 { font-size: 1.25rem; }
-  .stage { margin-inline: -1rem; }
+  .stage { margin: 0 -1rem 0.4rem; }
+  #dome { width: min(100%, 64dvh); }
+  .panel hgroup { display: flex; flex-flow: row-reverse wrap; align-items: baseline; column-gap: 0.7rem; margin: 0; }
+  .panel hgroup p { font-size: 0.68rem; letter-spacing: 0.05em; }
+  .panel h2 { margin-inline-end: auto; font-size: 1.5rem; }
+  .panel p { font-size: 0.9rem; }
+  .sizer { padding: 0.4rem 0.7rem 0.6rem; }
+  .berry-size { font-size: 1.4rem; }
   .panel { align-self: start; min-height: 0; gap: 0.7rem; }
   .panel p.lead { font-size: 1.2rem; }
 }

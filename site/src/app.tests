@@ -1,6 +1,6 @@
-import test_tabs { BrowserTab, wait }
+import test_tabs { BrowserTab, css, wait }
 import vectors { vec2 }
-import ./player { color, open_game }
+import ./player { color, open_game, skip_turn }
 
 with test_tabs
 
@@ -41,4 +41,22 @@ test "the cage is made over a bowl, unless the player asks for less motion" {
   tab.reload()
   wait(500ms)
   expect not has_bowl(tab)
+}
+
+test "on a phone, the cage and all that's needed to try a berry fit on one screen" {
+  set_time_limit(120s)
+  tab = open_game()
+  tab.resize(375, 700)
+  skip_turn(tab)
+  button = tab.bounding_box("Try the berry")
+  expect tab.bounding_box(css("#dome")).y >= 0.0 and button.y + button.height <= 700.0
+  expect not tab.overflows_horizontally(css("html"))
+  expect tab.attribute(css("#dome"), "width") == "375"
+}
+
+test "clicking and typing at random breaks nothing" {
+  set_time_limit(120s)
+  tab = open_game()
+  tab.run_random_steps(40)
+  expect tab.count(css("#dome")) == 1
 }

@@ -11,6 +11,7 @@ pub view Ranking(round: Round) {
   <ul class="ranking" aria-label="The widest gaps">
     for opening in game.notable { <li><Row round={round} opening={opening}/></li> }
   </ul>
+  <p class="hint">"Tap any gap to measure it. The cage now tilts too."</p>
   <Key widest={round.cage.widest()} count={round.cage.openings.size}/>
 }
 
