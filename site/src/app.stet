@@ -5,6 +5,7 @@ import ./dome { Dome }
 import ./help { Help }
 import ./keys
 import ./panel { Panel }
+import ./sound { SoundSwitch }
 
 const config = site.Config { base: "./" }
 
@@ -12,6 +13,7 @@ view Page() {
   <main class="dark" on.keydown={keys.press(event)}>
     <header>
       <h1>"The Widest Gap " <em>"in Sugar"</em></h1>
+      <SoundSwitch/>
       <Help/>
     </header>
     <div class="stage"><Dome/></div>

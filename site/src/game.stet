@@ -3,7 +3,7 @@ import vectors { Vec2 }
 import worker
 import ./picture/bowl { making_seconds }
 import ./picture/camera { Camera }
-import ./picture/flight { Flight, flight_seconds }
+import ./picture/flight { Flight, flight_seconds, meets_sugar_at }
 import ./picture/scene { Scene, reveal_seconds }
 import ./picture/turntable { Turntable, camera_in_turn, turn_seconds }
 import ./rules/cage { largest_berry, smallest_berry }
@@ -23,6 +23,8 @@ var pointer: Vec2<F64>? = none
 
 pub live stage = @current?.stage
 
+pub live choice = @current?.choice
+pub live has_met_sugar = @stage == :trying and @seconds >= meets_sugar_at
 pub live can_be_handled = @stage == :choosing or @stage == :judged
 pub live pointed = if @pointer is some(place) { opening_under(place) } else { none }
 pub live notable = notable_openings()
