@@ -49,7 +49,34 @@ pub fn Cage.widest(self) -> Berry { @openings[0].width }
 
 // The widest opening has rank 1, and those that admit the same berry share a rank.
 pub fn Cage.rank(self, opening: Int) -> Int {
-  1 + @openings.count(other => other.width > @openings[opening].width)
+  require 0 <= opening < @openings.size
+
+  1 + count_wider(@openings, @openings[opening].width)
+}
+
+fn count_wider(openings: [Opening], width: Width) -> Int {
+  openings.count(other => other.width > width)
+}
+
+// Only one opening comes first, and of any two, the wider has the better rank.
+pub proof fn ranks_follow_widths(cage: Cage, a: Int, b: Int) {
+  require 0 <= a < cage.openings.size, 0 <= b < cage.openings.size
+  claim (cage.rank(a) == 1) == (a == 0)
+  claim (cage.rank(a) < cage.rank(b)) == (cage.openings[a].width > cage.openings[b].width)
+
+  fewer_beat_the_wider(cage.openings, cage.openings[a].width, cage.openings[b].width)
+  fewer_beat_the_wider(cage.openings, cage.openings[b].width, cage.openings[a].width)
+}
+
+proof fn fewer_beat_the_wider(openings: [Opening], wide: Width, narrow: Width) {
+  claim if wide > narrow {
+    count_wider(openings, wide) + openings.count(other => other.width == wide)
+      <= count_wider(openings, narrow)
+  }
+
+  if openings.size > 0 {
+    fewer_beat_the_wider(openings[..openings.size - 1], wide, narrow)
+  }
 }
 
 // The opening in a direction from the middle of the dome. It's none on the sugar.

@@ -24,3 +24,5 @@ test "the best total outlasts its batch" {
   expect notebook.best == 430
   expect notebook.verdicts(1).is_empty() and notebook.verdicts(2).size == 5
 }
+
+expect time.Date.parse("2027-01-08").map(batch_of_the_day) == 20270108

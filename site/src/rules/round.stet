@@ -51,6 +51,7 @@ pub fn Round.size_berry(edit self, berry: Berry) {
 pub fn Round.try_berry(edit self) {
   // There's one try to a cage.
   claim if old @verdict is not none { identical(self, old self) }
+  claim if old @stage == :choosing and @choice is not none { @verdict is not none }
 
   if @stage != :choosing { return }
   chosen = @choice else return
