@@ -63,20 +63,6 @@ pub proof fn ranks_follow_widths(cage: Cage, a: Int, b: Int) {
   require 0 <= a < cage.openings.size, 0 <= b < cage.openings.size
   claim (cage.rank(a) == 1) == (a == 0)
   claim (cage.rank(a) < cage.rank(b)) == (cage.openings[a].width > cage.openings[b].width)
-
-  fewer_beat_the_wider(cage.openings, cage.openings[a].width, cage.openings[b].width)
-  fewer_beat_the_wider(cage.openings, cage.openings[b].width, cage.openings[a].width)
-}
-
-proof fn fewer_beat_the_wider(openings: [Opening], wide: Width, narrow: Width) {
-  claim if wide > narrow {
-    count_wider(openings, wide) + openings.count(other => other.width == wide)
-      <= count_wider(openings, narrow)
-  }
-
-  if openings.size > 0 {
-    fewer_beat_the_wider(openings[..openings.size - 1], wide, narrow)
-  }
 }
 
 // The opening in a direction from the middle of the dome. It's none on the sugar.

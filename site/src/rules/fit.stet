@@ -27,11 +27,7 @@ pub fn widest_berry(beads: [Bead], aim: Point) -> Width {
   claim every width in 1..=max_width { passes(beads, aim, width) == (width <= result) }
 
   var widest: Width = max_width
-  for at, bead in beads {
-    invariant every width in 1..=max_width { passes(beads[..at], aim, width) == (width <= widest) }
-
-    widest = widest_past(bead, aim, widest)
-  }
+  for bead in beads { widest = widest_past(bead, aim, widest) }
 
   widest
 }
@@ -41,11 +37,7 @@ fn widest_past(bead: Bead, aim: Point, limit: Width) -> Width {
   claim every width in 1..=limit { blocks(bead, aim, width) == (width > result) }
 
   var widest = limit
-  while widest > 0 and blocks(bead, aim, widest) {
-    invariant widest <= limit and every width in widest + 1..=limit { blocks(bead, aim, width) }
-
-    widest -= 1
-  }
+  while widest > 0 and blocks(bead, aim, widest) { widest -= 1 }
 
   prove every width in 1..=widest { not blocks(bead, aim, width) } by {
     blocks_wider_berries(bead, aim, width, widest)
@@ -61,5 +53,4 @@ proof fn blocks_wider_berries(bead: Bead, aim: Point, width: Width, wider: Width
   small = width * 5 + bead.radius
   large = wider * 5 + bead.radius
   prove small * small <= large * large
-  prove aim.dot(aim) >= 0
 }

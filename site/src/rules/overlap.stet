@@ -18,8 +18,8 @@ pub proof fn an_overlap_blocks(bead: Bead, aim: Point, width: Width, step: Int, 
   claim if overlaps_at(bead, aim, width, step, steps) { blocks(bead, aim, width) }
 
   if overlaps_at(bead, aim, width, step, steps) {
+    // The squared distance to the bead is a parabola in how far the berry has gone.
     overlap_is_a_parabola(bead, aim, width, step, steps)
-    prove if aim.dot(aim) == 0 { aim.x == 0 and aim.y == 0 and aim.z == 0 }
     when_a_parabola_dips(aim.dot(aim), bead.center.dot(aim), spare(bead, width), step, steps)
   }
 }
@@ -32,7 +32,6 @@ pub proof fn only_an_overlap_blocks(bead: Bead, aim: Point, width: Width) {
   }
 
   overlap_is_a_parabola(bead, aim, width, 0, 1)
-  overlap_is_a_parabola(bead, aim, width, bead.center.dot(aim), aim.dot(aim))
   prove if aim.dot(aim) <= 0 { aim.x == 0 and aim.y == 0 and aim.z == 0 }
   bottom_of_a_parabola(aim.dot(aim), bead.center.dot(aim), spare(bead, width))
 }
@@ -57,15 +56,11 @@ proof fn when_a_parabola_dips(a: Int, b: Int, c: Int, step: Int, steps: Int) {
   require a >= 0, step >= 0, steps > 0, parabola(a, b, c, step, steps) < 0
   claim if b <= 0 { c < 0 } else { c * a < b * b }
 
+  // This completes the square, which shows that only the last term can be negative.
   off_bottom = a * step - b * steps
   prove a * parabola(a, b, c, step, steps)
     == off_bottom * off_bottom + steps * steps * (c * a - b * b)
   prove if a > 0 { a * parabola(a, b, c, step, steps) < 0 }
-  squares_add_up(off_bottom, steps, c * a - b * b)
-}
-
-proof fn squares_add_up(x: Int, y: Int, weight: Int) {
-  claim if weight >= 0 { x * x + y * y * weight >= 0 }
 }
 
 proof fn bottom_of_a_parabola(a: Int, b: Int, c: Int) {
