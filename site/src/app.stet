@@ -1,6 +1,7 @@
 // The Widest Gap in Sugar: pick the opening in a caramel cage that would admit the biggest berry.
 import site
 import widgets/toasts
+import widgets/tooltips
 import ./dome { Dome }
 import ./help { Help }
 import ./keys
@@ -19,5 +20,6 @@ view Page() {
     <div class="stage"><Dome/></div>
     <Panel/>
     <toasts.ToastList/>
+    <tooltips.Tooltips/>
   </main>
 }

@@ -22,7 +22,6 @@ pub var inspected = 0
 var pointer: Vec2<F64>? = none
 
 pub live stage = @current?.stage
-
 pub live choice = @current?.choice
 pub live has_met_sugar = @stage == :trying and @seconds >= meets_sugar_at
 pub live can_be_handled = @stage == :choosing or @stage == :judged

@@ -8,7 +8,12 @@ import ./rules/verdict { eye_points, most_berry_points }
 pub view Help() {
   var is_open = false
 
-  <button class="icon ghost" aria-label="How to play" on.click={@is_open = true}>
+  <button
+    class="icon ghost"
+    aria-label="How to play"
+    data-tip="How to play"
+    on.click={@is_open = true}
+  >
     <Icon name={icons.circle_help}/>
   </button>
   if @is_open {

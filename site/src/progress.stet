@@ -9,7 +9,7 @@ pub view Progress() {
       for i, recipe in Recipe.all key i {
         verdict = batch.verdicts.get(i)
         <li
-          title={wording.title(recipe)}
+          data-tip={wording.title(recipe)}
           aria-current={if batch.recipe == recipe { "step" }}
           class.done={verdict is not none}
         >

@@ -11,10 +11,13 @@ const dot_count = 48
 pub fn draw(pen: Pen, lens: Lens) {
   squash = lens.eye.z
   thickness = vec2(0.0, -16.0 * lens.down.z)
-  for layer in 1..=8 {
-    begin_disk(pen, lens.center + thickness * 2.0, plate_size + F64(layer) * 3.0, squash: squash)
-    pen.fill_style = "rgb(0 0 0 / 0.07)"
-    pen.fill()
+
+  // A few faint rings make a soft shadow, and cost much less than a blur.
+  begin_disk(pen, lens.center + thickness * 1.4, plate_size, squash: squash)
+  pen.stroke_style = "rgb(0 0 0 / 0.1)"
+  for width in 12..=48 by 12 {
+    pen.line_width = width
+    pen.stroke()
   }
 
   for layer in 1..=4 {

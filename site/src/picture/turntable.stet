@@ -8,7 +8,7 @@ pub const turn_seconds = 9.0
 // The cage turns while it's seen from the side. Then the player has to choose from high above it,
 // where the gaps near the rim look squashed.
 const side_view = 0.42
-pub const high_view = 1.0
+const high_view = 1.0
 const lowest_view = 0.1
 
 pub fn camera_in_turn(seconds: F64) -> Camera {

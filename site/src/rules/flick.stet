@@ -4,7 +4,7 @@ import vectors { Vec3, vec3 }
 import ./sugar { Bead, Strand, dome_radius_mm }
 
 // Beads this thick and this close together overlap, so nothing leaks through a strand.
-pub const thinnest_mm = 0.45
+const thinnest_mm = 0.45
 const bead_spacing_mm = 0.7
 const rim_radius_mm = 1.4
 
