@@ -53,3 +53,30 @@ test "a gap keeps its rank when the cage is turned and tilted" {
     expect tab.texts(css(".ranking [aria-pressed=true]")) == ["2nd 22.9 mm"]
   }
 }
+
+test "a gap's ring is as wide as its berry, and only the sugar that was in the way turns red" {
+  set_time_limit(120s)
+  cage = first_cage()
+  aim = cage.openings[1].aim.direction()
+  lens = Camera.facing(aim).lens()
+  tab = open_game()
+  play(tab, cage, 1, 300)
+  tab.click(css(".ranking li:nth-child(2) button"))
+  wait(3s)
+
+  // At 5.75 units to the millimeter, a ring of 22.9 mm has a radius of 65.8. It's white, on green.
+  for outward in [vec2(1.0, 0.0), vec2(0.0, 1.0), vec2(-1.0, 0.0), vec2(0.0, -1.0)] {
+    expect [65.0, 65.8, 66.6].any(radius => {
+      pixel = color(tab, lens.center + outward * radius)
+      pixel.r > 190 and pixel.b > 190
+    })
+  }
+
+  for i in 0..cage.beads.size by 11 {
+    bead = cage.beads[i].center.direction()
+    apart_mm = bead.cross(aim).length() * 60.0
+    if lens.nearness(bead) < 0.85 or 15.0 < apart_mm < 18.0 { continue }
+    pixel = color(tab, lens.project(bead))
+    if apart_mm > 13.0 { expect (pixel.r > 240 and pixel.g < 70) == (apart_mm < 15.0) }
+  }
+}
