@@ -39,7 +39,7 @@ It's also proved that a cage scores from 0 to 100, that only the biggest possibl
 
 - "Sees it turn once": the player gets one look from the side. After that the plate can still be spun, so that every gap can be reached, but it can't be tilted until the verdict.
 - A berry that only grazes the sugar passes. The rim counts as a strand, and the plate is never in the way.
-- Strands that touch, or come within about 0.4 mm, divide a gap. A chink that wouldn't pass 1 mm isn't an opening, and isn't shaded.
+- Strands that touch divide a gap, and so may those within about half a millimeter. A chink that wouldn't pass 1 mm isn't an opening, and isn't shaded.
 - Widths are rounded down to 0.1 mm, and openings with the same width share a rank.
 - The first try at a cage stands, even after a reload or in another tab. The browser keeps the last 60 batches and the best total.
 - "Today" is the device's date. Changing a recipe changes every batch's cages, and the page tests' figures for batch 1.
