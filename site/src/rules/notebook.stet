@@ -31,8 +31,31 @@ pub fn Notebook.verdicts(self, number: BatchNumber) -> List<Verdict> {
 
 // Only the first try at a cage counts, even if it's played again in another tab.
 pub fn Notebook.record(edit self, number: BatchNumber, recipe: Recipe, verdict: Verdict) {
-  claim if Int(recipe) < (old self).verdicts(number).size { identical(self, old self) }
+  spec earlier = (old self).verdicts(number)
+
+  // A first try is kept, after the earlier cages' verdicts. Any other try changes nothing.
+  claim if Int(recipe) == earlier.size {
+    @verdicts(number) == earlier + [verdict]
+  } else {
+    identical(self, old self)
+  }
+
+  // Every other batch stays as it was, unless it's the oldest and has to make room for a new one.
+  claim every other: BatchNumber {
+    if other != number and @verdicts(other) != (old self).verdicts(other) {
+      (old @batches).count(batch => batch.number != number) >= batches_kept
+        and (old @batches).first_where(batch => batch.number != number)?.number == other
+        and @verdicts(other).is_empty()
+    }
+  }
+
+  // The best total changes only when a batch is finished with a better one.
   claim @best >= old @best
+  claim if Int(recipe) == earlier.size and earlier.size + 1 == cages_in_a_batch {
+    @best == max(old @best, total(@verdicts(number)))
+  } else {
+    @best == old @best
+  }
 
   var verdicts = @verdicts(number)
   if verdicts.size != Int(recipe) { return }
