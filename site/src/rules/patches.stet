@@ -16,15 +16,14 @@ const steps = [1, side, -1, -side]
 const solid = -1
 const unflooded = -2
 
+type Step { from: Int, to: Int }
+
 // The outline runs just inside the sugar that surrounds the patch.
 pub data Patch { outline: List<Vec3<F64>>, area_mm2: F64 }
 pub type Patches { labels: List<i16>, pub readonly all: List<Patch> }
 
 pub fn Patches.new(beads: [Bead]) -> Patches {
-  var labels =
-    List.filled_by(side * side, cell => i16(if is_on_dome(cell) { unflooded } else { solid }))
-  for bead in beads { stamp(edit labels, bead) }
-
+  var labels = stamped(beads)
   var all = List<Patch>()
   for cell in 0..labels.size {
     if labels[cell] != unflooded { continue }
@@ -52,20 +51,59 @@ fn center_of(cell: Int) -> Vec2<F64> {
 
 fn is_on_dome(cell: Int) -> Bool { center_of(cell).length() < chart.radius_mm }
 
+fn stamped(beads: [Bead]) -> List<i16> {
+  var labels =
+    List.filled_by(side * side, cell => i16(if is_on_dome(cell) { unflooded } else { solid }))
+  var clipping = List<Step>()
+  for bead in beads { stamp(edit labels, edit clipping, bead) }
+
+  // Where two strands barely touch, the neck between them is narrower than a cell, and a flood
+  // could step over it. So a step that clips a bead, with sugar on both sides of it, is walled off.
+  for step in clipping {
+    if labels[step.to] == solid { continue }
+    across = if (step.to - step.from).abs() == 1 { side } else { 1 }
+    if labels[step.from - across] == solid and labels[step.from + across] == solid {
+      labels[step.from] = solid
+    }
+  }
+
+  labels
+}
+
 // On the chart a bead is an ellipse, which is longer in the direction that runs round the dome.
-fn stamp(edit labels: [i16], bead: Bead) {
+// `clipping` gets the steps that pass through it, though neither of their cells is in it.
+fn stamp(edit labels: [i16], edit clipping: List<Step>, bead: Bead) {
   center = chart.flatten(bead.center.direction())
   outward = center.normalize() else vec2(1.0, 0.0)
   stretch = chart.stretch(center)
-  reach = bead.radius_mm() * stretch
+  radius = bead.radius_mm()
+  clip_radius = radius.hypot(cell_mm / 2.0)
+  reach = clip_radius * stretch
   for row in line_at(center.y - reach)..=line_at(center.y + reach) {
     for column in line_at(center.x - reach)..=line_at(center.x + reach) {
       cell = row * side + column
-      offset = center_of(cell) - center
-      on_dome = vec2(offset.dot(outward), offset.cross(outward) / stretch)
-      if on_dome.length() <= bead.radius_mm() { labels[cell] = solid }
+      if labels[cell] == solid { continue }
+      here = unstretched(center_of(cell) - center, outward, stretch)
+      if here.length() <= radius {
+        labels[cell] = solid
+      } else if here.length() <= clip_radius {
+        for step in steps {
+          there = unstretched(center_of(cell + step) - center, outward, stretch)
+          if clips(here, there, radius) { clipping.push(Step { from: cell, to: cell + step }) }
+        }
+      }
     }
   }
+}
+
+fn unstretched(offset: Vec2<F64>, outward: Vec2<F64>, stretch: F64) -> Vec2<F64> {
+  vec2(offset.dot(outward), offset.cross(outward) / stretch)
+}
+
+// Whether the way between two places dips into a circle that's centered on the origin.
+fn clips(from: Vec2<F64>, to: Vec2<F64>, radius: F64) -> Bool {
+  way = to - from
+  from.dot(way) < 0.0 < to.dot(way) and from.cross(way).abs() <= radius * way.length()
 }
 
 // Labels every cell that can be reached from `start`, and returns their area on the dome.

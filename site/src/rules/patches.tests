@@ -1,7 +1,10 @@
 import math { pi }
+import ./cook
 import ./flick { Flick }
-import ./samples { arch, hoop, place }
+import ./recipe { Recipe }
+import ./samples { arch, hoop, place, post }
 import ./sugar { all_beads }
+import ./tracing { Tracing, open_places }
 
 fn Patches.area_at(self, round: F64, up: F64) -> F64 {
   @all[@at(chart.flatten(place(round, up))) else panic("there's no patch there")].area_mm2
@@ -42,4 +45,34 @@ test "an outline goes all the way round its patch, inside the sugar" {
   for degrees in 0..360 by 10 {
     expect cap.outline.any(point => (point - place(F64(degrees), 60.0)).length() * 60.0 < 1.0)
   }
+}
+
+// Sugar that touches has to divide two patches, and sugar that's over 0.55 mm apart must not.
+fn expect_the_traced_gaps(beads: [Bead]) {
+  patches = Patches(beads)
+  (touching, near) = (Tracing(beads, 0.0), Tracing(beads, 0.55))
+  var gap_of_patch = Map<Int, Int>(), patch_of_gap = Map<Int, Int>()
+  for spot in open_places(beads, 0.5) {
+    patch = patches.at(chart.flatten(spot)) else panic("an open place is in no patch")
+    gap = touching.region_at(spot)
+    expect gap_of_patch.get_or_insert(patch, gap) == gap
+    expect patch_of_gap.get_or_insert(near.region_at(spot), patch) == patch
+  }
+
+  expect gap_of_patch.size >= 2
+}
+
+test "no two gaps of a cage are joined, and none is split" {
+  set_time_limit(120s)
+  expect_the_traced_gaps(cook.make_cage(each(Recipe.all), each(1, 123, 20270108)).beads)
+}
+
+test "a flood can't step over the neck where two strands barely touch" {
+  set_time_limit(120s)
+
+  // The hoop stands on twelve posts, whose tips sink into it by 0.02 mm at the most.
+  up = each(20.0, 28.0, 33.0, 41.0, 54.0, 67.0)
+  tip = up - (0.98 / 60.0).to_degrees()
+  posts = List.filled_by(12, i => post(F64(i) * 30.0, tip))
+  expect_the_traced_gaps(all_beads(posts + [flick.rim(), hoop(up)]))
 }

@@ -17,12 +17,15 @@ pub fn hoop(up: F64) -> Strand {
   flick.trace_strand(progress => place(progress * 360.0, up), _ => 0.5)
 }
 
+// A strand 1 mm thick that climbs straight from the rim, and stops this many degrees up.
+pub fn post(round: F64, up: F64) -> Strand {
+  flick.trace_strand(progress => place(round, progress * up), _ => 0.5)
+}
+
 // There's a round hole at the top, and twelve equal panes round it that each admit about 29 mm.
 pub fn lantern(hoop_up: F64) -> List<Strand> {
   var strands: List<Strand> = [flick.rim(), hoop(hoop_up)]
-  for round in 0..360 by 30 {
-    strands.push(flick.trace_strand(progress => place(F64(round), progress * hoop_up), _ => 0.5))
-  }
+  for round in 0..360 by 30 { strands.push(post(F64(round), hoop_up)) }
 
   strands
 }
