@@ -113,7 +113,7 @@ fn pick(opening: Int) {
 pub fn inspect(opening: Int) {
   if @current is some(round) and round.stage == :judged {
     @inspected = opening
-    @table.glide_to(Camera.facing(round.cage.openings[opening].aim.direction()))
+    @table.glide_to(Camera.facing(round.cage.openings[opening].spot()))
   }
 }
 

@@ -7,7 +7,7 @@ test "the widest gap can be found and filled with the keyboard alone" {
   set_time_limit(120s)
 
   // This gap stands on the rim, so it's the first one up once it's at the front.
-  aim = first_cage().openings[0].aim.direction()
+  aim = first_cage().openings[0].spot()
   steps = (aim.y.atan2(aim.x).floor_mod(tau) / spin_step).round().to_int_clamped()
   tab = open_game()
   for key in ["g", "g", "g"] { tab.press(key) }

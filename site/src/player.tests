@@ -26,13 +26,13 @@ pub fn skip_turn(tab: BrowserTab) {
 pub fn after_turn() -> Lens { Camera { round: 0.0, up: 1.0 }.lens() }
 
 pub fn spot_of(cage: Cage, opening: Int, lens: Lens) -> Vec2<F64> {
-  lens.project(cage.openings[opening].aim.direction())
+  lens.project(cage.openings[opening].spot())
 }
 
 // The openings that face the player and are easy to hit, widest first.
 pub fn in_view(cage: Cage, lens: Lens) -> List<Int> {
   List.filled_by(cage.openings.size, i => i).filter(i => {
-    cage.openings[i].width >= 50 and lens.nearness(cage.openings[i].aim.direction()) > 0.4
+    cage.openings[i].width >= 50 and lens.nearness(cage.openings[i].spot()) > 0.4
   })
 }
 
@@ -69,7 +69,7 @@ pub fn color(tab: BrowserTab, place: Vec2<F64>) -> TestColor {
 // Spins the cage, from where its turn ended, until this opening is at the front, and clicks it.
 pub fn choose(tab: BrowserTab, cage: Cage, opening: Int) {
   // Each drag spins the plate by one radian.
-  round = Camera.facing(cage.openings[opening].aim.direction()).round.round()
+  round = Camera.facing(cage.openings[opening].spot()).round.round()
   for _ in 0..round.abs().to_int_clamped() { drag_by(tab, -round.sign() * 345.0, 0.0) }
   click_at(tab, spot_of(cage, opening, Camera { round, up: 1.0 }.lens()))
 }

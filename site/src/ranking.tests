@@ -21,7 +21,7 @@ test "the cage turns to its widest gap, and the more a gap admits the lighter it
   cage = first_cage()
   tab = open_game()
   play(tab, cage, 1, 300)
-  lens = Camera.facing(cage.openings[0].aim.direction()).lens()
+  lens = Camera.facing(cage.openings[0].spot()).lens()
 
   // The four widest have labels over their middles.
   expect color(tab, lens.center + vec2(0.0, 55.0)).g > 200
@@ -41,7 +41,7 @@ test "a gap keeps its rank when the cage is turned and tilted" {
   cage = first_cage()
   tab = open_game()
   play(tab, cage, 0, 200)
-  facing = Camera.facing(cage.openings[1].aim.direction())
+  facing = Camera.facing(cage.openings[1].spot())
   for (round, up) in [(0.7, 0.3), (-0.9, -0.4)] {
     tab.click(css(".ranking li:nth-child(2) button"))
     wait(3s)
@@ -57,7 +57,7 @@ test "a gap keeps its rank when the cage is turned and tilted" {
 test "a gap's ring is as wide as its berry, and only the sugar that was in the way turns red" {
   set_time_limit(120s)
   cage = first_cage()
-  aim = cage.openings[1].aim.direction()
+  aim = cage.openings[1].spot()
   lens = Camera.facing(aim).lens()
   tab = open_game()
   play(tab, cage, 1, 300)

@@ -19,7 +19,7 @@ test "pointing at an opening finds that same opening, however the cage is turned
   for step in 0..60 {
     lens = Camera { round: F64(step) * 0.37, up: F64(step % 6) * 0.3 }.lens()
     for i, opening in cage.openings {
-      spot = opening.aim.direction()
+      spot = opening.spot()
       if lens.nearness(spot) < 0.1 { continue }
       expect lens.point_at(lens.project(spot)) is some(point) and cage.opening_at(point) == i
     }

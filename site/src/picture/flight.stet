@@ -20,12 +20,12 @@ pub data Flight { aim: Vec3<F64>, radius: F64, passed: Bool, stoppers: List<Bead
 
 pub fn Flight.of(round: Round) -> Flight? {
   verdict = try round.verdict
-  aim = round.cage.openings[try round.choice].aim
+  opening = round.cage.openings[try round.choice]
   Flight {
-    aim: aim.direction().normalize_or_zero(),
+    aim: opening.spot(),
     radius: F64(round.berry) / 20.0 / dome_radius_mm,
     passed: verdict.passed,
-    stoppers: round.cage.beads.filter(bead => fit.blocks(bead, aim, round.berry)),
+    stoppers: round.cage.beads.filter(bead => fit.blocks(bead, opening.aim, round.berry)),
   }
 }
 

@@ -41,7 +41,7 @@ pub fn shade_all(pen: Pen, lens: Lens, cage: Cage, shown: F64) {
 // Rings the widest berry that an opening admits, and labels it. Both fade toward the dome's
 // outline.
 pub fn mark(pen: Pen, lens: Lens, opening: Opening, label: Str) {
-  aim = opening.aim.direction()
+  aim = opening.spot()
   radius = F64(opening.width) / 20.0 / dome_radius_mm
   center = aim * (1.0 - radius * radius).sqrt()
   across = aim.unit_perpendicular() else return

@@ -22,7 +22,7 @@ test "each opening is found at its own spot, and equal ones share a rank" {
   cage = Cage.offer(lantern(73.0)) else panic("it's a fair cage")
   expect cage.openings.size == 13
   for i, opening in cage.openings {
-    expect cage.opening_at(opening.aim.direction()) == i
+    expect cage.opening_at(opening.spot()) == i
     expect cage.rank(i) == (if i == 0 { 1 } else { 2 })
   }
 

@@ -5,7 +5,7 @@ import ./fit
 import ./patches { Patches }
 import ./recipe { Recipe }
 import ./roomiest { Obstacle }
-import ./sugar { Bead }
+import ./sugar { Bead, Point }
 
 const patches_in_a_glance = 5
 
@@ -26,8 +26,9 @@ fn looks_promising(beads: [Bead]) -> Bool {
   obstacles = beads.map(bead => Obstacle(bead))
   var largest = List.filled_by(dome.all.size, i => i).sorted_by(i => -dome.all[i].area_mm2)
   largest.truncate(patches_in_a_glance)
-  widths =
-    largest.filter_map(patch => fit.widest_berry(beads, try roomiest.spot(dome, patch, obstacles)))
+  widths = largest
+    .filter_map(patch => roomiest.spot(dome, patch, obstacles, :glance))
+    .map(spot => fit.widest_berry(beads, Point.toward(spot)))
   [.., runner_up, best] = widths.sorted() else return false
   is_easy = best == widths[0] and best * 100 > runner_up * 120
   cage.clearly_beats(best, runner_up) and not is_easy

@@ -4,7 +4,7 @@ test "the cook finds a cage for every recipe, with each opening at its own spot"
   set_time_limit(120s)
   cage = make_cage(each(Recipe.all), each(0, 1, 20270108))
   expect cage.openings.size >= 30
-  for i, opening in cage.openings { expect cage.opening_at(opening.aim.direction()) == i }
+  for i, opening in cage.openings { expect cage.opening_at(opening.spot()) == i }
 }
 
 test "a seed always gives the same cage, and another seed gives another" {

@@ -1,5 +1,5 @@
-// Whether a berry fits. A berry is aimed at a point of the dome, and travels along the straight
-// line from far outside, through that point, to the middle of the dome.
+// Whether a berry fits. A berry is aimed at a point, and travels along the straight line from
+// far outside, through that point, to the middle of the dome.
 import ./sugar { Bead, Point }
 
 pub const max_width = 1200

@@ -6,20 +6,32 @@ import ./chart
 import ./patches { Patches }
 import ./sugar { Bead, Point, dome_radius_mm }
 
-const tolerance_mm = 0.02
+// How far short of the most room a search may stop.
+pub table Care | tolerance_mm: F64 {
+  glance       | 0.02
+  survey       | 0.00001
+}
+
+// No square is searched for less room than this, or the search of a chink would hardly end.
+const least_room_mm = patches.cell_mm + 0.02
+
+// Only a gap as wide as the dome has so flat a peak that this many squares could hold it.
+const most_squares = 50_000
+
 const quarters = [vec2(-1.0, -1.0), vec2(1.0, -1.0), vec2(-1.0, 1.0), vec2(1.0, 1.0)]
 
 // A bead, in the form that's quickest to measure from.
-pub type Obstacle { direction: Vec3<F64>, radius_mm: F64 }
+pub type Obstacle { center: Vec3<F64>, squared_length: F64, radius_mm: F64 }
 
 pub fn Obstacle.new(bead: Bead) -> Obstacle {
-  Obstacle { direction: bead.center.direction().normalize_or_zero(), radius_mm: bead.radius_mm() }
+  center = bead.center.direction()
+  Obstacle { center, squared_length: center.length_squared(), radius_mm: bead.radius_mm() }
 }
 
 // The radius of the berry that would just graze this obstacle. It's negative inside the sugar.
 fn Obstacle.room_at(self, aim: Vec3<F64>) -> F64 {
-  along = max(0.0, @direction.dot(aim))
-  max(0.0, 1.0 - along * along).sqrt() * dome_radius_mm - @radius_mm
+  along = max(0.0, @center.dot(aim))
+  max(0.0, @squared_length - along * along).sqrt() * dome_radius_mm - @radius_mm
 }
 
 // `room` is measured at the center, and `near` has each obstacle that's nearest to some part of it.
@@ -59,10 +71,10 @@ fn square_around(outline: [Vec3<F64>], obstacles: [Obstacle]) -> Square {
 }
 
 // It's none if the patch is a mere chink, with no more room than a cell of the grid.
-pub fn spot(dome: Patches, patch: Int, obstacles: [Obstacle]) -> Point? {
+pub fn spot(dome: Patches, patch: Int, obstacles: [Obstacle], care: Care) -> Vec3<F64>? {
   var best: Vec2<F64>? = none, best_room = patches.cell_mm
   var squares: List<Square> = [square_around(dome.all[patch].outline, obstacles)]
-  while not squares.is_empty() {
+  while 0 < squares.size <= most_squares {
     for square in squares {
       if square.room > best_room and dome.at(square.center) == patch {
         best = square.center
@@ -70,11 +82,10 @@ pub fn spot(dome: Patches, patch: Int, obstacles: [Obstacle]) -> Point? {
       }
     }
 
-    squares.retain(
-      square => square.most_room(dome.at(square.center) == patch) > best_room + tolerance_mm
-    )
+    to_beat = max(best_room + care.tolerance_mm, least_room_mm)
+    squares.retain(square => square.most_room(dome.at(square.center) == patch) > to_beat)
     squares = squares.flat_map(square => square.split())
   }
 
-  Point.toward(chart.lift(try best))
+  chart.lift(try best)
 }

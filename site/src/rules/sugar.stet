@@ -24,6 +24,22 @@ pub fn Point.toward(direction: Vec3<F64>) -> Point {
   Point { x: coordinate(direction.x), y: coordinate(direction.y), z: coordinate(direction.z) }
 }
 
+// Rounding a point of the dome can turn its line enough to cost a berry its last tenth. So this
+// looks inside the dome too, for the point whose line from the middle is truest to the direction.
+pub fn Point.in_line_with(direction: Vec3<F64>) -> Point {
+  var truest = direction, least_error = F64.infinity()
+  for length in reverse 3000..=6000 {
+    exact = direction * F64(length)
+    error = exact.map(F64.round).cross(direction).length_squared() / F64(length * length)
+    if error < least_error {
+      truest = exact / (dome_radius_mm * units_per_mm)
+      least_error = error
+    }
+  }
+
+  Point.toward(truest)
+}
+
 fn coordinate(share: F64) -> Coordinate {
   (share * dome_radius_mm * units_per_mm).round().to_int_clamped(-6000, 6000)
 }

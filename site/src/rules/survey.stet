@@ -8,8 +8,11 @@ import ./sugar { Bead, Point }
 // A chink that wouldn't pass a berry of 1 mm doesn't count as an opening.
 const narrowest = 10
 
-// `aim` is the opening's roomiest spot, and `width` is the widest berry that passes there.
+// `aim` is in line with the roomiest spot, and `width` is the widest berry that passes there.
 pub data Opening { patch: Int, aim: Point, width: Width, area_mm2: F64, outline: List<Vec3<F64>> }
+
+// Where the berry's line crosses the dome.
+pub fn Opening.spot(self) -> Vec3<F64> { @aim.direction().normalize_or_zero() }
 
 pub spec fn is_measured(opening: Opening, beads: [Bead]) -> Bool {
   every width in 1..=max_width {
@@ -27,7 +30,7 @@ pub fn openings(beads: [Bead], dome: Patches) -> List<Opening> {
   obstacles = beads.map(bead => Obstacle(bead))
   var found = List<Opening>()
   for number, patch in dome.all {
-    aim = roomiest.spot(dome, number, obstacles) else continue
+    aim = Point.in_line_with(roomiest.spot(dome, number, obstacles, :survey) else continue)
     width = fit.widest_berry(beads, aim)
     if width < narrowest { continue }
     found.push(Opening {

@@ -1,10 +1,13 @@
 import random
 import vectors { vec2 }
+import ./cage { Cage }
 import ./chart
+import ./cook
 import ./flick
 import ./recipe { Recipe }
 import ./samples { arch, hoop, place }
 import ./sugar { Strand, all_beads }
+import ./tracing { open_places }
 
 fn openings_among(strands: [Strand]) -> List<Opening> {
   beads = all_beads(strands)
@@ -19,7 +22,8 @@ fn spun_beads(recipe: Recipe, seed: Int) -> List<Bead> {
 test "a round hole admits a berry as wide as its chord, and not as its arc" {
   // The hoop is 120 × cos 70° = 41.04 mm across, less 1 mm of sugar. Over the top it's 41.9 mm.
   found = openings_among([flick.rim(), hoop(70.0)])
-  hole = found.first_where(opening => opening.aim.z == 6000) else panic("the top is open")
+  hole = found.first_where(opening => Point.toward(opening.spot()).z == 6000)
+    else panic("the top is open")
   expect hole.width == 400
 }
 
@@ -41,10 +45,69 @@ test "no spot on the dome admits more than its opening is said to" {
   for _ in 0..3000 {
     spot = place(rng.float() * 360.0, rng.float().asin().to_degrees())
     patch = dome.at(chart.flatten(spot)) else -1
-
-    // The search stops a little short of the very best spot, which can cost a tenth in rounding.
-    expect fit.widest_berry(beads, Point.toward(spot)) <= (widths.get(patch) else narrowest - 1) + 1
+    expect fit.widest_berry(beads, Point.toward(spot)) <= (widths.get(patch) else narrowest - 1)
   }
+}
+
+test "the Trellis of batch 20270108 is said to admit the 26.2 mm that it does" {
+  set_time_limit(120s)
+  trellis = cook.make_cage(:trellis, 20270108)
+  expect fit.passes(trellis.beads, Point { x: -1725, y: -2471, z: 5188 }, 262)
+  expect trellis.widest() == 262
+}
+
+test "a runner-up's last tenth can spoil the lead" {
+  // This cage was once offered in batch 20270103, because its runner-up was put at 22.0 mm.
+  var rng = random.stream(20270103, 0)
+  for _ in 0..3 { _ = Recipe.trellis.spin(edit rng) }
+  strands = Recipe.trellis.spin(edit rng)
+  expect openings_among(strands)[..2].map(opening => opening.width) == [242, 221]
+  expect Cage.offer(strands) is none
+}
+
+fn room_mm(bead: Bead, spot: Vec3<F64>) -> F64 {
+  center = bead.center.direction()
+  (center - spot * max(0.0, center.dot(spot))).length() * 60.0 - bead.radius_mm()
+}
+
+// Looks all over a small square for a spot that would admit the next tenth with 0.001 mm to spare.
+// `stopper` is the bead that ruled out the last square, which will usually do for this one too.
+fn roomier_spot(
+  cage: Cage,
+  beads: [Bead],
+  spot: Vec3<F64>,
+  half_mm: F64,
+  edit stopper: Bead,
+) -> Vec3<F64>? {
+  stated = cage.opening_at(spot).map(i => cage.openings[i].width) else narrowest - 1
+  needed = F64(stated + 1) / 20.0 + 0.0005
+  if room_mm(stopper, spot) + 1.5 * half_mm < needed { return none }
+  stopper = beads.min_by(bead => room_mm(bead, spot)) else panic("a cage has beads")
+  room = room_mm(stopper, spot)
+  if room >= needed { return spot }
+  if room + 1.5 * half_mm < needed { return none }
+
+  near = beads.filter(bead => room_mm(bead, spot) <= room + 3.0 * half_mm)
+  across = spot.unit_perpendicular() else panic("a spot is a direction")
+  for (x, y) in [(-1.0, -1.0), (-1.0, 1.0), (1.0, -1.0), (1.0, 1.0)] {
+    quarter = (spot + (across * x + spot.cross(across) * y) * (half_mm / 120.0)).normalize_or_zero()
+    if roomier_spot(cage, near, quarter, half_mm / 2.0, edit stopper) is some(found) {
+      return found
+    }
+  }
+
+  none
+}
+
+fn understated_spots(cage: Cage) -> List<Vec3<F64>> {
+  var stopper = cage.beads[0]
+  open_places(cage.beads, 0.2)
+    .filter_map(spot => roomier_spot(cage, cage.beads, spot, 0.3, edit stopper))
+}
+
+test "a search of the whole dome finds no width that's rounded down too far" {
+  set_time_limit(120s)
+  expect understated_spots(cook.make_cage(each(Recipe.all), each(1, 20270108))).is_empty()
 }
 
 test "the same sugar, turned on its plate, has the same openings to a tenth of a millimeter" {
