@@ -5,7 +5,7 @@ import ./chart
 import ./fit { Width }
 import ./patches { Patches }
 import ./sugar { Bead, Strand }
-import ./survey { Opening, is_measured }
+import ./survey { Opening, is_in_its_patch, is_measured, share_no_patch }
 
 pub const smallest_berry = 30
 pub const largest_berry = 400
@@ -20,6 +20,8 @@ pub type Cage {
 }
   claim @beads == @strands.flat_map(strand => strand.beads)
   claim every opening in @openings { is_measured(opening, @beads) }
+  claim every opening in @openings { is_in_its_patch(opening, @dome) }
+  claim share_no_patch(@openings)
   // The first opening beats every other by at least a tenth, and by at least 1.5 mm.
   claim @openings.size >= 2
   claim every other in 1..@openings.size {
@@ -67,8 +69,19 @@ pub proof fn ranks_follow_widths(cage: Cage, a: Int, b: Int) {
 
 // The opening in a direction from the middle of the dome. It's none on the sugar.
 pub fn Cage.opening_at(self, direction: Vec3<F64>) -> Int? {
+  // Every place in an opening's patch picks that opening, and no other place does.
+  claim every i, opening in @openings {
+    (result == i) == (@dome.at(chart.flatten(direction)) == opening.patch)
+  }
+
   patch = try @dome.at(chart.flatten(direction))
   @openings.find_where(opening => opening.patch == patch)
+}
+
+// A berry is never aimed at any gap but the one that was chosen.
+pub proof fn an_opening_is_found_at_its_spot(cage: Cage, opening: Int) {
+  require 0 <= opening < cage.openings.size
+  claim cage.opening_at(cage.openings[opening].spot()) == opening
 }
 
 // The openings that are met on the way from the rim to the top, at this angle round the dome.

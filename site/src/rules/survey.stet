@@ -1,5 +1,6 @@
 // Works out the openings among some strands, and the widest berry that each of them admits.
 import vectors { Vec3 }
+import ./chart
 import ./fit { Width, max_width }
 import ./patches { Patches }
 import ./roomiest { Obstacle }
@@ -20,28 +21,69 @@ pub spec fn is_measured(opening: Opening, beads: [Bead]) -> Bool {
   }
 }
 
+// The opening's patch holds its spot, and gives it its outline.
+pub spec fn is_in_its_patch(opening: Opening, dome: Patches) -> Bool {
+  dome.at(chart.flatten(opening.spot())) == opening.patch
+    and dome.all.get(opening.patch) is some(patch)
+    and identical(opening.outline, patch.outline)
+}
+
+pub spec fn share_no_patch(found: [Opening]) -> Bool {
+  every a in 0..found.size {
+    every b in 0..found.size { a == b or found[a].patch != found[b].patch }
+  }
+}
+
 // The widest opening comes first.
 pub fn openings(beads: [Bead], dome: Patches) -> List<Opening> {
   claim every opening in result { is_measured(opening, beads) }
+  claim every opening in result { is_in_its_patch(opening, dome) }
+  claim share_no_patch(result)
   claim every later in 0..result.size {
     every earlier in 0..later { result[earlier].width >= result[later].width }
   }
 
+  // No patch is left out, unless it's a chink.
+  claim every patch in 0..dome.all.size {
+    measure(beads, beads.map(bead => Obstacle(bead)), dome, patch) is none
+      or any opening in result { opening.patch == patch }
+  }
+
   obstacles = beads.map(bead => Obstacle(bead))
   var found = List<Opening>()
-  for number, patch in dome.all {
-    aim = Point.in_line_with(roomiest.spot(dome, number, obstacles, :survey) else continue)
-    width = fit.widest_berry(beads, aim)
-    if width < narrowest { continue }
-    found.push(Opening {
-      patch: number,
-      aim,
-      width,
-      area_mm2: patch.area_mm2,
-      outline: patch.outline,
-    })
+  for number in 0..dome.all.size {
+    invariant every opening in found { opening.patch < number }
+    invariant share_no_patch(found)
+    invariant every patch in 0..number {
+      measure(beads, obstacles, dome, patch) is none
+        or any opening in found { opening.patch == patch }
+    }
+
+    if measure(beads, obstacles, dome, number) is some(opening) { found.push(opening) }
   }
 
   found.sort_by(opening => -opening.width)
   found
+}
+
+// It's none only for a chink, where the search finds no spot that would pass 1 mm.
+fn measure(beads: [Bead], obstacles: [Obstacle], dome: Patches, patch: Int) -> Opening? {
+  require 0 <= patch < dome.all.size
+  claim (result is not none)
+    == (roomiest.spot(dome, patch, obstacles, :survey) is some(spot)
+      and fit.passes(beads, Point.in_line_with(spot), 10))
+  claim if result is some(opening) {
+    opening.patch == patch and is_measured(opening, beads) and is_in_its_patch(opening, dome)
+  }
+
+  aim = Point.in_line_with(try roomiest.spot(dome, patch, obstacles, :survey))
+  width = fit.widest_berry(beads, aim)
+  if width < narrowest { return none }
+  shape = dome.all[patch]
+  opening = Opening { patch, aim, width, area_mm2: shape.area_mm2, outline: shape.outline }
+  if dome.at(chart.flatten(opening.spot())) != patch {
+    panic("a spot with so much room can't be rounded out of its patch")
+  }
+
+  opening
 }
