@@ -22,13 +22,69 @@ type Step { from: Int, to: Int }
 pub data Patch { outline: List<Vec3<F64>>, area_mm2: F64 }
 pub type Patches { labels: List<i16>, pub readonly all: List<Patch> }
 
-pub fn Patches.new(beads: [Bead]) -> Patches {
-  var labels = stamped(beads)
-  var all = List<Patch>()
-  for cell in 0..labels.size {
-    if labels[cell] != unflooded { continue }
-    area_mm2 = flood(edit labels, cell, i16(all.size))
-    all.push(Patch { outline: outline(labels, cell), area_mm2 })
+pub fn Patches.new(beads: [Bead]) -> Patches { flood_all(stamped(beads)) }
+
+// Whether no step between two open cells of the grid leads from one color to another.
+spec fn changes_only_at_walls(colors: [i16], grid: [i16]) -> Bool {
+  colors.size == grid.size and every a in 0..grid.size {
+    every b in 0..grid.size {
+      if are_neighbors(a, b) and grid[a] != solid and grid[b] != solid { colors[a] == colors[b] }
+    }
+  }
+}
+
+spec fn are_neighbors(a: Int, b: Int) -> Bool {
+  b == a + 1 or b == a - 1 or b == a + side or b == a - side
+}
+
+// Whether the cells of each patch all have the same color.
+spec fn is_even_on_patches(colors: [i16], labels: [i16]) -> Bool {
+  colors.size == labels.size and every a in 0..labels.size {
+    every b in 0..labels.size {
+      if labels[a] >= 0 and labels[a] == labels[b] { colors[a] == colors[b] }
+    }
+  }
+}
+
+fn flood_all(grid: [i16]) -> Patches {
+  proved require every label in grid { label == solid or label == unflooded }
+
+  // Every open cell is in a patch, and no solid one is.
+  claim result.labels.size == grid.size
+  claim every cell, label in result.labels {
+    if grid[cell] == solid { label == solid } else { 0 <= label < result.all.size }
+  }
+
+  // No gap is split, since the patch never changes along an open path.
+  claim changes_only_at_walls(result.labels, grid)
+
+  // No two gaps are joined. If they were, giving each its own color would put two in one patch.
+  claim every colors: List<i16> {
+    if changes_only_at_walls(colors, grid) { is_even_on_patches(colors, result.labels) }
+  }
+
+  var labels = grid.list(), all = List<Patch>()
+  for start in 0..labels.size {
+    invariant labels.size == grid.size
+    invariant every cell, label in labels {
+      (label == solid) == (grid[cell] == solid)
+        and unflooded <= label < all.size
+        and (cell >= start or label != unflooded)
+    }
+
+    invariant changes_only_at_walls(labels, grid)
+    invariant every colors: List<i16> {
+      if changes_only_at_walls(colors, grid) { is_even_on_patches(colors, labels) }
+    }
+
+    if labels[start] != unflooded { continue }
+    spec before = labels
+    area_mm2 = flood(edit labels, start, i16(all.size))
+    prove every colors: List<i16> {
+      if changes_only_at_walls(colors, grid) { changes_only_at_walls(colors, before) }
+    }
+
+    all.push(Patch { outline: outline(labels, start), area_mm2 })
   }
 
   Patches { labels, all }
@@ -108,9 +164,50 @@ fn clips(from: Vec2<F64>, to: Vec2<F64>, radius: F64) -> Bool {
 
 // Labels every cell that can be reached from `start`, and returns their area on the dome.
 fn flood(edit labels: [i16], start: Int, label: i16) -> F64 {
+  proved require label >= 0 and labels.get(start) == unflooded
+  proved require every other in labels { other != label }
+  claim every cell, now in labels {
+    now == (old labels)[cell] or (now == label and (old labels)[cell] == unflooded)
+  }
+
+  claim labels[start] == label
+  claim every a in 0..labels.size {
+    every b in 0..labels.size {
+      if are_neighbors(a, b) and labels[a] == label { labels[b] != unflooded }
+    }
+  }
+
+  claim every colors: List<i16> {
+    if changes_only_at_walls(colors, old labels) {
+      every cell, now in labels {
+        if now == label { colors[cell] == colors[start] }
+      }
+    }
+  }
+
   var waiting: List<Int> = [start], area = 0.0
   labels[start] = label
   while waiting.pop() is some(cell) {
+    invariant every at, now in labels {
+      now == (old labels)[at] or (now == label and (old labels)[at] == unflooded)
+    }
+
+    invariant labels[start] == label
+    invariant every at in waiting { labels.get(at) == label }
+    invariant every a in 0..labels.size {
+      every b in 0..labels.size {
+        if are_neighbors(a, b) and labels[a] == label and labels[b] == unflooded { waiting.has(a) }
+      }
+    }
+
+    invariant every colors: List<i16> {
+      if changes_only_at_walls(colors, old labels) {
+        every at, now in labels {
+          if now == label { colors[at] == colors[start] }
+        }
+      }
+    }
+
     area += cell_mm * cell_mm / chart.stretch(center_of(cell))
     for step in steps {
       if labels[cell + step] != unflooded { continue }
