@@ -1,10 +1,11 @@
 // A cage that's fit to offer. It knows nothing of how it's turned or seen, and nothing can change
 // it once it's made. So an opening is known by its place in `openings` from every side.
 import vectors { Vec3, vec3 }
+import ./ceiling
 import ./chart
 import ./fit { Width }
 import ./patches { Patches }
-import ./sugar { Bead, Strand }
+import ./sugar { Bead, Point, Strand }
 import ./survey { Opening, is_in_its_patch, is_measured, share_no_patch }
 
 pub const smallest_berry = 30
@@ -30,6 +31,10 @@ pub type Cage {
   }
   // There's a berry that fills it exactly, so a perfect score is always possible.
   claim smallest_berry <= @openings[0].width <= largest_berry
+  // No bigger berry would pass, wherever on the dome it was aimed.
+  claim every aim: Point {
+    if aim.z > 0 { not fit.passes(@beads, aim, @openings[0].width + 1) }
+  }
 
 pub fn clearly_beats(best: Width, runner_up: Width) -> Bool {
   claim result == (best * 100 >= runner_up * 110 and best >= runner_up + 15)
@@ -37,13 +42,15 @@ pub fn clearly_beats(best: Width, runner_up: Width) -> Bool {
   best - runner_up >= max(15, runner_up.ceil_div(10))
 }
 
-// It's none if the strands leave no clear winner, or one that no berry fills.
+// It's none if the strands leave no clear winner, or one that no berry fills, or one whose
+// last tenth is too close to call.
 pub fn Cage.offer(take strands: List<Strand>) -> Cage? {
   beads = sugar.all_beads(strands)
   dome = Patches(beads)
   openings = survey.openings(beads, dome)
   if openings.size < 2 or not clearly_beats(openings[0].width, openings[1].width) { return none }
   if Berry.of(openings[0].width) is none { return none }
+  if not ceiling.passes_nowhere(beads, openings[0].width + 1) { return none }
   Cage { strands, beads, openings, dome }
 }
 

@@ -36,7 +36,7 @@ pub proof fn only_an_overlap_blocks(bead: Bead, aim: Point, width: Width) {
   bottom_of_a_parabola(aim.dot(aim), bead.center.dot(aim), spare(bead, width))
 }
 
-spec fn spare(bead: Bead, width: Width) -> Int {
+pub spec fn spare(bead: Bead, width: Width) -> Int {
   bead.center.dot(bead.center) - (width * 5 + bead.radius) * (width * 5 + bead.radius)
 }
 

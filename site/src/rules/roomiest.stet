@@ -29,7 +29,7 @@ pub fn Obstacle.new(bead: Bead) -> Obstacle {
 }
 
 // The radius of the berry that would just graze this obstacle. It's negative inside the sugar.
-fn Obstacle.room_at(self, aim: Vec3<F64>) -> F64 {
+pub fn Obstacle.room_at(self, aim: Vec3<F64>) -> F64 {
   along = max(0.0, @center.dot(aim))
   max(0.0, @squared_length - along * along).sqrt() * dome_radius_mm - @radius_mm
 }
