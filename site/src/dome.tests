@@ -2,9 +2,10 @@ import test_tabs { BrowserTab, css, open_blank_tab, wait }
 import vectors { Vec2, vec2 }
 import ./picture/camera { Camera }
 import ./player {
-  after_turn, click_at, color, drag_by, first_cage, in_view, open_game, point_to, skip_turn,
-  spot_of,
+  after_turn, click_at, color, drag_by, far_ends, first_cage, in_view, open_cage, open_game,
+  point_to, skip_turn, spot_of,
 }
+import ./rules/cook
 
 with test_tabs
 
@@ -35,6 +36,27 @@ test "a click chooses one gap at a time, and a click off the cage keeps the choi
   click_at(tab, spots[1])
   click_at(tab, vec2(20.0, 20.0))
   expect looks_chosen(tab, spots[1]) and not looks_chosen(tab, spots[0])
+}
+
+test "a click at any end of a sprawling gap lights all of that gap, and not its neighbors" {
+  set_time_limit(5m)
+  cage = cook.make_cage(:curls, 123)
+  ends = far_ends(cage, after_turn())
+  sprawling = in_view(cage, after_turn())
+    .filter(i => not ends[i].is_empty())
+    .sorted_by(i => -cage.openings[i].outline.size)
+  tab = open_cage(:curls, 123)
+  skip_turn(tab)
+  for way in 0..4 {
+    for opening in sprawling[..6] {
+      clicked = ends[opening][way]
+      click_at(tab, clicked)
+      expect ends[opening].all(end => looks_chosen(tab, end))
+      others = (ends[..opening] + ends[opening + 1..]).flat_map(four => four)
+      expect others.min_by(end => (end - clicked).length()) is some(nearest)
+        and not looks_chosen(tab, nearest)
+    }
+  }
 }
 
 test "a drag spins the cage without tilting it, and the choice goes round with its gap" {

@@ -1,17 +1,37 @@
 // What the page tests do as a player.
+import json
 import test_tabs { BrowserTab, TestColor, becomes_true, css, open_blank_tab, wait }
 import vectors { Vec2, vec2 }
 import ./picture/camera { Camera, Lens }
 import ./rules/cage { Cage }
 import ./rules/cook
+import ./rules/notebook { BatchNumber, Notebook }
+import ./rules/recipe { Recipe }
+import ./rules/tracing { open_places }
+import ./rules/verdict { Verdict }
 
 pub fn first_cage() -> Cage { cook.make_cage(:trellis, 1) }
 
-pub fn open_game() -> BrowserTab {
+pub fn open_game() -> BrowserTab { open_cage(:trellis, 1) }
+
+// The batch's earlier cages are already in the notebook, and scored nothing.
+pub fn open_cage(recipe: Recipe, batch: BatchNumber) -> BrowserTab {
+  var played = Notebook()
+  for earlier in Recipe.all[..Int(recipe)] {
+    played.record(batch, earlier, Verdict {
+      rank: 2,
+      gap: 100,
+      widest: 200,
+      berry: 150,
+      passed: false,
+    })
+  }
+
   tab = open_blank_tab()
+  if recipe != :trellis { tab.store(:local, "notebook", json.encode(played)) }
   tab.resize(1280, 800)
   tab.set_frame_rate(5)
-  tab.visit("/?batch=1")
+  tab.visit("/?batch={batch}")
   expect becomes_true(30s, () => tab.is_visible("Turn the cage"))
   tab
 }
@@ -34,6 +54,19 @@ pub fn in_view(cage: Cage, lens: Lens) -> List<Int> {
   List.filled_by(cage.openings.size, i => i).filter(i => {
     cage.openings[i].width >= 50 and lens.nearness(cage.openings[i].spot()) > 0.4
   })
+}
+
+// For each opening, the places in the picture where it reaches furthest left, right, up and down,
+// 1 mm from the sugar. It has none if it's too narrow or doesn't face the player.
+pub fn far_ends(cage: Cage, lens: Lens) -> List<List<Vec2<F64>>> {
+  var places = List.filled(cage.openings.size, List<Vec2<F64>>())
+  for spot in open_places(cage.beads, 1.0) {
+    opening = cage.opening_at(spot) else panic("an open place is in no opening")
+    if lens.nearness(spot) > 0.75 { places[opening].push(lens.project(spot)) }
+  }
+
+  ways = [vec2(-1.0, 0.0), vec2(1.0, 0.0), vec2(0.0, -1.0), vec2(0.0, 1.0)]
+  places.map(all => ways.filter_map(way => all.max_by(place => place.dot(way))))
 }
 
 fn in_pixels(tab: BrowserTab, place: Vec2<F64>) -> Vec2<F64> {

@@ -1,7 +1,11 @@
 import test_tabs { css, wait }
 import vectors { vec2 }
 import ./picture/camera { Camera }
-import ./player { click_at, color, drag_by, first_cage, in_view, open_game, play, spot_of }
+import ./picture/shades { shade }
+import ./player {
+  click_at, color, drag_by, far_ends, first_cage, in_view, open_cage, open_game, play, spot_of,
+}
+import ./rules/cook
 
 with test_tabs
 
@@ -34,6 +38,30 @@ test "the cage turns to its widest gap, and the more a gap admits the lighter it
       if width >= other_width + 25 { expect green > other_green }
     }
   }
+}
+
+test "each gap of the Curls has its own shade out to its far ends" {
+  set_time_limit(120s)
+  cage = cook.make_cage(:curls, 123)
+  lens = Camera.facing(cage.openings[0].spot()).lens()
+  tab = open_cage(:curls, 123)
+  play(tab, cage, 0, 400)
+  var ends_read = 0
+  for opening, ends in far_ends(cage, lens) {
+    // The first three are under their rings.
+    if cage.rank(opening) <= 3 { continue }
+
+    // A shade is 84% opaque, and the brightest thing behind it is the plate's gilding.
+    expected = shade(cage.openings[opening].width, cage.widest())
+    for end in ends {
+      pixel = color(tab, end)
+      expect -2.0 <= F64(pixel.g) - 0.84 * expected.y <= 20.0
+      expect -2.0 <= F64(pixel.b) - 0.84 * expected.z <= 10.0
+      ends_read += 1
+    }
+  }
+
+  expect ends_read > 80
 }
 
 test "a gap keeps its rank when the cage is turned and tilted" {

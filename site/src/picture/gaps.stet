@@ -13,11 +13,18 @@ import ./shapes { Pen, add_polygon }
 const ring_corners = 48
 
 pub fn fill(pen: Pen, lens: Lens, opening: Opening, color: Str) {
-  if opening.outline.all(point => lens.nearness(point) < 0.0) { return }
+  corners = pane(lens, opening)
+  if corners.is_empty() { return }
   pen.begin_path()
-  add_polygon(pen, opening.outline.map(point => on_near_side(lens, point)))
+  add_polygon(pen, corners)
   pen.fill_style = color
   pen.fill()
+}
+
+// The shape that's painted for an opening, which is empty if it's all round the back.
+fn pane(lens: Lens, opening: Opening) -> List<Vec2<F64>> {
+  if opening.outline.all(point => lens.nearness(point) < 0.0) { return [] }
+  opening.outline.map(point => on_near_side(lens, point))
 }
 
 // A point that's round the back moves out to the dome's outline, so only the near part of a pane
