@@ -1,11 +1,12 @@
 import test_tabs { BrowserTab, css, open_blank_tab, wait }
 import vectors { Vec2, vec2 }
-import ./picture/camera { Camera }
+import ./picture/camera { Camera, per_mm }
 import ./player {
   after_turn, click_at, color, drag_by, far_ends, first_cage, in_view, open_cage, open_game,
   point_to, skip_turn, spot_of,
 }
 import ./rules/cook
+import ./rules/sugar { Bead }
 
 with test_tabs
 
@@ -23,6 +24,41 @@ test "the strands are drawn where their beads are, and the gaps are clear" {
   }
 
   for opening in in_view(cage, lens) { expect color(tab, spot_of(cage, opening, lens)).r < 100 }
+}
+
+fn mm_from_sugar(beads: [Bead], place: Vec2<F64>) -> F64 {
+  lens = after_turn()
+  distances = beads.map(
+    bead => (lens.project(bead.center.direction()) - place).length() / per_mm - bead.radius_mm()
+  )
+  distances.min() else panic("a cage has beads")
+}
+
+test "the paint ends at the edge of the sugar, on the rim, the strands and the tips of the curls" {
+  set_time_limit(5m)
+  cage = cook.make_cage(:curls, 2)
+  lens = after_turn()
+  tab = open_cage(:curls, 2)
+  tab.resize(1280, 800, pixel_ratio: 2.0)
+  skip_turn(tab)
+  var tips = 0, others = 0
+  for strand in cage.strands {
+    for i in 1..strand.beads.size - 1 {
+      [before, here, after] =
+        strand.beads[i - 1..=i + 1].map(bead => bead.center.direction()) else continue
+      is_tip = (here - before).normalize_or_zero().dot((after - here).normalize_or_zero()) < 0.8
+      if lens.nearness(here) < 0.5 or not (is_tip or i % 150 == 30) { continue }
+      outward = if is_tip { here * 2.0 - before - after } else { (after - before).cross(lens.eye) }
+      per_mm_out = (lens.project(outward) - lens.center).normalize_or_zero() * per_mm
+      edge = lens.project(here) + per_mm_out * strand.beads[i].radius_mm()
+      if mm_from_sugar(cage.beads, edge + per_mm_out * 0.6) < 0.55 { continue }
+      expect color(tab, edge - per_mm_out * 0.15).r > 85
+      expect color(tab, edge + per_mm_out * 0.15).r < 60
+      if is_tip { tips += 1 } else { others += 1 }
+    }
+  }
+
+  expect tips >= 3 and others >= 10
 }
 
 test "a click chooses one gap at a time, and a click off the cage keeps the choice" {

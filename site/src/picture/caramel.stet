@@ -10,7 +10,7 @@ const beads_per_joint = 3
 const toward_light = vec2(-0.6, -0.8)
 
 // A place along a strand. `normal` points across it, and `glint` is how much it catches the light.
-type Joint { center: Vec2<F64>, normal: Vec2<F64>, radius: F64, glint: F64 }
+type Joint { center: Vec2<F64>, normal: Vec2<F64>, radius: F64, glint: F64, is_knobbly: Bool }
 
 // The strands, cut into the parts that are nearer and further than something. That's the dome's
 // outline, unless `cut_at` gives another nearness.
@@ -25,8 +25,8 @@ pub fn Ribbons.new(strands: [Strand], lens: Lens, cut_at: F64 = 0.0) -> Ribbons 
 fn Ribbons.add(edit self, strand: Strand, lens: Lens, cut_at: F64) {
   last = strand.beads.size - 1
   var run = List<Joint>(), was_near = lens.nearness(strand.beads[0].center.direction()) >= cut_at
-  for step in 0..=last.ceil_div(beads_per_joint) {
-    at = min(step * beads_per_joint, last)
+  for at in 0..=last {
+    if at % beads_per_joint != 0 and at != last and not is_knobbly(strand.beads, at) { continue }
     joint = joint_at(strand, at, lens)
     is_near = lens.nearness(strand.beads[at].center.direction()) >= cut_at
     run.push(joint)
@@ -36,6 +36,17 @@ fn Ribbons.add(edit self, strand: Strand, lens: Lens, cut_at: F64) {
       was_near = is_near
     }
   }
+}
+
+// Whether the strand swells into a drip here, or turns by over 20 degrees, as at the tip of a curl.
+// Such a bead needs a joint of its own, or the ribbon would cut it off.
+fn is_knobbly(beads: [Bead], at: Int) -> Bool {
+  if at == 0 or at == beads.size - 1 { return false }
+  (before, here, after) = (beads[at - 1], beads[at], beads[at + 1])
+  if (before.radius - 2 * here.radius + after.radius).abs() > 10 { return true }
+  coming = here.center.direction() - before.center.direction()
+  going = after.center.direction() - here.center.direction()
+  coming.dot(going) <= 0.94 * (coming.length_squared() * going.length_squared()).sqrt()
 }
 
 fn joint_at(strand: Strand, at: Int, lens: Lens) -> Joint {
@@ -52,6 +63,7 @@ fn joint_at(strand: Strand, at: Int, lens: Lens) -> Joint {
     normal: flat.normalize_or_zero().perpendicular(),
     radius: beads[at].radius_mm() * per_mm,
     glint: max(0.0, 1.0 - slant.abs() * 3.0),
+    is_knobbly: is_knobbly(beads, at),
   }
 }
 
@@ -61,13 +73,13 @@ pub fn Ribbons.draw_far(self, pen: Pen, lens: Lens) {
   paint = glow(pen, lens.center, dome_size, ["#331d0e", "#a85d14"])
   paint.add_color_stop(0.93, "#3d220f")
   pen.fill_style = paint
-  fill_coat(pen, @far, 0.0, _ => 1.0)
+  fill_body(pen, @far)
 }
 
 pub fn Ribbons.draw_near(self, pen: Pen, lens: Lens) {
   lit = lens.center + toward_light * (dome_size * 0.45)
   pen.fill_style = glow(pen, lit, dome_size * 1.5, ["#b4600f", "#8f450b", "#642d08"])
-  fill_coat(pen, @near, 0.0, _ => 1.0)
+  fill_body(pen, @near)
   pen.fill_style = glow(pen, lit, dome_size * 1.5, ["#ffc955", "#f0a02a", "#c26e16"])
   fill_coat(pen, @near, 0.22, _ => 0.62)
   pen.fill_style = "#fff6d8"
@@ -83,6 +95,18 @@ pub fn redden(pen: Pen, lens: Lens, beads: [Bead]) {
   }
 }
 
+// A ribbon folds flat where it doubles back, so a knobbly bead is also painted by itself.
+fn fill_body(pen: Pen, runs: [List<Joint>]) {
+  fill_coat(pen, runs, 0.0, _ => 1.0)
+  for run in runs {
+    for joint in run {
+      if not joint.is_knobbly { continue }
+      shapes.begin_disk(pen, joint.center, joint.radius)
+      pen.fill()
+    }
+  }
+}
+
 // `width` and `shift`, which is toward the light, are shares of the strand's own radius.
 fn fill_coat(pen: Pen, runs: [List<Joint>], shift: F64, width: fn(Joint) -> F64) {
   for run in runs {
@@ -94,6 +118,10 @@ fn fill_coat(pen: Pen, runs: [List<Joint>], shift: F64, width: fn(Joint) -> F64)
 }
 
 fn add_edge(pen: Pen, joint: Joint, shift: F64, across: F64) {
-  out = (across + shift * joint.normal.dot(toward_light)) * joint.radius
-  pen.line_to(joint.center.x + joint.normal.x * out, joint.center.y + joint.normal.y * out)
+  edge = joint.edge(shift, across)
+  pen.line_to(edge.x, edge.y)
+}
+
+fn Joint.edge(self, shift: F64, across: F64) -> Vec2<F64> {
+  @center + @normal * ((across + shift * @normal.dot(toward_light)) * @radius)
 }
