@@ -1,5 +1,7 @@
 import test_tabs { css, wait }
-import ./player { first_cage, open_game, skip_turn }
+import ./player { first_cage, open_cage, open_game, skip_turn }
+import ./rules/cook
+import ./rules/recipe { Recipe }
 
 with test_tabs
 
@@ -21,6 +23,42 @@ test "the widest gap can be found and filled with the keyboard alone" {
   wait(5s)
   tab.key_repeat("g")
   expect tab.is_visible("The Fan") and tab.is_visible("Turn the cage")
+}
+
+test "the keyboard reaches a widest gap that's part of the way up, or at the top" {
+  set_time_limit(120s)
+  (recipe, presses, width) = each(
+    (Recipe.trellis, [("right", 17), ("up", 6)], "26.2"),
+    (Recipe.curls, [("right", 21), ("up", 7)], "26.3"),
+    (Recipe.nest, [("left", 13), ("down", 5)], "24.4"),
+  )
+  tab = open_cage(recipe, 20270108)
+  for key in ["g", "g"] { tab.press(key) }
+  for (key, times) in presses {
+    for _ in 0..times { tab.press(key) }
+  }
+
+  tab.press("g")
+  wait(7s)
+  expect tab.texts(css(".verdict p"))[1]
+    == "Your blueberry was 15.0 mm, and your gap admits {width} mm. You found the widest!"
+}
+
+test "the arrow keys bring every opening to the front, wherever a drag has left the plate" {
+  set_time_limit(120s)
+  cage = cook.make_cage(each(Recipe.all), each(1, 123))
+  for start in [-tau, 0.05, 2.0] {
+    var reached = Set<Int>()
+    for step in 0..48 {
+      front = cage.openings_up_from(start + F64(step) * spin_step)
+
+      // If one were listed twice, the up key would go round in a circle.
+      expect Set.of(front).size == front.size
+      for opening in front { reached.add(opening) }
+    }
+
+    expect reached.size == cage.openings.size
+  }
 }
 
 test "the slider keeps its own arrow keys, and the berry stays within its limits" {

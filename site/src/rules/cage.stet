@@ -1,5 +1,6 @@
 // A cage that's fit to offer. It knows nothing of how it's turned or seen, and nothing can change
 // it once it's made. So an opening is known by its place in `openings` from every side.
+import math { pi, tau }
 import vectors { Vec3, vec3 }
 import ./ceiling
 import ./chart
@@ -10,6 +11,9 @@ import ./survey { Opening, is_in_its_patch, is_measured, share_no_patch }
 
 pub const smallest_berry = 30
 pub const largest_berry = 400
+
+// This is just over half of the angle by which a key spins the plate.
+const degrees_beside = 4.0
 
 pub type Berry = Int where smallest_berry <= it <= largest_berry
 
@@ -91,15 +95,22 @@ pub proof fn an_opening_is_found_at_its_spot(cage: Cage, opening: Int) {
   claim cage.opening_at(cage.openings[opening].spot()) == opening
 }
 
-// The openings that are met on the way from the rim to the top, at this angle round the dome.
+// The openings that are met on the way from the rim to the top, at this angle round the dome. A
+// small one could lie between two such ways, so it's also met if the way passes beside its spot.
 pub fn Cage.openings_up_from(self, round: F64) -> List<Int> {
-  var met = List<Int>()
+  var heights = Map<Int, F64>()
   for degrees in 0..=90 {
     up = F64(degrees).to_radians()
     opening =
       @opening_at(vec3(round.cos() * up.cos(), round.sin() * up.cos(), up.sin())) else continue
-    if not met.has(opening) { met.push(opening) }
+    if not heights.has(opening) { heights[opening] = up.sin() }
   }
 
-  met
+  for i, opening in @openings {
+    spot = opening.spot()
+    aside = (spot.y.atan2(spot.x) - round + pi).floor_mod(tau) - pi
+    if aside.abs().to_degrees() <= degrees_beside and not heights.has(i) { heights[i] = spot.z }
+  }
+
+  heights.map((opening, height) => (height.ordered_bits(), opening)).sorted().map(met => met.1)
 }

@@ -28,3 +28,10 @@ test "each opening is found at its own spot, and equal ones share a rank" {
 
   expect cage.opening_at(place(30.0, 20.0)) is none
 }
+
+test "the way up the front meets a pane, and then the hole at the top" {
+  cage = Cage.offer(lantern(73.0)) else panic("it's a fair cage")
+  round = each(15.0, 200.0, -80.0)
+  expect cage.openings_up_from(round.to_radians()) is [pane, 0]
+    and cage.opening_at(place(round, 20.0)) == pane
+}
