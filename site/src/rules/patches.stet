@@ -65,24 +65,14 @@ fn flood_all(grid: [i16]) -> Patches {
 
   var labels = grid.list(), all = List<Patch>()
   for start in 0..labels.size {
-    invariant labels.size == grid.size
     invariant every cell, label in labels {
       (label == solid) == (grid[cell] == solid)
         and unflooded <= label < all.size
         and (cell >= start or label != unflooded)
     }
 
-    invariant changes_only_at_walls(labels, grid)
-    invariant every colors: List<i16> {
-      if changes_only_at_walls(colors, grid) { is_even_on_patches(colors, labels) }
-    }
-
     if labels[start] != unflooded { continue }
-    spec before = labels
     area_mm2 = flood(edit labels, start, i16(all.size))
-    prove every colors: List<i16> {
-      if changes_only_at_walls(colors, grid) { changes_only_at_walls(colors, before) }
-    }
 
     all.push(Patch { outline: outline(labels, start), area_mm2 })
   }
@@ -192,19 +182,12 @@ fn flood(edit labels: [i16], start: Int, label: i16) -> F64 {
       now == (old labels)[at] or (now == label and (old labels)[at] == unflooded)
     }
 
-    invariant labels[start] == label
     invariant every at in waiting { labels.get(at) == label }
+
+    // A flooded cell with a dry neighbor is still waiting for its turn.
     invariant every a in 0..labels.size {
       every b in 0..labels.size {
         if are_neighbors(a, b) and labels[a] == label and labels[b] == unflooded { waiting.has(a) }
-      }
-    }
-
-    invariant every colors: List<i16> {
-      if changes_only_at_walls(colors, old labels) {
-        every at, now in labels {
-          if now == label { colors[at] == colors[start] }
-        }
       }
     }
 

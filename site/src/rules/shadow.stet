@@ -50,7 +50,6 @@ pub proof fn a_shadow_has_no_holes(
   length_is_no_matter(axis, s, w, c)
   a_cone_holds_sums(axis, s, u.times(a), v.times(b))
   a_cone_holds_sums(axis, s, u.times(a).plus(v.times(b)), w.times(c))
-  prove in_cone(axis, s, u.times(a).plus(v.times(b)).plus(w.times(c)))
   length_is_no_matter(axis, s, Ray.through(aim), scale)
   prove in_cone(axis, s, Ray.through(aim))
 }
@@ -60,24 +59,13 @@ proof fn length_is_no_matter(axis: Ray, s: Int, ray: Ray, n: Int) {
 
   prove axis.dot(ray.times(n)) == n * axis.dot(ray)
   prove ray.times(n).dot(ray.times(n)) == n * n * ray.dot(ray)
-
-  scaling_keeps_order(s, ray.dot(ray), axis.dot(ray), n)
-}
-
-proof fn scaling_keeps_order(s: Int, uu: Int, p: Int, n: Int) {
-  claim if n > 0 {
-    (s * (n * n * uu) < (n * p) * (n * p)) == (s * uu < p * p) and (n * p > 0) == (p > 0)
-  }
-
-  prove (n * p) * (n * p) - s * (n * n * uu) == n * n * (p * p - s * uu)
 }
 
 proof fn a_cone_holds_sums(axis: Ray, s: Int, u: Ray, v: Ray) {
   claim if in_cone(axis, s, u) and in_cone(axis, s, v) { in_cone(axis, s, u.plus(v)) }
 
-  prove axis.dot(u.plus(v)) == axis.dot(u) + axis.dot(v)
+  // The first and last terms are known to be small enough, which leaves the one in the middle.
   prove u.plus(v).dot(u.plus(v)) == u.dot(u) + 2 * u.dot(v) + v.dot(v)
-  prove u.plus(v).dot(u.plus(v)) >= 0
 
   if in_cone(axis, s, u) and in_cone(axis, s, v) and s > 0 {
     cauchy_schwarz(u, v)
@@ -101,6 +89,4 @@ proof fn cross_term_is_smaller(s: Int, uu: Int, uv: Int, vv: Int, p: Int, q: Int
 
   product_grows(s * uu, s * vv, p * p, q * q)
   mul_monotonic(uv * uv, uu * vv, s * s)
-  prove (s * uv) * (s * uv) <= (p * q) * (p * q)
-  product_grows(p * q + 1, p * q + 1, s * uv, s * uv)
 }

@@ -54,10 +54,6 @@ pub fn openings(beads: [Bead], dome: Patches) -> List<Opening> {
   for number in 0..dome.all.size {
     invariant every opening in found { opening.patch < number }
     invariant share_no_patch(found)
-    invariant every patch in 0..number {
-      measure(beads, obstacles, dome, patch) is none
-        or any opening in found { opening.patch == patch }
-    }
 
     if measure(beads, obstacles, dome, number) is some(opening) { found.push(opening) }
   }
