@@ -11,10 +11,11 @@ The widest gap scores 30. A berry that passes scores up to 70, by its weight aga
 
 It's written in Stet, whose pages are experimental, and has been tried only in Chromium. It needs Node 22.15 or later to build.
 
-    stet run --watch    # serves it at http://127.0.0.1:8080
-    stet test           # runs the tests, many of them in Chromium
-    stet prove          # proves the claims
-    stet release        # writes the site to site/dist
+    stet run --watch       # serves it at http://127.0.0.1:8080
+    stet test              # runs the tests, many of them in Chromium
+    stet test --scripts    # also reads the built site's labels, which needs Python 3.10
+    stet prove             # proves the claims
+    stet release           # writes the site to site/dist
 
 ## The rules that it keeps
 
@@ -22,32 +23,46 @@ A strand is a chain of small overlapping balls, in whole hundredths of a millime
 
 **A berry that overlaps any strand never passes through.**
 - Proved: a berry that's passed overlaps no ball of any strand, at any point of that line. Only an overlap stops a berry, and it passes exactly when it's no wider than the gap's stated width.
-- Only tested: that a strand's balls leave no breaks, that the strands and the berry are drawn where the model has them, and that the animation keeps clear of the sugar.
+- Only tested: that a strand's balls leave no breaks, that the berry is drawn to scale, and that the animation keeps clear of the sugar. So is the paint, which goes under 0.25 mm beyond the balls, and falls no further short of those that face the player. Seen head on, a gap's widest berry comes within 0.15 mm of just grazing it.
 
 **A cage is offered only when its best gap clearly beats the runner-up.**
-- Proved: in every cage that's offered, one opening's stated width beats each of the others by at least 10% and at least 1.5 mm, and is a size that the berry can have. That's checked on every cage, and one that fails is melted down.
-- Only tested: finding the openings and their roomiest spots, on which those widths depend. They're compared with cages worked out by hand, and with thousands of other spots, to within 0.1 mm. That the cook always finds a cage in the end is only tested too.
+- Proved: in every cage that's offered, one opening's stated width beats each of the others by at least 10% and at least 1.5 mm, and is a size that the berry can have.
+- Proved: that width is the real limit. A berry 0.1 mm wider would be stopped, whatever point above the plate it was aimed at.
+- Both of those are checked on every cage, and one that fails is melted down. That the cook always finds a cage in the end is only tested.
+- Only tested: that no other opening is wider than it's said to be, on which the real lead depends. A search of the whole of ten domes finds no spot that would admit the next tenth with 0.001 mm to spare.
 
 **Each opening has one identity and rank however the cage is turned.**
 - A cage is surveyed once, and holds no angle. Turning moves only the camera.
+- The survey stamps the sugar on a 0.4 mm grid, and floods what's left into patches. Proved: every open cell is in a patch, and two cells share one just when an open path joins them.
+- Proved: no two openings share a patch, and a place on the dome picks an opening just when it's in that one's patch. A patch is left out only if the search finds no spot in it that would pass 1 mm.
+- Checked at run time, for every opening: the berry's aim lies in that opening's own patch. The survey would panic if it didn't.
 - Proved: just one opening ranks first, and of any two, the wider has the better rank.
-- Only tested: that pointing at an opening finds the same one from every side, and that the choice turns with its gap.
+- Only tested: that the grid's walls match the sugar. The patches are compared with a tracing of the balls that touch, which doesn't use the grid.
+- Only tested: that pointing at an opening finds the same one from every side, that the choice turns with its gap, and that the canvas's labels give the right ranks in the right places. So is that an opening is painted just where it's picked, except within 0.4 mm of the sugar or the dome's outline.
 
-It's also proved that a cage scores from 0 to 100, that only the biggest possible berry scores 100, and that trying a berry again changes nothing. The shading, the words, the totals, saving and the controls are only tested. No test hears the sounds, or reads the labels on the canvas.
+**The score is fair, and the first try stands.**
+- Proved: a cage scores from 0 to 100, only the biggest berry that could pass anywhere scores 100, and trying a berry again changes nothing.
+- Proved: the notebook keeps a first try at a batch's next cage, and ignores any other try. Earlier verdicts stay as they were, unless theirs is the oldest batch and has to make room. The best total changes only when a batch is finished with a better one.
+- Only tested: that the page hands each try to the notebook and saves it, and the adding up.
+
+**`?batch=N` gives everyone the same cages.** That's only tested. Five batches are pinned ball for ball, and cages from two of them are played in Chromium.
+
+The shading, the words and the controls are only tested, including that the arrow keys can reach every opening. No test hears the sounds. The proofs are about calls that return, so they don't rule out a panic or a search that never ends.
 
 ## What the brief left open
 
 - "Sees it turn once": the player gets one look from the side. After that the plate can still be spun, so that every gap can be reached, but it can't be tilted until the verdict.
 - A berry that only grazes the sugar passes. The rim counts as a strand, and the plate is never in the way.
 - Strands that touch divide a gap, and so may those within about half a millimeter. A chink that wouldn't pass 1 mm isn't an opening, and isn't shaded.
-- Widths are rounded down to 0.1 mm, and openings with the same width share a rank.
+- Widths are rounded down to 0.1 mm, and openings with the same width share a rank. A gap that clears a tenth by under 0.001 mm may be put at the tenth below, and if it's the widest, the cage is melted down.
 - The first try at a cage stands, even after a reload or in another tab. The browser keeps the last 60 batches and the best total.
-- "Today" is the device's date. Changing a recipe changes every batch's cages, and the page tests' figures for batch 1.
+- "Today" is the device's date. Changing a recipe changes every batch's cages, and the figures in the tests.
 
 ## The code
 
-- site/src/rules has no vars or views. `flick` and `recipe` spin the strands, `patches`, `roomiest` and `survey` find the openings, `fit` and `overlap` test the berry, and `cage` and `round` hold the rules.
+- site/src/rules has no vars or views. `flick` and `recipe` spin the strands, `patches`, `roomiest` and `survey` find the openings, `fit` and `overlap` test the berry, `ceiling` and `shadow` show that no bigger one would pass, and `cage` and `round` hold the rules.
 - site/src/picture has the camera and the painting.
 - site/src has the state, in `game` and `batch`, and the views.
+- test/labels.py plays the built site, since a page test can't read the text on a canvas.
 
 It uses Stet's look, icons, dialog, toasts, tooltips, shortcuts and extra/gestures. It leaves out extra/data_table, since its two lists have a few rows in a fixed order, with no columns to sort or filter. The gaps' labels are painted on the canvas, since a tooltip needs an element.

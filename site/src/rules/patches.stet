@@ -73,7 +73,6 @@ fn flood_all(grid: [i16]) -> Patches {
 
     if labels[start] != unflooded { continue }
     area_mm2 = flood(edit labels, start, i16(all.size))
-
     all.push(Patch { outline: outline(labels, start), area_mm2 })
   }
 
