@@ -110,6 +110,14 @@ test "a search of the whole dome finds no width that's rounded down too far" {
   expect understated_spots(cook.make_cage(each(Recipe.all), each(1, 20270108))).is_empty()
 }
 
+test "a sliver in the Nest of batch 402087 is said to admit the 1.1 mm that it does" {
+  set_time_limit(120s)
+  nest = cook.make_cage(:nest, 402087)
+  spot = chart.lift(vec2(65.9986, 12.456))
+  expect nest.beads.all(bead => room_mm(bead, spot) > 0.552)
+  expect nest.opening_at(spot).map(i => nest.openings[i].width) == 11
+}
+
 test "the same sugar, turned on its plate, has the same openings to a tenth of a millimeter" {
   set_time_limit(120s)
   beads = spun_beads(each(Recipe.all), 7)
