@@ -36,6 +36,18 @@ test "a long sliver with more area admits less than a small round hole" {
   expect sliver.area_mm2 > 3.0 * hole.area_mm2
 }
 
+test "a sliver is found and measured, however thin it is and whichever way it runs" {
+  set_time_limit(120s)
+  heading = F64(each(0, 17, 45, 100)).to_radians()
+  width = each(10, 12, 15, 19, 25)
+
+  // These two arches are that far apart at the top. A berry gains under 0.2 mm between their beads.
+  lean = 2.0 * ((F64(width) / 10.0 + 0.92) / 120.0).asin()
+  arches = [0.0, lean].map(angle => flick.Flick { heading, lean: angle }.strand())
+  found = openings_among(arches + [flick.rim()])
+  expect found is [_, _, sliver] and width <= sliver.width <= width + 1
+}
+
 test "no spot on the dome admits more than its opening is said to" {
   set_time_limit(120s)
   beads = spun_beads(each(Recipe.all), each(1, 2))
