@@ -85,6 +85,17 @@ pub fn Patches.at(self, place: Vec2<F64>) -> Int? {
   if label >= 0 { label } else { none }
 }
 
+// Whether any of a patch is in a square of the chart.
+pub fn Patches.reaches(self, patch: Int, center: Vec2<F64>, half_side: F64) -> Bool {
+  for row in line_at(center.y - half_side)..=line_at(center.y + half_side) {
+    for column in line_at(center.x - half_side)..=line_at(center.x + half_side) {
+      if @labels[row * side + column] == patch { return true }
+    }
+  }
+
+  false
+}
+
 // The grid's outermost cells are off the dome, so they can stand for all that lies beyond them.
 fn line_at(mm: F64) -> Int {
   (mm / cell_mm + F64(side / 2)).floor().to_int_clamped(0, side - 1)

@@ -84,6 +84,7 @@ pub fn spot(dome: Patches, patch: Int, obstacles: [Obstacle], care: Care) -> Vec
 
     to_beat = max(best_room + care.tolerance_mm, least_room_mm)
     squares.retain(square => square.most_room(dome.at(square.center) == patch) > to_beat)
+    squares.retain(square => dome.reaches(patch, square.center, square.half_side))
     squares = squares.flat_map(square => square.split())
   }
 
