@@ -68,6 +68,11 @@ test "the Trellis of batch 20270108 is said to admit the 26.2 mm that it does" {
   expect trellis.widest() == 262
 }
 
+test "the runner-up in the Crown of batch 20270123 is said to admit the 20.8 mm that it does" {
+  set_time_limit(120s)
+  expect cook.make_cage(:crown, 20270123).openings[1].width == 208
+}
+
 test "a runner-up's last tenth can spoil the lead" {
   // This cage was once offered in batch 20270103, because its runner-up was put at 22.0 mm.
   var rng = random.stream(20270103, 0)
