@@ -6,7 +6,7 @@ import ./ceiling
 import ./chart
 import ./fit { Width }
 import ./patches { Patches }
-import ./sugar { Bead, Point, Strand }
+import ./sugar { Aim, Bead, Strand }
 import ./survey { Opening, is_in_its_patch, is_measured, share_no_patch }
 
 pub const smallest_berry = 30
@@ -36,7 +36,7 @@ pub type Cage {
   // There's a berry that fills it exactly, so a perfect score is always possible.
   claim smallest_berry <= @openings[0].width <= largest_berry
   // No bigger berry would pass, wherever on the dome it was aimed.
-  claim every aim: Point {
+  claim every aim: Aim {
     if aim.z > 0 { not fit.passes(@beads, aim, @openings[0].width + 1) }
   }
 

@@ -5,7 +5,7 @@ import vectors { Vec3, vec3 }
 import ./fit { Width, blocks }
 import ./roomiest { Obstacle }
 import ./shadow { Ray, a_shadow_has_no_holes, shades }
-import ./sugar { Bead, Point, dome_radius_mm }
+import ./sugar { Aim, Bead, aim_length, dome_radius_mm }
 
 // The first corners are this far out, so that a side can be halved 30 times with no rounding.
 const far = 1 << 30
@@ -25,12 +25,12 @@ const south = Corner { x: 0, y: -far, z: 0 }
 // It may also be false if the berry is stopped by too little to tell.
 pub fn passes_nowhere(beads: [Bead], width: Width) -> Bool {
   claim if result {
-    every aim: Point {
+    every aim: Aim {
       if aim.z > 0 { not fit.passes(beads, aim, width) }
     }
   }
 
-  prove every aim: Point {
+  prove every aim: Aim {
     if aim.z > 0 {
       quarter(if aim.x < 0 { west } else { east }, if aim.y < 0 { south } else { north })
         .holds(aim, aim.x.abs(), aim.y.abs(), aim.z)
@@ -46,11 +46,11 @@ pub fn passes_nowhere(beads: [Bead], width: Width) -> Bool {
 fn quarter(a: Corner, b: Corner) -> Triangle { Triangle { a, b, c: top } }
 
 // Whether the aim is in line with a mix of the corners, in these parts.
-spec fn Triangle.holds(self, aim: Point, a: Int, b: Int, c: Int) -> Bool {
+spec fn Triangle.holds(self, aim: Aim, a: Int, b: Int, c: Int) -> Bool {
   a >= 0
     and b >= 0
     and c >= 0
-    and 0 < a + b + c <= 18_000
+    and 0 < a + b + c <= 3 * aim_length
     and a * @a.x + b * @b.x + c * @c.x == far * aim.x
     and a * @a.y + b * @b.y + c * @c.y == far * aim.y
     and a * @a.z + b * @b.z + c * @c.z == far * aim.z
@@ -58,7 +58,7 @@ spec fn Triangle.holds(self, aim: Point, a: Int, b: Int, c: Int) -> Bool {
 
 fn Triangle.is_closed(self, beads: [Bead], width: Width) -> Bool {
   claim if result {
-    every aim: Point, a: Int, b: Int, c: Int {
+    every aim: Aim, a: Int, b: Int, c: Int {
       if @holds(aim, a, b, c) {
         any bead in beads { blocks(bead, aim, width) }
       }
@@ -70,7 +70,7 @@ fn Triangle.is_closed(self, beads: [Bead], width: Width) -> Bool {
   middle = (corners[0] + corners[1] + corners[2]).normalize_or_zero()
   nearest = beads.min_by(bead => Obstacle(bead).room_at(middle)) else return false
   if stops(nearest, width, @a) and stops(nearest, width, @b) and stops(nearest, width, @c) {
-    prove every aim: Point, a: Int, b: Int, c: Int {
+    prove every aim: Aim, a: Int, b: Int, c: Int {
       if @holds(aim, a, b, c) { blocks(nearest, aim, width) }
     } by {
       a_shadow_has_no_holes(nearest, width, @a.ray(), @b.ray(), @c.ray(), a, b, c, aim, far)
@@ -85,7 +85,7 @@ fn Triangle.is_closed(self, beads: [Bead], width: Width) -> Bool {
   cut = halfway(@a, @b) else return false
   first = Triangle { a: @c, b: @a, c: cut }
   second = Triangle { a: @b, b: @c, c: cut }
-  prove every aim: Point, a: Int, b: Int, c: Int {
+  prove every aim: Aim, a: Int, b: Int, c: Int {
     if @holds(aim, a, b, c) {
       if a >= b { first.holds(aim, c, a - b, 2 * b) } else { second.holds(aim, b - a, c, 2 * a) }
     }

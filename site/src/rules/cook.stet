@@ -5,7 +5,7 @@ import ./fit
 import ./patches { Patches }
 import ./recipe { Recipe }
 import ./roomiest { Obstacle }
-import ./sugar { Bead, Point }
+import ./sugar { Aim, Bead, Point }
 
 const patches_in_a_glance = 5
 
@@ -28,7 +28,7 @@ fn looks_promising(beads: [Bead]) -> Bool {
   largest.truncate(patches_in_a_glance)
   widths = largest
     .filter_map(patch => roomiest.spot(dome, patch, obstacles, :glance))
-    .map(spot => fit.widest_berry(beads, Point.toward(spot)))
+    .map(spot => fit.widest_berry(beads, Aim.at(Point.toward(spot))))
   [.., runner_up, best] = widths.sorted() else return false
   is_easy = best == widths[0] and best * 100 > runner_up * 120
   cage.clearly_beats(best, runner_up) and not is_easy

@@ -1,4 +1,6 @@
-const top = Point { x: 0, y: 0, z: 6000 }
+import ./sugar { Point }
+
+const top = Aim.at(Point { x: 0, y: 0, z: 6000 })
 
 // This bead's center is 36 mm from the line through the top, so its edge is 35 mm away.
 const shoulder = Bead { center: Point { x: 3600, y: 0, z: 4800 }, radius: 100 }
@@ -15,9 +17,11 @@ test "a thick bead can stop a berry that a nearer, thinner one lets by" {
   expect widest_berry([thick, shoulder], top) == 690
 }
 
-test "nothing passes through a bead" { expect widest_berry([shoulder], shoulder.center) == 0 }
+test "nothing passes through a bead" {
+  expect widest_berry([shoulder], Aim.at(shoulder.center)) == 0
+}
 
 test "sugar on the far side of the dome is not in the way" {
   opposite = Bead { center: Point { x: -6000, y: 0, z: 0 }, radius: 100 }
-  expect passes([opposite], Point { x: 6000, y: 0, z: 0 }, 400)
+  expect passes([opposite], Aim.at(Point { x: 6000, y: 0, z: 0 }), 400)
 }

@@ -2,7 +2,7 @@
 import ./cage { Berry, Cage }
 import ./fit
 import ./overlap { an_overlap_blocks, overlaps_at }
-import ./sugar { Point }
+import ./sugar { Aim }
 import ./verdict { Verdict }
 
 const first_berry = 150
@@ -94,7 +94,7 @@ pub proof fn a_berry_that_overlaps_never_passes(round: Round, step: Int, steps: 
 }
 
 // A berry scores 100 only if it has passed, and one a tenth wider would pass nowhere on the dome.
-pub proof fn only_the_biggest_berry_scores_in_full(round: Round, aim: Point) {
+pub proof fn only_the_biggest_berry_scores_in_full(round: Round, aim: Aim) {
   claim if round.verdict is some(verdict) and verdict.points() == 100 and aim.z > 0 {
     verdict.passed and not fit.passes(round.cage.beads, aim, round.berry + 1)
   }

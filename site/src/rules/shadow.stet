@@ -3,11 +3,12 @@
 // page.
 import ./fit { Width, blocks }
 import ./overlap { spare }
-import ./sugar { Bead, Point }
+import ./sugar { Aim, Bead, Point }
 
 pub spec data Ray { x: Int, y: Int, z: Int }
 
 spec fn Ray.through(point: Point) -> Ray { Ray { x: point.x, y: point.y, z: point.z } }
+spec fn Ray.along(aim: Aim) -> Ray { Ray { x: aim.x, y: aim.y, z: aim.z } }
 spec fn Ray.dot(self, other: Ray) -> Int { @x * other.x + @y * other.y + @z * other.z }
 spec fn Ray.times(self, n: Int) -> Ray { Ray { x: n * @x, y: n * @y, z: n * @z } }
 
@@ -33,7 +34,7 @@ pub proof fn a_shadow_has_no_holes(
   a: Int,
   b: Int,
   c: Int,
-  aim: Point,
+  aim: Aim,
   scale: Int,
 ) {
   require shades(bead, width, u), shades(bead, width, v), shades(bead, width, w)
@@ -50,8 +51,8 @@ pub proof fn a_shadow_has_no_holes(
   length_is_no_matter(axis, s, w, c)
   a_cone_holds_sums(axis, s, u.times(a), v.times(b))
   a_cone_holds_sums(axis, s, u.times(a).plus(v.times(b)), w.times(c))
-  length_is_no_matter(axis, s, Ray.through(aim), scale)
-  prove in_cone(axis, s, Ray.through(aim))
+  length_is_no_matter(axis, s, Ray.along(aim), scale)
+  prove in_cone(axis, s, Ray.along(aim))
 }
 
 proof fn length_is_no_matter(axis: Ray, s: Int, ray: Ray, n: Int) {

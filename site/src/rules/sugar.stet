@@ -4,12 +4,18 @@ import vectors { Vec3, vec3 }
 
 pub const units_per_mm = 100.0
 pub const dome_radius_mm = 60.0
+pub const aim_length = 6_000_000
 
 pub type Coordinate = Int where -6000 <= it <= 6000
+pub type AimCoordinate = Int where -aim_length <= it <= aim_length
 pub type BeadRadius = Int where 1 <= it <= 300
 
 // The origin is the middle of the dome's base, and z points up.
 pub data Point { x: Coordinate, y: Coordinate, z: Coordinate }
+
+// A place on a berry's line. It's a thousand times as far out as the dome, since rounding a point
+// of the dome could turn the line enough to cost a berry its last tenth.
+pub data Aim { x: AimCoordinate, y: AimCoordinate, z: AimCoordinate }
 
 // A strand is a chain of small balls of sugar, each of which overlaps the next.
 pub data Bead { center: Point, radius: BeadRadius }
@@ -24,22 +30,6 @@ pub fn Point.toward(direction: Vec3<F64>) -> Point {
   Point { x: coordinate(direction.x), y: coordinate(direction.y), z: coordinate(direction.z) }
 }
 
-// Rounding a point of the dome can turn its line enough to cost a berry its last tenth. So this
-// looks inside the dome too, for the point whose line from the middle is truest to the direction.
-pub fn Point.in_line_with(direction: Vec3<F64>) -> Point {
-  var truest = direction, least_error = F64.infinity()
-  for length in reverse 3000..=6000 {
-    exact = direction * F64(length)
-    error = exact.map(F64.round).cross(direction).length_squared() / F64(length * length)
-    if error < least_error {
-      truest = exact / (dome_radius_mm * units_per_mm)
-      least_error = error
-    }
-  }
-
-  Point.toward(truest)
-}
-
 fn coordinate(share: F64) -> Coordinate {
   (share * dome_radius_mm * units_per_mm).round().to_int_clamped(-6000, 6000)
 }
@@ -48,6 +38,28 @@ fn coordinate(share: F64) -> Coordinate {
 pub fn Point.direction(self) -> Vec3<F64> {
   vec3(F64(@x), F64(@y), F64(@z)) / (dome_radius_mm * units_per_mm)
 }
+
+pub fn Aim.toward(direction: Vec3<F64>) -> Aim {
+  Aim {
+    x: aim_coordinate(direction.x),
+    y: aim_coordinate(direction.y),
+    z: aim_coordinate(direction.z),
+  }
+}
+
+fn aim_coordinate(share: F64) -> AimCoordinate {
+  (share * F64(aim_length)).round().to_int_clamped(-aim_length, aim_length)
+}
+
+pub fn Aim.at(point: Point) -> Aim {
+  Aim { x: point.x * 1000, y: point.y * 1000, z: point.z * 1000 }
+}
+
+pub fn Aim.direction(self) -> Vec3<F64> { vec3(F64(@x), F64(@y), F64(@z)).normalize_or_zero() }
+
+pub fn Aim.dot(self, point: Point) -> Int { @x * point.x + @y * point.y + @z * point.z }
+
+pub fn Aim.squared_length(self) -> Int { @x * @x + @y * @y + @z * @z }
 
 pub fn Bead.new(direction: Vec3<F64>, radius_mm: F64) -> Bead {
   radius = (radius_mm * units_per_mm).round().to_int_clamped(1, 300)

@@ -4,16 +4,16 @@ import ./chart
 import ./fit { Width, max_width }
 import ./patches { Patches }
 import ./roomiest { Obstacle }
-import ./sugar { Bead, Point }
+import ./sugar { Aim, Bead }
 
 // A chink that wouldn't pass a berry of 1 mm doesn't count as an opening.
 const narrowest = 10
 
 // `aim` is in line with the roomiest spot, and `width` is the widest berry that passes there.
-pub data Opening { patch: Int, aim: Point, width: Width, area_mm2: F64, outline: List<Vec3<F64>> }
+pub data Opening { patch: Int, aim: Aim, width: Width, area_mm2: F64, outline: List<Vec3<F64>> }
 
 // Where the berry's line crosses the dome.
-pub fn Opening.spot(self) -> Vec3<F64> { @aim.direction().normalize_or_zero() }
+pub fn Opening.spot(self) -> Vec3<F64> { @aim.direction() }
 
 pub spec fn is_measured(opening: Opening, beads: [Bead]) -> Bool {
   every width in 1..=max_width {
@@ -67,12 +67,12 @@ fn measure(beads: [Bead], obstacles: [Obstacle], dome: Patches, patch: Int) -> O
   require 0 <= patch < dome.all.size
   claim (result is not none)
     == (roomiest.spot(dome, patch, obstacles, :survey) is some(spot)
-      and fit.passes(beads, Point.in_line_with(spot), 10))
+      and fit.passes(beads, Aim.toward(spot), 10))
   claim if result is some(opening) {
     opening.patch == patch and is_measured(opening, beads) and is_in_its_patch(opening, dome)
   }
 
-  aim = Point.in_line_with(try roomiest.spot(dome, patch, obstacles, :survey))
+  aim = Aim.toward(try roomiest.spot(dome, patch, obstacles, :survey))
   width = fit.widest_berry(beads, aim)
   if width < narrowest { return none }
   shape = dome.all[patch]

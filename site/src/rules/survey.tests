@@ -6,7 +6,7 @@ import ./cook
 import ./flick
 import ./recipe { Recipe }
 import ./samples { arch, hoop, place }
-import ./sugar { Strand, all_beads }
+import ./sugar { Point, Strand, all_beads }
 import ./tracing { open_places }
 
 fn openings_among(strands: [Strand]) -> List<Opening> {
@@ -57,14 +57,14 @@ test "no spot on the dome admits more than its opening is said to" {
   for _ in 0..3000 {
     spot = place(rng.float() * 360.0, rng.float().asin().to_degrees())
     patch = dome.at(chart.flatten(spot)) else -1
-    expect fit.widest_berry(beads, Point.toward(spot)) <= (widths.get(patch) else narrowest - 1)
+    expect fit.widest_berry(beads, Aim.toward(spot)) <= (widths.get(patch) else narrowest - 1)
   }
 }
 
 test "the Trellis of batch 20270108 is said to admit the 26.2 mm that it does" {
   set_time_limit(120s)
   trellis = cook.make_cage(:trellis, 20270108)
-  expect fit.passes(trellis.beads, Point { x: -1725, y: -2471, z: 5188 }, 262)
+  expect fit.passes(trellis.beads, Aim.at(Point { x: -1725, y: -2471, z: 5188 }), 262)
   expect trellis.widest() == 262
 }
 
