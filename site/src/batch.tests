@@ -1,5 +1,6 @@
 import test_tabs { BrowserTab, css, wait }
 import ./player { choose, first_cage, open_game, play, skip_turn }
+import ./rules/cook
 
 with test_tabs
 
@@ -38,6 +39,18 @@ test "the score is kept for the visit even if it can't be saved" {
   play(tab, first_cage(), 0, 266)
   tab.click("Next cage")
   expect score(tab) == "100 points" and title(tab) == "The Fan"
+}
+
+test "a batch goes on scoring if the site's data is cleared part of the way through" {
+  set_time_limit(120s)
+  tab = open_game()
+  play(tab, first_cage(), 1, 200)
+  tab.click("Next cage")
+  tab.store(:local, "notebook", none)
+  play(tab, cook.make_cage(:fan, 1), 0, 217)
+  expect score(tab) == "129 points"
+  tab.reload()
+  expect score(tab) == "129 points" and title(tab) == "The Crown"
 }
 
 test "an address with no batch, or a nonsense one, gets today's" {
