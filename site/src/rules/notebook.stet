@@ -33,6 +33,9 @@ pub fn Notebook.verdicts(self, number: BatchNumber) -> List<Verdict> {
 pub fn Notebook.record(edit self, number: BatchNumber, recipe: Recipe, verdict: Verdict) {
   spec earlier = (old self).verdicts(number)
 
+  // A cage that has been tried is never left without a verdict.
+  claim @verdicts(number).size > Int(recipe)
+
   // A first try is kept, after the earlier cages' verdicts. Any other try changes nothing.
   claim if Int(recipe) == earlier.size {
     @verdicts(number) == earlier + [verdict]
