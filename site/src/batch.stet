@@ -6,10 +6,14 @@ import time
 import ./game
 import ./rules/notebook { BatchNumber, Notebook, batch_of_the_day }
 import ./rules/recipe { Recipe }
+import ./rules/verdict { Verdict }
 
 // This is read once, so that midnight doesn't take away a cage that's being played.
 var todays = batch_of_the_day(time.date(Clock.now() + 1m * Window.utc_offset_minutes()))
 var cages_cleared = 0
+
+// The tab keeps its own copy of these, in case the browser's storage is cleared under it.
+var first_tries: List<Verdict> = []
 
 live saved = storage.slot("notebook", Notebook())
 pub live number = number_in_address() else @todays
@@ -22,7 +26,7 @@ pub live recipe = Recipe.all.get(@cages_cleared)
 
 // A verdict is saved as the berry leaves its saucer, but isn't shown until the berry has landed.
 live shown_count = @cages_cleared + (if game.stage == :judged { 1 } else { 0 })
-pub live verdicts = @recorded[..min(@shown_count, @recorded.size)].list()
+pub live verdicts = @first_tries[..min(@shown_count, @first_tries.size)].list()
 pub live total = notebook.total(@verdicts)
 
 fn number_in_address() -> BatchNumber? { BatchNumber.of(try (try router.query("batch")).to_int()) }
@@ -30,7 +34,8 @@ fn number_in_address() -> BatchNumber? { BatchNumber.of(try (try router.query("b
 task open_batch {
   restart on @number
 
-  @cages_cleared = @recorded.size
+  @first_tries = @recorded
+  @cages_cleared = @first_tries.size
 
   // A batch that's already finished has its last cage on show.
   game.serve(@recipe else :nest, @number)
@@ -39,13 +44,19 @@ task open_batch {
 pub fn try_berry() {
   game.try_berry()
   verdict = game.current?.verdict else return
-  (batch, cage) = (@number, @recipe else return)
-  @saved.change(it => it.record(batch, cage, verdict))
+  (batch, played) = (@number, @first_tries[..@cages_cleared] + [verdict])
+  @first_tries = @saved.change(it => {
+    it.record(batch, played)
+    it.verdicts(batch)
+  })
 }
 
 pub fn next_cage() {
   if game.stage != :judged { return }
-  @cages_cleared = max(@cages_cleared + 1, @recorded.size)
+
+  // Another tab may have gone further.
+  if @recorded.size > @first_tries.size { @first_tries = @recorded }
+  @cages_cleared = @first_tries.size
   if @recipe is some(recipe) { game.serve(recipe, @number) }
 }
 

@@ -32,6 +32,15 @@ test "when two tabs play the same cage, the first try stands" {
   expect title(first) == "The Trellis" and title(second) == "The Fan"
 }
 
+test "a tab that has been left behind catches up at its next cage" {
+  set_time_limit(120s)
+  behind = open_game()
+  play(behind, first_cage(), 1, 200)
+  play(open_game(), cook.make_cage(:fan, 1), 0, 217)
+  behind.click("Next cage")
+  expect score(behind) == "129 points" and title(behind) == "The Crown"
+}
+
 test "the score is kept for the visit even if it can't be saved" {
   set_time_limit(120s)
   tab = open_game()

@@ -17,15 +17,8 @@ pub fn open_game() -> BrowserTab { open_cage(:trellis, 1) }
 // The batch's earlier cages are already in the notebook, and scored nothing.
 pub fn open_cage(recipe: Recipe, batch: BatchNumber) -> BrowserTab {
   var played = Notebook()
-  for earlier in Recipe.all[..Int(recipe)] {
-    played.record(batch, earlier, Verdict {
-      rank: 2,
-      gap: 100,
-      widest: 200,
-      berry: 150,
-      passed: false,
-    })
-  }
+  stuck = Verdict { rank: 2, gap: 100, widest: 200, berry: 150, passed: false }
+  played.record(batch, List.filled(Int(recipe), stuck))
 
   tab = open_blank_tab()
   if recipe != :trellis { tab.store(:local, "notebook", json.encode(played)) }

@@ -29,16 +29,18 @@ pub fn Notebook.verdicts(self, number: BatchNumber) -> List<Verdict> {
   @batches.last_where(batch => batch.number == number)?.verdicts else []
 }
 
-// Only the first try at a cage counts, even if it's played again in another tab.
-pub fn Notebook.record(edit self, number: BatchNumber, recipe: Recipe, verdict: Verdict) {
+// Only the first try at a cage counts, even if it's played again in another tab. `played` starts at
+// the batch's first cage, since the notebook may have been cleared after that one was saved.
+pub fn Notebook.record(edit self, number: BatchNumber, played: [Verdict]) {
+  require played.size <= cages_in_a_batch
   spec earlier = (old self).verdicts(number)
 
   // A cage that has been tried is never left without a verdict.
-  claim @verdicts(number).size > Int(recipe)
+  claim @verdicts(number).size >= played.size
 
   // A first try is kept, after the earlier cages' verdicts. Any other try changes nothing.
-  claim if Int(recipe) == earlier.size {
-    @verdicts(number) == earlier + [verdict]
+  claim if played.size > earlier.size {
+    @verdicts(number) == earlier + played[earlier.size..]
   } else {
     identical(self, old self)
   }
@@ -54,15 +56,15 @@ pub fn Notebook.record(edit self, number: BatchNumber, recipe: Recipe, verdict: 
 
   // The best total changes only when a batch is finished with a better one.
   claim @best >= old @best
-  claim if Int(recipe) == earlier.size and earlier.size + 1 == cages_in_a_batch {
+  claim if played.size > earlier.size and played.size == cages_in_a_batch {
     @best == max(old @best, total(@verdicts(number)))
   } else {
     @best == old @best
   }
 
-  var verdicts = @verdicts(number)
-  if verdicts.size != Int(recipe) { return }
-  verdicts.push(verdict)
+  kept = @verdicts(number)
+  if played.size <= kept.size { return }
+  verdicts = kept + played[kept.size..]
   if verdicts.size == cages_in_a_batch { @best = max(@best, total(verdicts)) }
 
   @batches.retain(batch => batch.number != number)

@@ -3,22 +3,20 @@ const stuck = Verdict { rank: 1, gap: 200, widest: 200, berry: 210, passed: fals
 
 test "only the first try at a cage counts, and each batch has its own" {
   var notebook = Notebook()
-  notebook.record(7, :trellis, stuck)
-  notebook.record(8, :trellis, perfect)
-  notebook.record(7, :trellis, perfect)
-  notebook.record(7, :fan, perfect)
+  notebook.record(7, [stuck])
+  notebook.record(8, [perfect])
+  notebook.record(7, [perfect])
+  notebook.record(7, [perfect, perfect])
   expect notebook.verdicts(7) == [stuck, perfect] and notebook.verdicts(8) == [perfect]
   expect notebook.best == 0
 }
 
 test "the best total outlasts its batch" {
   var notebook = Notebook()
-  for recipe in Recipe.all {
-    notebook.record(1, recipe, if recipe == :fan { stuck } else { perfect })
-  }
-
+  played = [perfect, stuck, perfect, perfect, perfect]
+  for count in 1..=5 { notebook.record(1, played[..count]) }
   for number in 2..=61 {
-    for recipe in Recipe.all { notebook.record(number, recipe, stuck) }
+    for count in 1..=5 { notebook.record(number, List.filled(count, stuck)) }
   }
 
   expect notebook.best == 430
