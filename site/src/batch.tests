@@ -4,6 +4,9 @@ import ./rules/cook
 
 with test_tabs
 
+const already_tried =
+  "You'd already tried this cage in another tab, so the points are for that try."
+
 fn title(tab: BrowserTab) -> Text { tab.texts(css(".panel h2")).join("") }
 fn score(tab: BrowserTab) -> Text { tab.texts(css(".progress p")).join("") }
 
@@ -27,6 +30,8 @@ test "when two tabs play the same cage, the first try stands" {
   (first, second) = (open_game(), open_game())
   play(first, cage, 1, 200)
   play(second, cage, 0, 266)
+  expect second.texts(css(".points dd")) == ["0 of 30", "29 of 70"]
+  expect second.is_visible(already_tried)
   second.click("Next cage")
   expect score(first) == "29 points" and score(second) == "29 points"
   expect title(first) == "The Trellis" and title(second) == "The Fan"
