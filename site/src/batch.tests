@@ -1,6 +1,8 @@
+import json
 import test_tabs { BrowserTab, css, wait }
 import ./player { choose, first_cage, open_game, play, skip_turn }
 import ./rules/cook
+import ./rules/verdict { Verdict }
 
 with test_tabs
 
@@ -35,6 +37,19 @@ test "when two tabs play the same cage, the first try stands" {
   second.click("Next cage")
   expect score(first) == "29 points" and score(second) == "29 points"
   expect title(first) == "The Trellis" and title(second) == "The Fan"
+}
+
+test "the points that are shown are those that count, whether or not the tab heard of the first try" {
+  set_time_limit(120s)
+  (berry, points) = each((133, 8), (200, 29), (266, 70))
+  var elsewhere = Notebook()
+  elsewhere.record(1, [Verdict { rank: 1, gap: 266, widest: 266, berry, passed: true }])
+  tab = open_game()
+  tab.store(:local, "notebook", json.encode(elsewhere), is_heard: each(true, false))
+  play(tab, first_cage(), 0, 200)
+  expect tab.texts(css(".points dd")) == ["30 of 30", "{points} of 70"]
+  expect score(tab) == "{30 + points} points"
+  expect tab.is_visible(already_tried) == (berry != 200)
 }
 
 test "a tab that has been left behind catches up at its next cage" {
