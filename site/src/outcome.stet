@@ -13,6 +13,20 @@ pub view Outcome(round: Round, verdict: Verdict) {
     <p>{wording.account(verdict)}</p>
   </div>
   <Ranking round={round}/>
+  if batch.verdicts.last() is some(first_try) {
+    <Points verdict={first_try}/>
+    if first_try != verdict {
+      <p role="status">
+        "You'd already tried this cage in another tab, so the points are for that try."
+      </p>
+    }
+  }
+  <button class="primary" on.click={batch.next_cage()}>
+    if batch.recipe == :nest { "See your results" } else { "Next cage" }
+  </button>
+}
+
+view Points(verdict: Verdict) {
   <dl class="points">
     <div>
       <dt>"For the gap"</dt><dd>"{verdict.points_for_eye()}" <small>" of {eye_points}"</small></dd>
@@ -22,7 +36,4 @@ pub view Outcome(round: Round, verdict: Verdict) {
       <dd>"{verdict.points_for_berry()}" <small>" of {most_berry_points}"</small></dd>
     </div>
   </dl>
-  <button class="primary" on.click={batch.next_cage()}>
-    if batch.recipe == :nest { "See your results" } else { "Next cage" }
-  </button>
 }
