@@ -1,9 +1,10 @@
 import test_tabs { BrowserTab, css, open_blank_tab, wait }
 import vectors { Vec2, vec2 }
 import ./picture/camera { Camera, per_mm }
+import ./picture/fruit
 import ./player {
   after_turn, click_at, color, drag_by, far_ends, first_cage, in_view, open_cage, open_game,
-  point_to, skip_turn, spot_of,
+  open_on_screen, point_to, skip_turn, spot_of,
 }
 import ./rules/cook
 import ./rules/sugar { Bead }
@@ -141,4 +142,11 @@ test "the berry is drawn to the cage's scale" {
   // The dome is 120 mm and 690 units across, so this berry's radius is 69 units.
   expect color(tab, vec2(868.0 - 66.0, 748.0)).g > 120
   expect color(tab, vec2(868.0 - 72.0, 748.0)).g < 60
+}
+
+test "the saucer isn't cut off on a screen that's 300 pixels wide" {
+  set_time_limit(120s)
+  tab = open_on_screen(300, 700)
+  skip_turn(tab)
+  expect color(tab, fruit.saucer).b > 120
 }

@@ -23,10 +23,21 @@ pub fn open_cage(recipe: Recipe, batch: BatchNumber) -> BrowserTab {
   tab = open_blank_tab()
   if recipe != :trellis { tab.store(:local, "notebook", json.encode(played)) }
   tab.resize(1280, 800)
+  visit_batch(tab, batch)
+  tab
+}
+
+pub fn open_on_screen(width: Int, height: Int, pixel_ratio: F64 = 1.0) -> BrowserTab {
+  tab = open_blank_tab()
+  tab.resize(width, height, pixel_ratio: pixel_ratio)
+  visit_batch(tab, 1)
+  tab
+}
+
+fn visit_batch(tab: BrowserTab, batch: BatchNumber) {
   tab.set_frame_rate(5)
   tab.visit("/?batch={batch}")
   expect becomes_true(30s, () => tab.is_visible("Turn the cage"))
-  tab
 }
 
 pub fn skip_turn(tab: BrowserTab) {
