@@ -150,3 +150,23 @@ test "the saucer isn't cut off on a screen that's 300 pixels wide" {
   skip_turn(tab)
   expect color(tab, fruit.saucer).b > 120
 }
+
+fn expect_a_round_berry(tab: BrowserTab) {
+  for outward in [vec2(1.0, 0.0), vec2(0.0, 1.0), vec2(-1.0, 0.0), vec2(0.0, -1.0)] {
+    expect color(tab, fruit.saucer + outward * 62.0).g > 100
+    expect color(tab, fruit.saucer + outward * 76.0).g < 60
+  }
+}
+
+test "the berry is round and to scale on any screen, and after the window is resized" {
+  set_time_limit(120s)
+  (width, height, ratio) =
+    each((390, 800, 3.0), (1920, 1080, 1.0), (240, 700, 1.25), (400, 800, 0.75), (844, 390, 2.0))
+  tab = open_on_screen(width, height, pixel_ratio: ratio)
+  skip_turn(tab)
+  tab.type("Berry size", "240")
+  expect_a_round_berry(tab)
+  tab.resize(height, width, pixel_ratio: ratio)
+  wait(1s)
+  expect_a_round_berry(tab)
+}
