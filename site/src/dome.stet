@@ -18,9 +18,10 @@ fn paint(canvas: HTMLCanvasElement) {
   pen = canvas.get_context("2d") else return
   scale = F64(canvas.client_width) * min(window.device_pixel_ratio, 2.0) / picture_width
   width = (picture_width * scale).round().to_int_clamped()
-  if canvas.width != width {
+  height = (picture_height * scale).round().to_int_clamped()
+  if canvas.width != width or canvas.height != height {
     canvas.width = width
-    canvas.height = (picture_height * scale).round().to_int_clamped()
+    canvas.height = height
   }
 
   pen.reset_transform()
