@@ -1,6 +1,6 @@
 import test_tabs { BrowserTab, css, wait }
 import vectors { vec2 }
-import ./player { color, open_game, skip_turn }
+import ./player { color, open_game, open_on_screen, skip_turn }
 
 with test_tabs
 
@@ -24,6 +24,24 @@ test "the turn isn't used up while the tab is hidden" {
   tab.show()
   wait(1s)
   expect tab.is_visible("Watch closely.")
+}
+
+test "the turn isn't used up while the help covers it" {
+  set_time_limit(120s)
+  tab = open_game()
+  tab.click("Turn the cage")
+  tab.click("How to play")
+  wait(12s)
+  tab.click("Got it")
+  expect tab.is_visible("Watch closely.")
+}
+
+test "on a small phone that's held sideways, the turn isn't scrolled out of sight" {
+  set_time_limit(120s)
+  tab = open_on_screen(568, 320)
+  tab.click("Turn the cage")
+  wait(1s)
+  expect tab.bounding_box(css("#dome")).y > -1.0
 }
 
 // The dome's upper half has nothing behind it, so it can be seen through once the bowl has gone.
