@@ -44,6 +44,31 @@ test "on a small phone that's held sideways, the turn isn't scrolled out of sigh
   expect tab.bounding_box(css("#dome")).y > -1.0
 }
 
+// The whole picture is in the window, and what's playing waits for the help to be closed.
+fn expect_to_be_seen(tab: BrowserTab, caption: Str, window_height: Int) {
+  wait(500ms)
+  picture = tab.bounding_box(css("#dome"))
+  expect picture.y > -1.0 and picture.y + picture.height < F64(window_height + 1)
+  tab.click("How to play")
+  wait(10s)
+  tab.press("escape")
+  expect tab.is_visible(caption)
+  wait(10s)
+  expect not tab.is_visible(caption)
+}
+
+test "the turn and the berry's flight are seen on any screen, wherever the page was scrolled to" {
+  set_time_limit(120s)
+  (width, height) = each((320, 450), (640, 300), (844, 340), (1280, 600))
+  tab = open_on_screen(width, height)
+  tab.scroll_by("Turn the cage", 0.0, 1000.0)
+  tab.press("g")
+  expect_to_be_seen(tab, "Watch closely.", height)
+  tab.press("up")
+  tab.click("Try the berry")
+  expect_to_be_seen(tab, "Gently does it…", height)
+}
+
 // The dome's upper half has nothing behind it, so it can be seen through once the bowl has gone.
 fn has_bowl(tab: BrowserTab) -> Bool {
   [400.0, 440.0, 480.0, 520.0].all(x => color(tab, vec2(x, 290.0)).a == 255)
