@@ -45,6 +45,14 @@ pub view Dome() {
     paint(document.element("canvas#dome"))
   }
 
+  // In a short window, the button that starts the turn or the try may be far below the cage.
+  task come_into_view {
+    run while game.stage is some(:turning | :trying) and not game.is_paused
+
+    await next_draw()
+    Window.scroll_into_view("dome")
+  }
+
   fn press(event: PointerEvent) {
     @pointers.press(event)
     @flick = gestures.Flick()

@@ -14,6 +14,7 @@ import ./rules/round { Round, Stage }
 pub var current: Round? = none
 var table = Turntable(camera_in_turn(0.0))
 var seconds = 0.0
+pub var is_paused = false
 
 // The opening that the player last asked about, once the cage has been judged.
 pub var inspected = 0
@@ -162,8 +163,12 @@ pub fn fling(across_a_second: F64) {
   if @can_be_handled { @table.fling(across_a_second) }
 }
 
+pub fn pause() { @is_paused = true }
+
+pub fn resume() { @is_paused = false }
+
 task animate {
-  run while @seconds < length_of(@stage) or @table.is_moving()
+  run while not @is_paused and (@seconds < length_of(@stage) or @table.is_moving())
 
   var last_frame = await Window.next_frame()
   loop {

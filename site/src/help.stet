@@ -4,20 +4,20 @@ import widgets/dialog
 import widgets/shortcuts
 import ./keys
 import ./rules/verdict { eye_points, most_berry_points }
+import ./game
 
+// The help covers the cage, so the game is paused for as long as it's open.
 pub view Help() {
-  var is_open = false
-
   <button
     class="icon ghost"
     aria-label="How to play"
     data-tip="How to play"
-    on.click={@is_open = true}
+    on.click={game.pause()}
   >
     <Icon name={icons.circle_help}/>
   </button>
-  if @is_open {
-    <dialog.Dialog class="help" aria-label="How to play" on.close={@is_open = false}>
+  if game.is_paused {
+    <dialog.Dialog class="help" aria-label="How to play" on.close={game.resume()}>
       <h2 tabindex="-1" autofocus>"How to play"</h2>
       <p>
         "Watch the cage turn, pick the gap that would pass the biggest round berry, and size a "
@@ -29,7 +29,7 @@ pub view Help() {
         "that the cage could admit. One that sticks scores nothing."
       </p>
       <shortcuts.Sheet commands={keys.commands}/>
-      <button class="primary" on.click={@is_open = false}>"Got it"</button>
+      <button class="primary" on.click={game.resume()}>"Got it"</button>
     </dialog.Dialog>
   }
 }
