@@ -75,6 +75,19 @@ test "a click chooses one gap at a time, and a click off the cage keeps the choi
   expect looks_chosen(tab, spots[1]) and not looks_chosen(tab, spots[0])
 }
 
+test "a right click leaves the choice alone" {
+  set_time_limit(120s)
+  cage = first_cage()
+  spots = in_view(cage, after_turn()).map(opening => spot_of(cage, opening, after_turn()))
+  tab = open_game()
+  skip_turn(tab)
+  click_at(tab, spots[0])
+  point_to(tab, spots[1])
+  tab.right_click(css("#dome"))
+  point_to(tab, vec2(20.0, 20.0))
+  expect looks_chosen(tab, spots[0]) and not looks_chosen(tab, spots[1])
+}
+
 test "a click at any end of a sprawling gap lights all of that gap, and not its neighbors" {
   set_time_limit(5m)
   cage = cook.make_cage(:curls, 123)
