@@ -54,6 +54,7 @@ pub view Dome() {
   }
 
   fn press(event: PointerEvent) {
+    if event.button != 0 { return }
     @pointers.press(event)
     @flick = gestures.Flick()
   }
