@@ -41,11 +41,22 @@ pub fn Round.end_turn(edit self) {
 
 pub fn Round.choose(edit self, opening: Int) {
   require 0 <= opening < @cage.openings.size
+  claim if old @stage == :choosing {
+    @choice == opening and @berry == old @berry
+  } else {
+    identical(self, old self)
+  }
 
   if @stage == :choosing { @choice = opening }
 }
 
 pub fn Round.size_berry(edit self, berry: Berry) {
+  claim if old @stage == :choosing {
+    @berry == berry and @choice == old @choice
+  } else {
+    identical(self, old self)
+  }
+
   if @stage == :choosing { @berry = berry }
 }
 
@@ -53,6 +64,9 @@ pub fn Round.try_berry(edit self) {
   // There's one try to a cage.
   claim if old @verdict is not none { identical(self, old self) }
   claim if old @stage == :choosing and @choice is not none { @verdict is not none }
+
+  // What's tried is the player's own gap and berry.
+  claim @choice == old @choice and @berry == old @berry
 
   if @stage != :choosing { return }
   chosen = @choice else return
