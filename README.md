@@ -17,6 +17,12 @@ It's written in Stet, whose pages are experimental, and has been tried only in C
     stet prove             # proves the claims
     stet release           # writes the site to site/dist
 
+## Questions for the owner
+
+- **Should a reload give another look from the side?** It does, until the berry has been tried. The page could save that a cage has turned, but an accidental reload would then cost the look.
+- **Should strands that nearly touch always divide a gap?** Within about half a millimeter, that depends on how they fall on the survey's grid. So in about 1 cage in 100, nearly always the Curls, a pocket of 3 to 6 mm may or may not count as part of the widest gap. The highlight shows which, before the try. An exact rule would change some batches.
+- **Is a lead of 10% between the stated widths enough?** They're rounded down, so the real lead can be up to 0.11 mm short of that. Allowing for it would replace about 1 cage in 15.
+
 ## The rules that it keeps
 
 A strand is a chain of small overlapping balls, in whole hundredths of a millimeter. A berry is aimed at its gap's roomiest spot, and goes straight toward the middle of the dome. The proofs are about that model.
@@ -36,14 +42,15 @@ A strand is a chain of small overlapping balls, in whole hundredths of a millime
 - The survey stamps the sugar on a 0.4 mm grid, and floods what's left into patches. Proved: every open cell is in a patch, and two cells share one just when an open path joins them.
 - Proved: no two openings share a patch, and a place on the dome picks an opening just when it's in that one's patch. A patch is left out only if the search finds no spot in it that would pass 1 mm.
 - Checked at run time, for every opening: the berry's aim lies in that opening's own patch. The survey would panic if it didn't.
-- Proved: just one opening ranks first, and of any two, the wider has the better rank.
+- Proved: just one opening ranks first, and of any two, the wider has the better rank. The numbering after that is only tested.
 - Only tested: that the grid's walls match the sugar. The patches are compared with a tracing of the balls that touch, which doesn't use the grid.
 - Only tested: that pointing at an opening finds the same one from every side, that the choice turns with its gap, and that the canvas's labels give the right ranks in the right places. So is that an opening is painted just where it's picked, except within 0.4 mm of the sugar or the dome's outline.
 
 **The score is fair, and the first try stands.**
 - Proved: a cage scores from 0 to 100, only the biggest berry that could pass anywhere scores 100, and trying a berry again changes nothing.
-- Proved: the notebook keeps a first try at a batch's next cage, and ignores any other try. Earlier verdicts stay as they were, unless theirs is the oldest batch and has to make room. The best total changes only when a batch is finished with a better one.
-- Only tested: that the page hands each try to the notebook and saves it, and the adding up.
+- Proved: a round judges the gap and the berry that it was given. That the controls give it the right ones is only tested.
+- Proved: the notebook keeps the first try at each cage, and ignores any later one. Earlier verdicts stay as they were, unless theirs is the oldest batch and has to make room. The best total changes only when a batch is finished with a better one.
+- Only tested: that the page hands each try to the notebook and saves it, the scores between 0 and 100, and the adding up.
 
 **`?batch=N` gives everyone the same cages.** That's only tested. Five batches are pinned ball for ball, and cages from two of them are played in Chromium.
 
@@ -51,11 +58,11 @@ The shading, the words and the controls are only tested, including that the arro
 
 ## What the brief left open
 
-- "Sees it turn once": the player gets one look from the side. After that the plate can still be spun, so that every gap can be reached, but it can't be tilted until the verdict.
+- "Sees it turn once": the player gets one look from the side, which waits while the tab is hidden or the help is open. After that the plate can still be spun, so that every gap can be reached, but it can't be tilted until the verdict.
 - A berry that only grazes the sugar passes. The rim counts as a strand, and the plate is never in the way.
 - Strands that touch divide a gap, and so may those within about half a millimeter. A chink that wouldn't pass 1 mm isn't an opening, and isn't shaded.
 - Widths are rounded down to 0.1 mm, and openings with the same width share a rank. A gap that clears a tenth by under 0.001 mm may be put at the tenth below, and if it's the widest, the cage is melted down.
-- The first try at a cage stands, even after a reload or in another tab. The browser keeps the last 60 batches and the best total.
+- The first try at a cage stands, even after a reload or in another tab, which says so and shows the first try's points. The browser keeps the last 60 batches and the best total. If they're cleared in mid-batch, the next try saves that batch again.
 - "Today" is the device's date. Changing a recipe changes every batch's cages, and the figures in the tests.
 
 ## The code
