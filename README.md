@@ -17,11 +17,26 @@ It's written in Stet, whose pages are experimental, and has been tried only in C
     stet prove             # proves the claims
     stet release           # writes the site to site/dist
 
-## Questions for the owner
+## Learning from a try
 
-- **Should a reload give another look from the side?** It does, until the berry has been tried. The page could save that a cage has turned, but an accidental reload would then cost the look.
-- **Should strands that nearly touch always divide a gap?** Within about half a millimeter, that depends on how they fall on the survey's grid. So in about 1 cage in 100, nearly always the Curls, a pocket of 3 to 6 mm may or may not count as part of the widest gap. The highlight shows which, before the try. An exact rule would change some batches.
-- **Is a lead of 10% between the stated widths enough?** They're rounded down, so the real lead can be up to 0.11 mm short of that. Allowing for it would replace about 1 cage in 15.
+**Lessons.** When the chosen gap isn't the widest, the verdict gives each of these that applies, in this order. They don't change the points.
+- Rim: the widest gap's roomiest spot is less than 30 degrees above the plate, and the chosen gap's isn't.
+- Sprawl: the chosen gap has more area on the dome than the widest.
+
+**The notebook** opens at any stage, and the game waits. It lists the kept batches, most recently tried first. "Carry on" goes to an unfinished batch's next cage, or back to the game if that's the batch in play. A try whose berry is still flying in this tab doesn't show or count yet.
+
+**Habits** are above the list, for each style and for all together, and only the kept batches count. Means are rounded to the nearest point and 0.1 mm, halves up, and a mean of nothing is a dash.
+
+**Looking back.** A tried cage opens from the notebook, the results list or its little dome, as it was at its first try's verdict. Nothing can be tried there, and "Back to the game" finds the game just as it was left.
+- A try that was saved before gaps were recorded has its gap marked, with its lessons, only if just one gap has its rank and width. Such tries count in the habits, but never in the lesson counts.
+- If a try's saved widest width isn't its cage's today, its figures and points are shown with no cage.
+
+**The picture.** The chosen gap is labeled as in "2nd · yours", which can be read whenever its roomiest spot is in sight. A berry that passed is plain to see.
+
+All of this works by keyboard, and on a phone 320 pixels wide. These must always hold:
+- Looking back shows only cages that the player has tried, and never marks any gap as theirs but the first try's.
+- Reading the notebook or looking back changes no score, nothing saved, and nothing about the cage in play.
+- The habits count each listed try exactly once.
 
 ## The rules that it keeps
 
@@ -58,9 +73,11 @@ The shading, the words and the controls are only tested, including that the arro
 
 ## What the brief left open
 
-- "Sees it turn once": the player gets one look from the side, which waits while the tab is hidden or the help is open. After that the plate can still be spun, so that every gap can be reached, but it can't be tilted until the verdict.
+- "Sees it turn once": the player gets one look from the side, which waits while the tab is hidden, the help or the notebook is open, or the player is looking back. After that the plate can still be spun, so that every gap can be reached, but it can't be tilted until the verdict.
+- A reload before the try gives another look.
+- The lead is between stated widths. They're rounded down, so the real lead can be up to 0.11 mm short of 10%.
 - A berry that only grazes the sugar passes. The rim counts as a strand, and the plate is never in the way.
-- Strands that touch divide a gap, and so may those within about half a millimeter. A chink that wouldn't pass 1 mm isn't an opening, and isn't shaded.
+- Strands that touch divide a gap. Those within about half a millimeter may or may not, by how they fall on the survey's grid, and the highlight shows which before the try. A chink that wouldn't pass 1 mm isn't an opening, and isn't shaded.
 - Widths are rounded down to 0.1 mm, and openings with the same width share a rank. A gap that clears a tenth by under 0.001 mm may be put at the tenth below, and if it's the widest, the cage is melted down.
 - The first try at a cage stands, even after a reload or in another tab, which says so and shows the first try's points. The browser keeps the last 60 batches and the best total. If they're cleared in mid-batch, the next try saves that batch again.
 - "Today" is the device's date. Changing a recipe changes every batch's cages, and the figures in the tests.
