@@ -122,6 +122,7 @@ button.primary:hover:enabled { filter: brightness(1.08); }
 .verdict { display: grid; gap: 0.4rem; }
 .panel p.lead.good { color: var(--good); }
 .panel p.lead.bad { color: var(--bad); }
+.panel p.lesson { padding-inline-start: 0.7rem; border-inline-start: 2px solid var(--caramel); color: var(--cream); }
 
 .ranking { margin: 0; padding: 0; list-style: none; }
 .ranking li { margin: 0; }

@@ -11,11 +11,12 @@ pub view Outcome(round: Round, verdict: Verdict) {
       {wording.headline(verdict)}
     </p>
     <p>{wording.account(verdict)}</p>
+    for lesson in verdict.chosen?.lessons else [] { <p class="lesson">{wording.advice(lesson)}</p> }
   </div>
   <Ranking round={round}/>
   if batch.verdicts.last() is some(first_try) {
     <Points verdict={first_try}/>
-    if first_try != verdict {
+    if not first_try.could_be(verdict) {
       <p role="status">
         "You'd already tried this cage in another tab, so the points are for that try."
       </p>

@@ -1,8 +1,9 @@
 import test_tabs { css, wait }
 import vectors { vec2 }
 import ./player {
-  after_turn, choose, click_at, first_cage, in_view, open_game, play, skip_turn, spot_of,
+  after_turn, choose, click_at, first_cage, in_view, open_cage, open_game, play, skip_turn, spot_of,
 }
+import ./rules/cook
 
 with test_tabs
 
@@ -27,6 +28,7 @@ test "a berry through the runner-up scores by its weight" {
   expect tab.texts(css(".verdict p")) == [
     "Through, with 2.9 mm to spare.",
     "Your cranberry was 20.0 mm, and your gap admits 22.9 mm. It's the 2nd widest.",
+    "The widest was down by the rim, where gaps look squashed.",
   ]
   expect tab.texts(css(".points dd")) == ["0 of 30", "29 of 70"]
 }
@@ -53,4 +55,15 @@ test "a berry can't be tried without a gap, and a click during its flight change
   wait(7s)
   expect tab.texts(css(".verdict p"))[1]
     == "Your blueberry was 15.5 mm, and your gap admits 22.0 mm. It's the 3rd widest."
+}
+
+test "a gap that's high up and sprawls gets the rim lesson, and then the sprawl lesson" {
+  set_time_limit(120s)
+  tab = open_cage(:curls, 20270123)
+  play(tab, cook.make_cage(:curls, 20270123), 2, 190)
+  expect tab.texts(css(".verdict p"))[1..] == [
+    "Your cranberry was 19.0 mm, and your gap admits 19.7 mm. It's the 3rd widest.",
+    "The widest was down by the rim, where gaps look squashed.",
+    "Yours has more area, but less room for a round berry.",
+  ]
 }

@@ -1,5 +1,6 @@
 // How the page puts its cages and figures into words.
 import ./picture/fruit
+import ./rules/lesson { Lesson }
 import ./rules/recipe { Recipe }
 import ./rules/verdict { Verdict }
 
@@ -47,6 +48,11 @@ pub fn account(verdict: Verdict) -> Text {
   gap = "your gap admits {millimeters(verdict.gap)}"
   if verdict.rank == 1 { return "{berry}, and {gap}. You found the widest!" }
   "{berry}, and {gap}. It's the {ordinal(verdict.rank)} widest."
+}
+
+pub table advice(lesson: Lesson) -> Str {
+  :rim => "The widest was down by the rim, where gaps look squashed."
+  :sprawl => "Yours has more area, but less room for a round berry."
 }
 
 pub fn summary(verdict: Verdict) -> Text {

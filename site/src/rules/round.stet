@@ -1,9 +1,10 @@
 // One cage, from its first turn to its verdict. A step that comes at the wrong stage does nothing.
 import ./cage { Berry, Cage }
 import ./fit
+import ./lesson { lessons_of }
 import ./overlap { an_overlap_blocks, overlaps_at }
 import ./sugar { Aim }
-import ./verdict { Verdict }
+import ./verdict { ChosenGap, Verdict }
 
 const first_berry = 150
 
@@ -27,6 +28,9 @@ pub type Round {
       and verdict.widest == @cage.openings[0].width
       and verdict.rank == @cage.rank(opening)
       and verdict.passed == fit.passes(@cage.beads, @cage.openings[opening].aim, @berry)
+      and verdict.chosen is some(chosen)
+      and chosen.aim == @cage.openings[opening].aim
+      and chosen.lessons == lessons_of(@cage.openings[opening], @cage.openings[0])
   }
 
 pub fn Round.new(take cage: Cage) -> Round { Round { cage: Frozen.of(cage) } }
@@ -78,6 +82,7 @@ pub fn Round.try_berry(edit self) {
     widest: @cage.widest(),
     berry: @berry,
     passed,
+    chosen: ChosenGap { aim: opening.aim, lessons: lessons_of(opening, @cage.openings[0]) },
   }
 
   @stage = :trying

@@ -16,8 +16,9 @@ fn tried(opening: Int, berry: Berry) -> Round {
 }
 
 test "a berry passes the opening that was chosen only if it fits that one" {
+  chosen = ChosenGap { aim: new_round().cage.openings[0].aim, lessons: [] }
   expect tried(0, 340).verdict
-    == Verdict { rank: 1, gap: 340, widest: 340, berry: 340, passed: true }
+    == Verdict { rank: 1, gap: 340, widest: 340, berry: 340, passed: true, chosen }
   expect tried(0, 341).verdict?.passed == false
   expect tried(5, 330).verdict is some(verdict) and not verdict.passed and verdict.rank == 2
 }

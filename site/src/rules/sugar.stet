@@ -1,5 +1,6 @@
 // What a cage is made of. Lengths are whole hundredths of a millimeter, so that whether a berry
 // touches the sugar is decided without any rounding.
+import json { Json }
 import vectors { Vec3, vec3 }
 
 pub const units_per_mm = 100.0
@@ -16,6 +17,7 @@ pub data Point { x: Coordinate, y: Coordinate, z: Coordinate }
 // A place on a berry's line. It's a thousand times as far out as the dome, since rounding a point
 // of the dome could turn the line enough to cost a berry its last tenth.
 pub data Aim { x: AimCoordinate, y: AimCoordinate, z: AimCoordinate }
+pub Aim is Json
 
 // A strand is a chain of small balls of sugar, each of which overlaps the next.
 pub data Bead { center: Point, radius: BeadRadius }
