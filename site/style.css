@@ -84,11 +84,11 @@ button.primary:hover:enabled { filter: brightness(1.08); }
 .panel h2 { margin: 0; color: var(--caramel); font: italic 2.3rem / 1.2 var(--font-heading); letter-spacing: 0; }
 
 .progress { display: flex; align-items: end; justify-content: space-between; }
-.progress ol { display: flex; gap: 0.35rem; margin: 0; padding: 0; list-style: none; }
+.domes { display: flex; gap: 0.35rem; margin: 0; padding: 0; list-style: none; }
 .progress p { line-height: 1; }
 .progress strong { color: var(--cream); font: 1.5rem / 1 var(--font-heading); }
 
-.progress li {
+.domes li {
   display: grid;
   place-items: end center;
   width: 2.6rem;
@@ -100,8 +100,8 @@ button.primary:hover:enabled { filter: brightness(1.08); }
   font-weight: 700;
 }
 
-.progress li[aria-current] { border-color: var(--caramel); }
-.progress li.done { background: var(--caramel); color: #2a1505; }
+.domes li[aria-current] { border-color: var(--caramel); }
+.domes li.done { background: var(--caramel); color: #2a1505; }
 
 .sizer {
   display: grid;
@@ -158,9 +158,33 @@ button.primary:hover:enabled { filter: brightness(1.08); }
 .results { margin: 0; }
 .results small { color: var(--faded); }
 
-dialog.help { border: 1px solid var(--line); background: #21130f; color: var(--cream); }
-dialog.help p { color: var(--faded); }
-dialog.help h2 { color: var(--caramel); font: italic 1.8rem var(--font-heading); outline: none; }
+/* The dialogs */
+
+dialog:is(.help, .notebook) { border: 1px solid var(--line); background: #21130f; color: var(--cream); }
+dialog:is(.help, .notebook) p { color: var(--faded); }
+dialog:is(.help, .notebook) h2 { color: var(--caramel); font: italic 1.8rem var(--font-heading); outline: none; }
+
+dialog.notebook { width: 40rem; }
+.notebook > header { display: flex; align-items: center; justify-content: space-between; }
+.notebook h2 { margin: 0; }
+.notebook h3 { color: var(--faded); font: 0.75rem var(--font-sans); letter-spacing: 0.12em; text-transform: uppercase; }
+
+.batches { margin: 0; padding: 0; list-style: none; }
+
+.batches > li {
+  display: flex;
+  flex-wrap: wrap;
+  align-items: center;
+  justify-content: space-between;
+  gap: 0.4rem 0;
+  margin: 0;
+  padding: 0.7rem 0;
+  border-top: 1px solid var(--line);
+}
+
+.batches h4, .batches strong { width: 50%; margin: 0; font: 1.15rem var(--font-heading); }
+.batches strong { text-align: end; }
+.unfinished { display: flex; align-items: center; gap: 0.6rem; margin-inline-start: auto; color: var(--faded); }
 
 /* In a short window the cage stays in view while the panel scrolls. */
 @media (max-height: 44rem) and (min-width: 40.01rem) {

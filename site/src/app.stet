@@ -5,6 +5,7 @@ import widgets/tooltips
 import ./dome { Dome }
 import ./help { Help }
 import ./keys
+import ./notebook { NotebookButton }
 import ./panel { Panel }
 import ./sound { SoundSwitch }
 
@@ -14,6 +15,7 @@ view Page() {
   <main class="dark" on.keydown={keys.press(event)}>
     <header>
       <h1>"The Widest Gap " <em>"in Sugar"</em></h1>
+      <NotebookButton/>
       <SoundSwitch/>
       <Help/>
     </header>

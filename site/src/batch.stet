@@ -15,9 +15,11 @@ var cages_cleared = 0
 // The tab keeps its own copy of these, in case the browser's storage is cleared under it.
 var first_tries: List<Verdict> = []
 
+var before_latest_try = Notebook()
+
 live saved = storage.slot("notebook", Notebook())
 pub live number = number_in_address() else @todays
-pub live name: Text = if @number == @todays { "Today's batch" } else { "Batch {@number}" }
+pub live name = name_of(@number)
 pub live best = @saved.value.best
 live recorded = @saved.value.verdicts(@number)
 
@@ -28,6 +30,17 @@ pub live recipe = Recipe.all.get(@cages_cleared)
 live shown_count = @cages_cleared + (if game.stage == :judged { 1 } else { 0 })
 pub live verdicts = @first_tries[..min(@shown_count, @first_tries.size)].list()
 pub live total = notebook.total(@verdicts)
+
+// The notebook as it's shown, which has no sign of a berry that's still in flight.
+pub live landed = if game.stage == :trying {
+  @before_latest_try.caught_up(@saved.value, @number)
+} else {
+  @saved.value
+}
+
+pub fn name_of(number: BatchNumber) -> Text {
+  if number == @todays { "Today's batch" } else { "Batch {number}" }
+}
 
 fn number_in_address() -> BatchNumber? { BatchNumber.of(try (try router.query("batch")).to_int()) }
 
@@ -45,9 +58,10 @@ pub fn try_berry() {
   game.try_berry()
   verdict = game.current?.verdict else return
   (batch, played) = (@number, @first_tries[..@cages_cleared] + [verdict])
-  @first_tries = @saved.change(it => {
+  (@before_latest_try, @first_tries) = @saved.change(it => {
+    before = copy it
     it.record(batch, played)
-    it.verdicts(batch)
+    (before, it.verdicts(batch))
   })
 }
 
@@ -58,6 +72,10 @@ pub fn next_cage() {
   if @recorded.size > @first_tries.size { @first_tries = @recorded }
   @cages_cleared = @first_tries.size
   if @recipe is some(recipe) { game.serve(recipe, @number) }
+}
+
+pub fn carry_on(number: BatchNumber) {
+  if number != @number { router.push("?batch={number}") }
 }
 
 pub fn start_another() { router.push("?batch={100_000 + Random.below(900_000)}") }

@@ -11,10 +11,13 @@ import ./rules/cook
 import ./rules/recipe { Recipe }
 import ./rules/round { Round, Stage }
 
+// A dialog that covers the cage.
+pub type Cover = help | notebook
+
 pub var current: Round? = none
 var table = Turntable(camera_in_turn(0.0))
 var seconds = 0.0
-pub var is_paused = false
+pub var cover: Cover? = none
 
 // The opening that the player last asked about, once the cage has been judged.
 pub var inspected = 0
@@ -22,6 +25,7 @@ pub var inspected = 0
 // Where the mouse is in the picture, unless it's dragging.
 var pointer: Vec2<F64>? = none
 
+pub live is_paused = @cover is not none
 pub live stage = @current?.stage
 pub live choice = @current?.choice
 pub live has_met_sugar = @stage == :trying and @seconds >= meets_sugar_at
@@ -163,9 +167,9 @@ pub fn fling(across_a_second: F64) {
   if @can_be_handled { @table.fling(across_a_second) }
 }
 
-pub fn pause() { @is_paused = true }
+pub fn pause(cover: Cover) { @cover = cover }
 
-pub fn resume() { @is_paused = false }
+pub fn resume() { @cover = none }
 
 task animate {
   run while not @is_paused and (@seconds < length_of(@stage) or @table.is_moving())

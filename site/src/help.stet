@@ -12,11 +12,11 @@ pub view Help() {
     class="icon ghost"
     aria-label="How to play"
     data-tip="How to play"
-    on.click={game.pause()}
+    on.click={game.pause(:help)}
   >
     <Icon name={icons.circle_help}/>
   </button>
-  if game.is_paused {
+  if game.cover == :help {
     <dialog.Dialog class="help" aria-label="How to play" on.close={game.resume()}>
       <h2 tabindex="-1" autofocus>"How to play"</h2>
       <p>

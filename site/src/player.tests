@@ -19,9 +19,12 @@ pub fn open_cage(recipe: Recipe, batch: BatchNumber) -> BrowserTab {
   var played = Notebook()
   stuck = Verdict { rank: 2, gap: 100, widest: 200, berry: 150, passed: false }
   played.record(batch, List.filled(Int(recipe), stuck))
+  open_with(played, batch)
+}
 
+pub fn open_with(saved: Notebook, batch: BatchNumber) -> BrowserTab {
   tab = open_blank_tab()
-  if recipe != :trellis { tab.store(:local, "notebook", json.encode(played)) }
+  if saved != Notebook() { tab.store(:local, "notebook", json.encode(saved)) }
   tab.resize(1280, 800)
   visit_batch(tab, batch)
   tab

@@ -1,13 +1,14 @@
 // A little dome for each cage of the batch, with what it scored, and the total so far.
 import ./batch
 import ./rules/recipe { Recipe }
+import ./rules/verdict { Verdict }
 import ./wording
 
 pub view Progress() {
   <div class="progress">
-    <ol aria-label="The batch's cages">
+    <ol class="domes" aria-label="The batch's cages">
       for i, recipe in Recipe.all key i {
-        verdict = batch.verdicts.get(i)
+        verdict: read Verdict? = batch.verdicts.get(i)
         <li
           data-tip={wording.title(recipe)}
           aria-current={if batch.recipe == recipe { "step" }}

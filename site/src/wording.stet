@@ -51,7 +51,7 @@ pub fn account(verdict: Verdict) -> Text {
 }
 
 pub table advice(lesson: Lesson) -> Str {
-  :rim => "The widest was down by the rim, where gaps look squashed."
+  :rim    => "The widest was down by the rim, where gaps look squashed."
   :sprawl => "Yours has more area, but less room for a round berry."
 }
 

@@ -16,7 +16,9 @@ pub fn batch_of_the_day(day: time.Date) -> BatchNumber {
 
 pub fn total(verdicts: [Verdict]) -> Int { verdicts.sum(verdict => verdict.points()) }
 
-data Batch { number: BatchNumber, verdicts: List<Verdict> } where verdicts.size <= cages_in_a_batch
+pub data Batch { number: BatchNumber, verdicts: List<Verdict> }
+  where verdicts.size <= cages_in_a_batch
+
 Batch is Json
 
 // The batch that was played last comes last. `best` is the best total of any that was finished.
@@ -27,6 +29,33 @@ pub fn Notebook.new() -> Notebook { Notebook {} }
 
 pub fn Notebook.verdicts(self, number: BatchNumber) -> List<Verdict> {
   @batches.last_where(batch => batch.number == number)?.verdicts else []
+}
+
+// The kept batches, from the one that was tried last.
+pub fn Notebook.listed(self) -> List<Batch> {
+  // Each batch that has a try is listed once, with just its own tries.
+  claim every batch in result { batch.verdicts == @verdicts(batch.number) }
+  claim every number: BatchNumber {
+    result.count(batch => batch.number == number)
+      == (if @verdicts(number).is_empty() { 0 } else { 1 })
+  }
+
+  var listed = List<Batch>()
+  for batch in reverse @batches {
+    if not listed.any(newer => newer.number == batch.number) { listed.push(batch) }
+  }
+
+  listed.filter(batch => not batch.verdicts.is_empty())
+}
+
+// This notebook, with the tries that a newer one has in every batch but one.
+pub fn Notebook.caught_up(self, newer: Notebook, except: BatchNumber) -> Notebook {
+  var notebook = self
+  for batch in newer.batches {
+    if batch.number != except { notebook.record(batch.number, batch.verdicts) }
+  }
+
+  notebook
 }
 
 // Only the first try at a cage counts, even if it's played again in another tab. `played` starts at

@@ -24,3 +24,22 @@ test "the best total outlasts its batch" {
 }
 
 expect time.Date.parse("2027-01-08").map(batch_of_the_day) == 20270108
+
+test "the batch that was tried last is listed first, and a second try doesn't move one" {
+  var notebook = Notebook()
+  for number in [7, 8, 9] { notebook.record(number, [stuck]) }
+  notebook.record(8, [stuck, perfect])
+  notebook.record(7, [perfect])
+  expect notebook.listed().map(batch => (batch.number, total(batch.verdicts)))
+    == [(8, 130), (9, 30), (7, 30)]
+}
+
+test "a full notebook lists just what it did, until the try that's held back is let in" {
+  var before = Notebook()
+  for number in 1..=60 { before.record(number, [stuck]) }
+  number = each(1, 30, 61)
+  var after = copy before
+  after.record(number, [stuck, perfect])
+  expect before.caught_up(after, number).listed() == before.listed()
+  expect before.caught_up(after, 99).listed() == after.listed()
+}

@@ -16,8 +16,14 @@ pub ChosenGap is Json
 
 // `gap` is what the chosen opening admits, and `widest` is what the cage's best one does. `chosen`
 // is none in a verdict that was saved before gaps were recorded.
-pub data Verdict { rank: Int, gap: Width, widest: Berry, berry: Berry, passed: Bool, chosen: ChosenGap? = none }
-  where gap <= widest and passed == (berry <= gap) and (rank == 1) == (gap == widest)
+pub data Verdict {
+  rank: Int,
+  gap: Width,
+  widest: Berry,
+  berry: Berry,
+  passed: Bool,
+  chosen: ChosenGap? = none,
+} where gap <= widest and passed == (berry <= gap) and (rank == 1) == (gap == widest)
 
 pub Verdict is Json
 
