@@ -42,7 +42,7 @@ main > header {
 }
 
 h1 { margin: 0 auto 0 0; font-size: 1.7rem; font-weight: 400; letter-spacing: 0; }
-h1 em { color: var(--caramel); }
+h1 em { color: var(--caramel); white-space: nowrap; }
 
 .stage { grid-area: stage; display: grid; place-items: center; }
 
@@ -169,6 +169,16 @@ dialog.notebook { width: 40rem; }
 .notebook h2 { margin: 0; }
 .notebook h3 { color: var(--faded); font: 0.75rem var(--font-sans); letter-spacing: 0.12em; text-transform: uppercase; }
 
+.habits { font-variant-numeric: tabular-nums; }
+.habits :is(table, thead, tr, th, td) { background: none; }
+.habits th, .habits th * { color: var(--faded); white-space: normal; }
+.habits td { padding-block: 0.3rem; }
+.habits tbody tr:last-child { color: var(--caramel); font-weight: 700; }
+
+.lessons { display: grid; grid-template-columns: repeat(auto-fit, minmax(12rem, 1fr)); gap: 0.7rem 1rem; padding: 0; }
+.lessons li { display: grid; margin: 0; padding-inline-start: 0.7rem; border-inline-start: 2px solid var(--caramel); }
+.lessons small { color: var(--faded); }
+
 .batches { margin: 0; padding: 0; list-style: none; }
 
 .batches > li {
@@ -182,8 +192,8 @@ dialog.notebook { width: 40rem; }
   border-top: 1px solid var(--line);
 }
 
-.batches h4, .batches strong { width: 50%; margin: 0; font: 1.15rem var(--font-heading); }
-.batches strong { text-align: end; }
+.batches h4, .batches strong { width: 60%; margin: 0; font: 1.15rem var(--font-heading); }
+.batches strong { width: 40%; text-align: end; }
 .unfinished { display: flex; align-items: center; gap: 0.6rem; margin-inline-start: auto; color: var(--faded); }
 
 /* In a short window the cage stays in view while the panel scrolls. */
@@ -210,4 +220,20 @@ dialog.notebook { width: 40rem; }
   .berry-size { font-size: 1.4rem; }
   .panel { align-self: start; min-height: 0; gap: 0.7rem; }
   .panel p.lead { font-size: 1.2rem; }
+}
+
+/* On a phone, the habits' six columns have to fit without scrolling sideways. */
+@media (max-width: 34rem) {
+  main > header > button:not(.icon) { padding-inline: 0.3rem; font-size: 0.9rem; }
+  main > header > button:not(.icon) svg { display: none; }
+  dialog.notebook { max-width: calc(100vw - 0.5rem); padding: 0.8rem 0.6rem; }
+  .habits { margin-inline: 0; padding-inline: 0; }
+  .habits :is(th, td) { padding-inline: 0.15rem; font-size: 0.75rem; }
+  .habits th { font-size: 0.68rem; }
+  .habits td:first-child { white-space: normal; }
+}
+
+@media (max-width: 22rem) {
+  h1 { font-size: 1.05rem; }
+  .domes li { width: 2.1rem; }
 }

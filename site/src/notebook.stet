@@ -1,8 +1,9 @@
-// The button that opens the notebook, and the list of batches in it.
+// The button that opens the notebook, and the habits and batches in it.
 import icons { Icon }
 import widgets/dialog
 import ./batch
 import ./game
+import ./habits { HabitsTable }
 import ./rules/notebook { Batch, cages_in_a_batch, total }
 import ./rules/recipe { Recipe }
 import ./wording
@@ -25,6 +26,8 @@ view Pages(batches: List<Batch>) {
     if batches.is_empty() {
       <p>"Nothing tried yet."</p>
     } else {
+      <h3>"Habits"</h3>
+      <HabitsTable batches={batches}/>
       <h3>"Batches"</h3>
       <ul class="batches">
         for kept in batches key kept.number { <Entry kept={kept}/> }

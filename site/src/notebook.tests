@@ -1,6 +1,6 @@
 import json
 import test_tabs { BrowserTab, becomes_true, css, wait }
-import ./player { choose, first_cage, open_game, open_with, play, skip_turn }
+import ./player { choose, first_cage, habits, open_game, open_with, play, skip_turn }
 import ./rules/cook
 import ./rules/notebook { Notebook }
 import ./rules/verdict { Verdict }
@@ -41,6 +41,7 @@ test "a try is listed once its berry has landed, and an earlier batch can be car
   wait(7s)
   expect names(tab) == ["Batch 1"] and totals(tab) == ["39 points"]
   expect tab.texts(css(".batches .domes li")) == ["0", "39"]
+  expect habits(tab)[5] == "All together | 2 | 0 | 1 | 20 | 0.9 mm"
   expect tab.texts(css(".unfinished small")) == ["2 of 5"]
 
   tab.click("Close the notebook")
@@ -48,6 +49,16 @@ test "a try is listed once its berry has landed, and an earlier batch can be car
   tab.click("Notebook")
   expect names(tab) == ["Batch 20270108", "Batch 1"] and totals(tab) == ["100 points", "39 points"]
   expect tab.texts(css(".unfinished small")) == ["1 of 5", "2 of 5"]
+  expect habits(tab) == [
+    "The Trellis | 2 | 1 | 1 | 50 | 0.0 mm",
+    "The Fan | 1 | 0 | 0 | 39 | 0.9 mm",
+    "The Crown | 0 | 0 | 0 | – | –",
+    "The Curls | 0 | 0 | 0 | – | –",
+    "The Nest | 0 | 0 | 0 | – | –",
+    "All together | 3 | 1 | 1 | 46 | 0.5 mm",
+    "1 rim lesson",
+    "1 sprawl lesson",
+  ]
 
   // This is the batch in play, so it stays at its verdict.
   tab.click("Carry on with Batch 20270108")
@@ -87,4 +98,30 @@ test "a try that couldn't be saved is listed for the visit" {
   play(tab, first_cage(), 0, 266)
   tab.click("Notebook")
   expect totals(tab) == ["100 points"]
+}
+
+test "a full notebook opens at once, and counts only the batches that it keeps" {
+  set_time_limit(120s)
+  var saved = Notebook()
+  saved.record(1, [Verdict { rank: 2, gap: 100, widest: 200, berry: 150, passed: false }])
+  for number in 2..=61 { saved.record(number, List.filled(5, perfect)) }
+  tab = open_with(saved, 1)
+  tab.click("Notebook")
+  expect names(tab).size == 60 and names(tab).last() == "Batch 2"
+  expect habits(tab)[5] == "All together | 300 | 300 | 0 | 100 | 0.0 mm"
+}
+
+test "a full notebook fits a phone that's 320 pixels wide, with no sideways scrolling" {
+  set_time_limit(120s)
+  var saved = Notebook()
+  roomy = Verdict { rank: 1, gap: 300, widest: 300, berry: 30, passed: true }
+  for number in 99_999_940..=99_999_999 { saved.record(number, [perfect, roomy, perfect, roomy]) }
+  tab = open_with(saved, 1)
+  tab.resize(each(320, 550), 600)
+  expect not tab.overflows_horizontally(css("html"))
+  tab.click("Notebook")
+  for box in ["html", ".notebook", ".habits"] { expect not tab.overflows_horizontally(css(box)) }
+  (sheet, last_cell) =
+    (tab.bounding_box(css(".notebook")), tab.bounding_box(css(".habits th:last-child")))
+  expect sheet.x >= 0.0 and last_cell.x + last_cell.width <= sheet.x + sheet.width
 }

@@ -114,6 +114,12 @@ pub fn choose(tab: BrowserTab, cage: Cage, opening: Int) {
   click_at(tab, spot_of(cage, opening, Camera { round, up: 1.0 }.lens()))
 }
 
+// Each row of the open notebook's habits, and then its two counts of lessons.
+pub fn habits(tab: BrowserTab) -> List<Text> {
+  tab.texts(css(".habits td")).chunks(6).map(row => row.join(" | "))
+    + tab.texts(css(".lessons strong"))
+}
+
 pub fn play(tab: BrowserTab, cage: Cage, opening: Int, berry: Int) {
   skip_turn(tab)
   choose(tab, cage, opening)
