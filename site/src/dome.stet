@@ -3,6 +3,7 @@ import browser
 import vectors { Vec2, vec2 }
 import extra/gestures
 import ./game
+import ./handling
 import ./picture/camera { picture_height, picture_width }
 
 var resize_count = 0
@@ -26,7 +27,7 @@ fn paint(canvas: HTMLCanvasElement) {
 
   pen.reset_transform()
   pen.scale(scale, scale)
-  game.picture.draw(pen)
+  handling.picture.draw(pen)
 }
 
 // An event measures in the screen's pixels, and the picture may be drawn at any size.
@@ -39,7 +40,7 @@ pub view Dome() {
   var flick = gestures.Flick()
 
   task repaint {
-    restart on game.picture, @resize_count
+    restart on handling.picture, @resize_count
 
     await next_draw()
     paint(document.element("canvas#dome"))
@@ -60,18 +61,18 @@ pub view Dome() {
   }
 
   fn move(event: PointerEvent) {
-    if @pointers.count() == 0 and not event.touch { game.point_at(place_of(event)) }
+    if @pointers.count() == 0 and not event.touch { handling.point_at(place_of(event)) }
     motion = @pointers.move(event) else return
-    game.point_at(none)
+    handling.point_at(none)
     @flick.add(motion, event.time_stamp)
-    game.drag(motion.dx * units_per_pixel(event), motion.dy * units_per_pixel(event))
+    handling.drag(motion.dx * units_per_pixel(event), motion.dy * units_per_pixel(event))
   }
 
   fn lift(event: PointerEvent) {
     if @pointers.lift(event) {
-      game.tap(place_of(event))
+      handling.tap(place_of(event))
     } else if @flick.speed(event.time_stamp) is some((across, _)) {
-      game.fling(across * 1000.0 * units_per_pixel(event))
+      handling.fling(across * 1000.0 * units_per_pixel(event))
     }
   }
 
@@ -79,12 +80,12 @@ pub view Dome() {
     id="dome"
     role="img"
     aria-label="A cage of caramel"
-    class.handled={game.can_be_handled}
-    class.pointing={game.pointed is not none}
+    class.handled={handling.can_be_handled}
+    class.pointing={handling.pointed is not none}
     on.pointerdown={press(event)}
     on.pointermove={move(event)}
     on.pointerup={lift(event)}
-    on.pointerleave={game.point_at(none)}
+    on.pointerleave={handling.point_at(none)}
     on.pointercancel={@pointers.cancel(event)}
   ></canvas>
 }

@@ -1,52 +1,37 @@
 // The state of the cage that's being played, and the clock that moves it along.
-import vectors { Vec2 }
 import worker
 import ./picture/bowl { making_seconds }
 import ./picture/camera { Camera }
 import ./picture/flight { Flight, flight_seconds, meets_sugar_at }
-import ./picture/scene { Scene, reveal_seconds }
+import ./picture/scene { Scene, Subject, reveal_seconds }
 import ./picture/turntable { Turntable, camera_in_turn, turn_seconds }
 import ./rules/cage { largest_berry, smallest_berry }
 import ./rules/cook
 import ./rules/recipe { Recipe }
 import ./rules/round { Round, Stage }
+import ./rules/tried { TriedCage }
 
 // A dialog that covers the cage.
 pub type Cover = help | notebook
 
 pub var current: Round? = none
-var table = Turntable(camera_in_turn(0.0))
+pub var table = Turntable(camera_in_turn(0.0))
 var seconds = 0.0
 pub var cover: Cover? = none
 
 // The opening that the player last asked about, once the cage has been judged.
-pub var inspected = 0
-
-// Where the mouse is in the picture, unless it's dragging.
-var pointer: Vec2<F64>? = none
+var inspected = 0
 
 pub live is_paused = @cover is not none
 pub live stage = @current?.stage
 pub live choice = @current?.choice
 pub live has_met_sugar = @stage == :trying and @seconds >= meets_sugar_at
-pub live can_be_handled = @stage == :choosing or @stage == :judged
-pub live pointed = if @pointer is some(place) { opening_under(place) } else { none }
-pub live notable = notable_openings()
 
 pub live picture = Scene {
-  round: @current,
+  subject: Subject.of(@current),
   camera: @table.camera,
   seconds: @seconds,
-  pointed: @pointed,
-  notable: @notable,
-}
-
-// They're those that rank in the first three, the player's own, and the one that's being inspected.
-fn notable_openings() -> List<Int> {
-  round = @current else return []
-  List
-    .filled_by(round.cage.openings.size, i => i)
-    .filter(i => round.cage.rank(i) <= 3 or i == round.choice or i == @inspected)
+  inspected: @inspected,
 }
 
 // How long each stage's own animation lasts.
@@ -87,40 +72,12 @@ pub fn end_turn() {
   }
 }
 
-fn opening_under(place: Vec2<F64>) -> Int? {
-  if not @can_be_handled { return none }
-  round = try @current
-  round.cage.opening_at(try @table.camera.lens().point_at(place))
-}
-
-pub fn point_at(place: Vec2<F64>?) { @pointer = place }
-
-pub fn tap(place: Vec2<F64>) {
-  if opening_under(place) is some(opening) { pick(opening) }
-}
-
-// Moves up or down the line of openings at the front of the cage.
-pub fn pick_at_front(step: Int) {
-  round = @current else return
-  front = round.cage.openings_up_from(@table.goal().round)
-  picked = if round.stage == :judged { some(@inspected) } else { round.choice }
-  from =
-    front.find_where(opening => opening == picked) else (if step > 0 { -1 } else { front.size })
-  if front.get(from + step) is some(opening) { pick(opening) }
-}
-
-fn pick(opening: Int) {
+pub fn pick(opening: Int) {
   if @stage == :judged { @inspected = opening }
   if edit @current is some(round) { round.choose(opening) }
 }
 
-// Turns an opening to face the player, so that it's seen with no foreshortening.
-pub fn inspect(opening: Int) {
-  if @current is some(round) and round.stage == :judged {
-    @inspected = opening
-    @table.glide_to(Camera.facing(round.cage.openings[opening].spot()))
-  }
-}
+pub fn move_table(move: fn(edit Turntable)) { move(edit @table) }
 
 pub fn size_berry(width: Int) {
   if edit @current is some(round) { round.size_berry(width.clamp(smallest_berry, largest_berry)) }
@@ -134,7 +91,7 @@ pub fn grow_berry(steps: Int) {
 pub fn try_berry() {
   if edit @current is some(round) and round.stage == :choosing {
     round.try_berry()
-    flight = Flight.of(round) else return
+    flight = Flight.of(TriedCage.of(round) else return) else return
     @table.glide_to(flight.camera())
     @seconds = 0.0
   }
@@ -144,27 +101,9 @@ fn end_try() {
   if edit @current is some(round) and round.stage == :trying {
     round.end_try()
     @seconds = 0.0
+    @inspected = 0
+    @table.glide_to(Camera.facing(round.cage.openings[0].spot()))
   }
-
-  inspect(0)
-}
-
-// The cage can be spun while the player chooses, but it can't be tilted until it has been judged.
-pub fn drag(across: F64, down: F64) {
-  if @can_be_handled {
-    @table.drag(across, if @stage == :judged { down } else { 0.0 })
-  }
-}
-
-pub fn spin(angle: F64) {
-  goal = @table.goal()
-  if @can_be_handled {
-    @table.glide_to(Camera { ..goal, round: goal.round + angle })
-  }
-}
-
-pub fn fling(across_a_second: F64) {
-  if @can_be_handled { @table.fling(across_a_second) }
 }
 
 pub fn pause(cover: Cover) { @cover = cover }

@@ -3,6 +3,7 @@ import math { tau }
 import widgets/shortcuts { Command }
 import ./batch
 import ./game
+import ./handling
 
 const spin_step = tau / 48.0
 
@@ -22,10 +23,10 @@ var listener = shortcuts.Listener()
 
 pub fn press(event: KeyEvent) {
   match @listener.press(event, commands) else return {
-    :spin_left => game.spin(spin_step)
-    :spin_right => game.spin(-spin_step)
-    :gap_above => game.pick_at_front(1)
-    :gap_below => game.pick_at_front(-1)
+    :spin_left => handling.spin(spin_step)
+    :spin_right => handling.spin(-spin_step)
+    :gap_above => handling.pick_at_front(1)
+    :gap_below => handling.pick_at_front(-1)
     :bigger => game.grow_berry(1)
     :smaller => game.grow_berry(-1)
     :go_on => if not event.repeat { go_on() }

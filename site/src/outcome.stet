@@ -1,22 +1,17 @@
 // What the panel says once a berry has been tried.
 import ./batch
 import ./ranking { Ranking }
-import ./rules/round { Round }
+import ./rules/lesson { Lesson }
+import ./rules/tried { TriedCage }
 import ./rules/verdict { Verdict, eye_points, most_berry_points }
 import ./wording
 
-pub view Outcome(round: Round, verdict: Verdict) {
-  <div class="verdict" role="status">
-    <p class="lead" class.good={verdict.passed} class.bad={not verdict.passed}>
-      {wording.headline(verdict)}
-    </p>
-    <p>{wording.account(verdict)}</p>
-    for lesson in verdict.chosen?.lessons else [] { <p class="lesson">{wording.advice(lesson)}</p> }
-  </div>
-  <Ranking round={round}/>
+pub view Outcome(tried: TriedCage) {
+  <Words verdict={tried.verdict} lessons={tried.lessons()}/>
+  <Ranking tried={tried}/>
   if batch.verdicts.last() is some(first_try) {
     <Points verdict={first_try}/>
-    if not first_try.could_be(verdict) {
+    if not first_try.could_be(tried.verdict) {
       <p role="status">
         "You'd already tried this cage in another tab, so the points are for that try."
       </p>
@@ -25,6 +20,16 @@ pub view Outcome(round: Round, verdict: Verdict) {
   <button class="primary" on.click={batch.next_cage()}>
     if batch.recipe == :nest { "See your results" } else { "Next cage" }
   </button>
+}
+
+view Words(verdict: Verdict, lessons: List<Lesson>) {
+  <div class="verdict" role="status">
+    <p class="lead" class.good={verdict.passed} class.bad={not verdict.passed}>
+      {wording.headline(verdict)}
+    </p>
+    <p>{wording.account(verdict)}</p>
+    for lesson in lessons { <p class="lesson">{wording.advice(lesson)}</p> }
+  </div>
 }
 
 view Points(verdict: Verdict) {

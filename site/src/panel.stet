@@ -10,6 +10,7 @@ import ./results { Results }
 import ./rules/cage { Berry, largest_berry, smallest_berry }
 import ./rules/recipe { Recipe }
 import ./rules/round { Round }
+import ./rules/tried { TriedCage }
 import ./wording { millimeters }
 
 pub view Panel() {
@@ -34,7 +35,7 @@ view Controls(recipe: Recipe) {
       :turning => <Turning/>
       :choosing => <Choosing round={round}/>
       :trying => <p class="lead" role="status">"Gently does it…"</p>
-      :judged => if round.verdict is some(verdict) { <Outcome round={round} verdict={verdict}/> }
+      :judged => if TriedCage.of(round) is some(tried) { <Outcome tried={tried}/> }
     }
   } else {
     <p class="lead" role="status">"The cook is melting the sugar…"</p>

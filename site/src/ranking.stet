@@ -1,27 +1,33 @@
 // The key to the shading, and a list of the gaps that matter. Each row turns the cage to its gap.
-import ./game
+import ./handling
 import ./picture/shades { shade }
 import ./rules/cage { Berry }
-import ./rules/round { Round }
+import ./rules/tried { TriedCage }
 import ./wording { millimeters, ordinal }
 
 const key_steps = 24
 
-pub view Ranking(round: Round) {
+pub view Ranking(tried: TriedCage) {
   <ul class="ranking" aria-label="The widest gaps">
-    for opening in game.notable { <li><Row round={round} opening={opening}/></li> }
+    for opening in tried.notable(handling.inspected) {
+      <li><Row tried={tried} opening={opening}/></li>
+    }
   </ul>
   <p class="hint">"Tap any gap to measure it. The cage now tilts too."</p>
-  <Key widest={round.cage.widest()} count={round.cage.openings.size}/>
+  <Key widest={tried.cage.widest()} count={tried.cage.openings.size}/>
 }
 
-view Row(round: Round, opening: Int) {
-  live width = round.cage.openings[opening].width
+view Row(tried: TriedCage, opening: Int) {
+  live width = tried.cage.openings[opening].width
 
-  <button class="plain" aria-pressed={game.inspected == opening} on.click={game.inspect(opening)}>
-    <Swatch width={@width} widest={round.cage.widest()}/>
+  <button
+    class="plain"
+    aria-pressed={handling.inspected == opening}
+    on.click={handling.inspect(opening)}
+  >
+    <Swatch width={@width} widest={tried.cage.widest()}/>
     <span>
-      {ordinal(round.cage.rank(opening))} if round.choice == opening { <em>" yours"</em> }
+      {ordinal(tried.cage.rank(opening))} if tried.choice == opening { <em>" yours"</em> }
     </span>
     " "
     <span>{millimeters(@width)}</span>

@@ -4,8 +4,8 @@
 import math
 import vectors { Vec3, vec3 }
 import ../rules/fit
-import ../rules/round { Round }
 import ../rules/sugar { Bead, dome_radius_mm }
+import ../rules/tried { TriedCage }
 import ./camera { Camera }
 import ./easing { ease, progress }
 
@@ -18,14 +18,14 @@ const hover_height = 1.55
 // `stoppers` are the beads that are in the berry's way.
 pub data Flight { aim: Vec3<F64>, radius: F64, passed: Bool, stoppers: List<Bead> }
 
-pub fn Flight.of(round: Round) -> Flight? {
-  verdict = try round.verdict
-  opening = round.cage.openings[try round.choice]
+pub fn Flight.of(tried: TriedCage) -> Flight? {
+  opening = tried.cage.openings[try tried.choice]
+  berry = tried.verdict.berry
   Flight {
     aim: opening.spot(),
-    radius: F64(round.berry) / 20.0 / dome_radius_mm,
-    passed: verdict.passed,
-    stoppers: round.cage.beads.filter(bead => fit.blocks(bead, opening.aim, round.berry)),
+    radius: F64(berry) / 20.0 / dome_radius_mm,
+    passed: tried.verdict.passed,
+    stoppers: tried.cage.beads.filter(bead => fit.blocks(bead, opening.aim, berry)),
   }
 }
 

@@ -1,4 +1,5 @@
 import ../rules/cook
+import ../rules/round { Round }
 
 test "the berry that's shown never overlaps a strand, and ends up inside only if it fits" {
   set_time_limit(120s)
@@ -11,7 +12,8 @@ test "the berry that's shown never overlaps a strand, and ends up inside only if
       round.choose(opening)
       round.size_berry(cage.openings[opening].width + excess)
       round.try_berry()
-      flight = Flight.of(round) else panic("the berry was tried")
+      flight = Flight.of(TriedCage.of(round) else panic("the berry was tried"))
+        else panic("its gap is known")
       expect (flight.position(flight_seconds).length() < 0.5) == (excess <= 0)
       for step in 0..=70 {
         expect least_room_mm(flight, cage.beads, F64(step) / 20.0) > -1e-6

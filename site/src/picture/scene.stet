@@ -1,6 +1,7 @@
 // Puts the whole picture together, from the back to the front.
 import browser
 import ../rules/round { Round }
+import ../rules/tried { TriedCage }
 import ../wording { millimeters, ordinal }
 import ./bowl
 import ./camera { Camera, Lens, picture_height, picture_width }
@@ -13,19 +14,35 @@ import ./shapes { Pen, begin_disk }
 
 pub const reveal_seconds = 1.8
 
-// There's no round while the cook is at work. `seconds` is the time since its stage began.
-// `pointed` is the opening that's under the pointer, and the `notable` ones are labeled.
-pub data Scene { round: Round?, camera: Camera, seconds: F64, pointed: Int?, notable: List<Int> }
+// What's on the plate. It's the bowl while the cook is at work.
+pub type Subject = bowl | in_play(Round) | judged(TriedCage)
+
+pub fn Subject.of(current: Round?) -> Subject {
+  round = current else return :bowl
+  if round.stage == :judged and TriedCage.of(round) is some(tried) { return :judged(tried) }
+  :in_play(round)
+}
+
+// `seconds` is the time since the round's stage began. `inspected` is the opening that the player
+// last asked about, and `pointed` is the one that's under the pointer.
+pub data Scene {
+  subject: Subject,
+  camera: Camera,
+  seconds: F64,
+  inspected: Int,
+  pointed: Int? = none,
+}
 
 pub fn Scene.draw(self, pen: Pen) {
   lens = @camera.lens()
   pen.clear_rect(0, 0, picture_width, picture_height)
   plate.draw(pen, lens)
-  round = @round else return bowl.draw(pen, lens)
-  match round.stage {
-    :ready => bowl.draw_making(pen, lens, round.cage.strands, @seconds)
-    :turning | :choosing | :trying => @draw_in_play(pen, lens, round)
-    :judged => @draw_judged(pen, lens, round)
+  match @subject {
+    :bowl => bowl.draw(pen, lens)
+    :in_play(round) if round.stage == :ready =>
+      bowl.draw_making(pen, lens, round.cage.strands, @seconds)
+    :in_play(round) => @draw_in_play(pen, lens, round)
+    :judged(tried) => @draw_judged(pen, lens, tried)
   }
 }
 
@@ -38,32 +55,34 @@ fn Scene.draw_in_play(self, pen: Pen, lens: Lens, round: Round) {
   if round.choice is some(opening) { gaps.fill(pen, lens, openings[opening], "#3fe0d09c") }
   ribbons.draw_near(pen, lens)
   if round.stage == :choosing { fruit.draw(pen, fruit.saucer, round.berry) }
-  if Flight.of(round) is some(flight) { draw_flight(pen, lens, round, flight, @seconds) }
+  if TriedCage.of(round) is some(tried) and Flight.of(tried) is some(flight) {
+    draw_flight(pen, lens, round, flight, @seconds)
+  }
 }
 
-fn Scene.draw_judged(self, pen: Pen, lens: Lens, round: Round) {
-  flight = Flight.of(round) else panic("a round that's judged has had a berry tried")
+fn Scene.draw_judged(self, pen: Pen, lens: Lens, tried: TriedCage) {
+  flight = Flight.of(tried) else panic("a round that's judged has had a berry tried")
   if not flight.passed { fruit.draw_saucer(pen) }
-  ribbons = Ribbons(round.cage.strands, lens)
+  ribbons = Ribbons(tried.cage.strands, lens)
   ribbons.draw_far(pen, lens)
   resting = if flight.passed { lens.project(flight.position(flight_seconds)) } else { fruit.saucer }
-  fruit.draw(pen, resting, round.berry)
-  gaps.shade_all(pen, lens, round.cage.value, @seconds / reveal_seconds)
+  fruit.draw(pen, resting, tried.verdict.berry)
+  gaps.shade_all(pen, lens, tried.cage.value, @seconds / reveal_seconds)
   ribbons.draw_near(pen, lens)
   caramel.redden(pen, lens, flight.stoppers)
-  if @seconds == reveal_seconds { @draw_marks(pen, lens, round) }
+  if @seconds == reveal_seconds { @draw_marks(pen, lens, tried) }
 }
 
-fn Scene.draw_marks(self, pen: Pen, lens: Lens, round: Round) {
-  openings = round.cage.openings
-  for opening in @notable {
+fn Scene.draw_marks(self, pen: Pen, lens: Lens, tried: TriedCage) {
+  openings = tried.cage.openings
+  for opening in tried.notable(@inspected) {
     if opening == @pointed { continue }
-    label = if opening == round.choice { "yours" } else { ordinal(round.cage.rank(opening)) }
+    label = if opening == tried.choice { "yours" } else { ordinal(tried.cage.rank(opening)) }
     gaps.mark(pen, lens, openings[opening], label)
   }
 
   opening = @pointed else return
-  label = "{ordinal(round.cage.rank(opening))}, {millimeters(openings[opening].width)}"
+  label = "{ordinal(tried.cage.rank(opening))}, {millimeters(openings[opening].width)}"
   gaps.mark(pen, lens, openings[opening], label)
 }
 
