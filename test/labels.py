@@ -143,33 +143,46 @@ def labels_stay_with_their_gaps(tab, site):
     play_trellis(tab, site, 20270108, spins=17)
 
     # The player's gap is small, so its label is above its ring, which is centered on (428, 711).
-    others = {"2nd": (227, 286), "3rd": (341, 664)}
-    first, yours = {"1st": (470, 435)}, {"yours": (428, 660)}
+    # It would cover the third gap's label at (341, 664), so that one moves down.
+    others = {"2nd": (227, 286), "3rd": (341, 698)}
+    first, yours = {"1st": (470, 435)}, {"50th · yours": (428, 660)}
     tab.expect_labels(first | yours | others)
     tab.point_at(470, 435)
     tab.expect_labels({"1st, 26.2 mm": (470, 435)} | yours | others)
     tab.point_at(428, 711)
-    tab.expect_labels(first | {"50th, 9.4 mm": (428, 660)} | others)
+    tab.expect_labels(first | {"50th · yours, 9.4 mm": (428, 660)} | others)
     tab.point_at(388, 551)
     tab.expect_labels(first | yours | others | {"4th, 21.7 mm": (388, 551)})
 
-    # With the runner-up turned to face the player, their own gap is out of sight.
+    # With the runner-up turned to face the player, their own gap is at the very outline.
     tab.point_at(20, 20)
     tab.value("document.querySelectorAll('.ranking button')[1].click()")
-    tab.expect_labels({"1st": (637, 232), "2nd": (470, 460), "3rd": (792, 466)})
+    yours = {"50th · yours": (812, 378)}
+    tab.expect_labels({"1st": (637, 232), "2nd": (470, 460), "3rd": (792, 466)} | yours)
 
 
 def a_tie_shares_its_label(tab, site):
     play_trellis(tab, site, 1, spins=27)
 
     # The player has found the widest. The gap on the left is fourth in the list, and ties for third.
-    others = {"yours": (470, 523), "2nd": (479, 271)}
+    # Their label is just below the middle of their ring, at (470, 523), to keep clear of the berry.
+    others = {"1st · yours": (470, 552), "2nd": (479, 271)}
     tab.expect_labels(others | {"3rd": (199, 368)})
     tab.point_at(199, 368)
     tab.expect_labels(others | {"3rd, 22.0 mm": (199, 368)})
+
+
+def the_players_label_lasts_to_the_outline(tab):
+    # Their gap is 15 degrees up, so it's just in sight a quarter turn away, and not a step further.
+    tab.point_at(20, 20)
+    tab.press("ArrowRight", 12)
+    tab.expect("labels", lambda shown: any(text == "1st · yours" and x > 750 for text, x, _ in shown))
+    tab.press("ArrowRight")
+    tab.expect("labels", lambda shown: shown and all("yours" not in text for text, _, _ in shown))
 
 
 with open_tab() as game:
     address = serve_site()
     labels_stay_with_their_gaps(game, address)
     a_tie_shares_its_label(game, address)
+    the_players_label_lasts_to_the_outline(game)

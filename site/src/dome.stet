@@ -27,7 +27,7 @@ fn paint(canvas: HTMLCanvasElement) {
 
   pen.reset_transform()
   pen.scale(scale, scale)
-  handling.picture.draw(pen)
+  handling.picture.draw(pen, picture_width / F64(canvas.client_width))
 }
 
 // An event measures in the screen's pixels, and the picture may be drawn at any size.

@@ -1,11 +1,12 @@
 import test_tabs { css, wait }
-import vectors { vec2 }
-import ./picture/camera { Camera }
+import vectors { vec2, vec3 }
+import ./picture/camera { Camera, dome_size }
 import ./picture/shades { shade }
 import ./player {
   click_at, color, drag_by, far_ends, first_cage, in_view, open_cage, open_game, play, spot_of,
 }
 import ./rules/cook
+import ./rules/recipe { Recipe }
 
 with test_tabs
 
@@ -106,5 +107,22 @@ test "a gap's ring is as wide as its berry, and only the sugar that was in the w
     if lens.nearness(bead) < 0.85 or 15.0 < apart_mm < 18.0 { continue }
     pixel = color(tab, lens.project(bead))
     if apart_mm > 13.0 { expect (pixel.r > 240 and pixel.g < 70) == (apart_mm < 15.0) }
+  }
+}
+
+test "a berry that passed keeps its own red under the shading, and no label covers it" {
+  set_time_limit(120s)
+  (recipe, berry) = each((Recipe.trellis, 210), (Recipe.fan, 200), (Recipe.fan, 60))
+  cage = cook.make_cage(recipe, 1)
+  aim = cage.openings[0].spot()
+  tab = open_cage(recipe, 1)
+  play(tab, cage, 0, berry)
+
+  // It lies near the middle of the plate, and is seen through the widest gap or the one above.
+  radius = F64(berry) / 1200.0
+  center = Camera.facing(aim).lens().project(vec3(aim.x * 0.1, aim.y * 0.1, radius))
+  for outward in [vec2(0.0, 0.0), vec2(0.4, 0.2), vec2(-0.4, 0.3), vec2(0.0, 0.4)] {
+    pixel = color(tab, center + outward * (radius * dome_size))
+    expect pixel.r > 130 and pixel.r > pixel.g + 60
   }
 }

@@ -38,6 +38,13 @@ pub fn draw(pen: Pen, center: Vec2<F64>, berry: Berry) {
   draw_calyx(pen, center + vec2(0.34, -0.3) * size, size * 0.22, fruit.shade)
 }
 
+// A dark edge sets a berry off from a shade of its own color.
+pub fn draw_halo(pen: Pen, center: Vec2<F64>, berry: Berry) {
+  begin_disk(pen, center, radius(berry) + 5.0)
+  pen.fill_style = "#150c0b"
+  pen.fill()
+}
+
 // This is the little star where the flower was.
 fn draw_calyx(pen: Pen, center: Vec2<F64>, size: F64, color: Str) {
   corners = List.filled_by(10, i => {

@@ -1,12 +1,13 @@
 // Paints the openings, as panes between the strands.
 import browser
 import math { tau }
-import vectors { Vec2, Vec3, vec2 }
+import vectors { Vec2, Vec3 }
 import ../rules/cage { Cage }
 import ../rules/sugar { dome_radius_mm }
 import ../rules/survey { Opening }
 import ./camera { Lens, dome_size }
 import ./easing { progress }
+import ./labels { Label }
 import ./shades { shade }
 import ./shapes { Pen, add_polygon }
 
@@ -45,19 +46,22 @@ pub fn shade_all(pen: Pen, lens: Lens, cage: Cage, shown: F64) {
   }
 }
 
-// Rings the widest berry that an opening admits, and labels it. Both fade toward the dome's
-// outline.
-pub fn mark(pen: Pen, lens: Lens, opening: Opening, label: Str) {
-  aim = opening.spot()
+// The middle and the radius of the widest berry that an opening admits, as it's halfway through.
+fn widest_berry(opening: Opening) -> (Vec3<F64>, F64) {
   radius = F64(opening.width) / 20.0 / dome_radius_mm
-  center = aim * (1.0 - radius * radius).sqrt()
+  (opening.spot() * (1.0 - radius * radius).sqrt(), radius)
+}
+
+pub fn draw_ring(pen: Pen, lens: Lens, opening: Opening, opacity: F64) {
+  aim = opening.spot()
+  (center, radius) = widest_berry(opening)
   across = aim.unit_perpendicular() else return
   ring = List.filled_by(ring_corners, i => {
     angle = F64(i) / F64(ring_corners) * tau
     lens.project(center + (across * angle.cos() + aim.cross(across) * angle.sin()) * radius)
   })
 
-  pen.global_alpha = progress(lens.nearness(aim), 0.1, 0.3)
+  pen.global_alpha = opacity
   pen.begin_path()
   add_polygon(pen, ring)
   pen.fill_style = "#fff3"
@@ -68,26 +72,26 @@ pub fn mark(pen: Pen, lens: Lens, opening: Opening, label: Str) {
   pen.stroke_style = "#fff"
   pen.line_width = 2
   pen.stroke()
-
-  // A small ring would be hidden by its label, which goes above it instead.
-  size = radius * dome_size
-  draw_label(
-    pen,
-    lens.project(center) - vec2(0.0, if size < 45.0 { size + 24.0 } else { 0.0 }),
-    label,
-  )
   pen.global_alpha = 1
 }
 
-fn draw_label(pen: Pen, center: Vec2<F64>, label: Str) {
-  pen.font = "600 24px system-ui, sans-serif"
-  pen.text_align = :center
-  pen.text_baseline = :middle
-  width = pen.measure_text(label).width + 22.0
-  pen.begin_path()
-  pen.round_rect(center.x - width / 2.0, center.y - 18.0, width, 36, 18)
-  pen.fill_style = "#150c0be0"
-  pen.fill()
-  pen.fill_style = "#fbeed7"
-  pen.fill_text(label, center.x, center.y + 1.0)
+// It fades toward the dome's outline.
+pub fn label(lens: Lens, opening: Opening, text: Str) -> Label {
+  (center, radius) = widest_berry(opening)
+  Label {
+    text,
+    ring_center: lens.project(center),
+    ring_radius: radius * dome_size,
+    size: labels.usual_size,
+    opacity: progress(lens.nearness(opening.spot()), 0.1, 0.3),
+  }
+}
+
+// The player's own label doesn't fade, or shrink with the picture to less than 11 pixels.
+pub fn own_label(lens: Lens, opening: Opening, text: Str, units_per_pixel: F64) -> Label {
+  Label {
+    ..label(lens, opening, text),
+    size: max(labels.usual_size, 11.0 * units_per_pixel),
+    opacity: if lens.nearness(opening.spot()) >= 0.0 { 1.0 } else { 0.0 },
+  }
 }

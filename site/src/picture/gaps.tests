@@ -1,4 +1,5 @@
 import math { pi }
+import vectors { vec2 }
 import ../rules/cook
 import ../rules/recipe { Recipe }
 import ./camera { Camera, per_mm }

@@ -1,5 +1,6 @@
 // Puts the whole picture together, from the back to the front.
 import browser
+import vectors { vec2 }
 import ../rules/round { Round }
 import ../rules/tried { TriedCage }
 import ../wording { millimeters, ordinal }
@@ -9,6 +10,7 @@ import ./caramel { Ribbons }
 import ./flight { Flight, flight_seconds, meets_sugar_at }
 import ./fruit
 import ./gaps
+import ./labels { Area, Label }
 import ./plate
 import ./shapes { Pen, begin_disk }
 
@@ -33,7 +35,7 @@ pub data Scene {
   pointed: Int? = none,
 }
 
-pub fn Scene.draw(self, pen: Pen) {
+pub fn Scene.draw(self, pen: Pen, units_per_pixel: F64) {
   lens = @camera.lens()
   pen.clear_rect(0, 0, picture_width, picture_height)
   plate.draw(pen, lens)
@@ -42,7 +44,7 @@ pub fn Scene.draw(self, pen: Pen) {
     :in_play(round) if round.stage == :ready =>
       bowl.draw_making(pen, lens, round.cage.strands, @seconds)
     :in_play(round) => @draw_in_play(pen, lens, round)
-    :judged(tried) => @draw_judged(pen, lens, tried)
+    :judged(tried) => @draw_judged(pen, lens, tried, units_per_pixel)
   }
 }
 
@@ -60,30 +62,47 @@ fn Scene.draw_in_play(self, pen: Pen, lens: Lens, round: Round) {
   }
 }
 
-fn Scene.draw_judged(self, pen: Pen, lens: Lens, tried: TriedCage) {
+fn Scene.draw_judged(self, pen: Pen, lens: Lens, tried: TriedCage, units_per_pixel: F64) {
   flight = Flight.of(tried) else panic("a round that's judged has had a berry tried")
-  if not flight.passed { fruit.draw_saucer(pen) }
+  (berry, passed) = (tried.verdict.berry, tried.verdict.passed)
+  if not passed { fruit.draw_saucer(pen) }
   ribbons = Ribbons(tried.cage.strands, lens)
   ribbons.draw_far(pen, lens)
-  resting = if flight.passed { lens.project(flight.position(flight_seconds)) } else { fruit.saucer }
-  fruit.draw(pen, resting, tried.verdict.berry)
   gaps.shade_all(pen, lens, tried.cage.value, @seconds / reveal_seconds)
+
+  // A berry that passed is behind the shading, but is painted over it, or it could hardly be seen.
+  resting = if passed { lens.project(flight.position(flight_seconds)) } else { fruit.saucer }
+  if passed { fruit.draw_halo(pen, resting, berry) }
+  fruit.draw(pen, resting, berry)
   ribbons.draw_near(pen, lens)
   caramel.redden(pen, lens, flight.stoppers)
-  if @seconds == reveal_seconds { @draw_marks(pen, lens, tried) }
-}
 
-fn Scene.draw_marks(self, pen: Pen, lens: Lens, tried: TriedCage) {
-  openings = tried.cage.openings
-  for opening in tried.notable(@inspected) {
-    if opening == @pointed { continue }
-    label = if opening == tried.choice { "yours" } else { ordinal(tried.cage.rank(opening)) }
-    gaps.mark(pen, lens, openings[opening], label)
+  marked = @marked(tried)
+  names = marked.map(opening => @label(lens, tried, opening, units_per_pixel))
+  for i, opening in marked {
+    gaps.draw_ring(pen, lens, tried.cage.openings[opening], names[i].opacity)
   }
 
-  opening = @pointed else return
-  label = "{ordinal(tried.cage.rank(opening))}, {millimeters(openings[opening].width)}"
-  gaps.mark(pen, lens, openings[opening], label)
+  labels.draw_all(pen, names, [
+    Area { center: resting, half: vec2(1.0, 1.0) * fruit.radius(berry) },
+  ])
+}
+
+// The player's own gap comes first, and is the only one that doesn't wait for the shading.
+fn Scene.marked(self, tried: TriedCage) -> List<Int> {
+  var marked = tried.notable(@inspected)
+  if @pointed is some(opening) and not marked.has(opening) { marked.push(opening) }
+  marked
+    .filter(opening => opening == tried.choice or @seconds == reveal_seconds)
+    .sorted_by(opening => opening != tried.choice)
+}
+
+fn Scene.label(self, lens: Lens, tried: TriedCage, opening: Int, units_per_pixel: F64) -> Label {
+  gap = tried.cage.openings[opening]
+  rank = ordinal(tried.cage.rank(opening))
+  width: Text = if opening == @pointed { ", {millimeters(gap.width)}" } else { "" }
+  if opening != tried.choice { return gaps.label(lens, gap, "{rank}{width}") }
+  gaps.own_label(lens, gap, "{rank} · yours{width}", units_per_pixel)
 }
 
 fn draw_flight(pen: Pen, lens: Lens, round: Round, flight: Flight, time: F64) {
