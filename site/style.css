@@ -89,8 +89,7 @@ button.primary:hover:enabled { filter: brightness(1.08); }
 .progress strong { color: var(--cream); font: 1.5rem / 1 var(--font-heading); }
 
 .domes li {
-  display: grid;
-  place-items: end center;
+  position: relative;
   width: 2.6rem;
   height: 1.5rem;
   margin: 0;
@@ -101,7 +100,22 @@ button.primary:hover:enabled { filter: brightness(1.08); }
 }
 
 .domes li[aria-current] { border-color: var(--caramel); }
-.domes li.done { background: var(--caramel); color: #2a1505; }
+
+.domes button {
+  position: absolute;
+  inset: -1px;
+  display: grid;
+  place-items: end center;
+  width: auto;
+  border-radius: inherit;
+  background: var(--caramel);
+  color: #2a1505;
+  font: inherit;
+}
+
+.domes button:hover { filter: brightness(1.15); }
+
+.looking-back { display: flex; align-items: center; justify-content: space-between; gap: 0.7rem; }
 
 .sizer {
   display: grid;
@@ -155,8 +169,13 @@ button.primary:hover:enabled { filter: brightness(1.08); }
 .points dt, .points small { color: var(--faded); font: 0.85rem var(--font-sans); }
 .points dd { margin: 0; font: 1.7rem var(--font-heading); }
 
-.results { margin: 0; }
-.results small { color: var(--faded); }
+.results { margin: 0; padding: 0; list-style: none; }
+.results li { margin: 0; }
+.results li + li { border-top: 1px solid var(--line); }
+.results button { display: flex; align-items: center; gap: 0.5rem; width: 100%; padding: 0.6rem 0.3rem; text-align: start; }
+.results button:hover { background: #fbeed714; }
+.results button > span { display: grid; flex: 1; }
+.results small, .results svg { color: var(--faded); }
 
 /* The dialogs */
 

@@ -4,6 +4,7 @@ import router
 import storage
 import time
 import ./game
+import ./look_back
 import ./rules/notebook { BatchNumber, Notebook, batch_of_the_day }
 import ./rules/recipe { Recipe }
 import ./rules/verdict { Verdict }
@@ -47,6 +48,7 @@ fn number_in_address() -> BatchNumber? { BatchNumber.of(try (try router.query("b
 task open_batch {
   restart on @number
 
+  look_back.close()
   @first_tries = @recorded
   @cages_cleared = @first_tries.size
 
@@ -75,6 +77,7 @@ pub fn next_cage() {
 }
 
 pub fn carry_on(number: BatchNumber) {
+  look_back.close()
   if number != @number { router.push("?batch={number}") }
 }
 

@@ -4,6 +4,7 @@ import vectors { Vec2, vec2 }
 import extra/gestures
 import ./game
 import ./handling
+import ./look_back
 import ./picture/camera { picture_height, picture_width }
 
 var resize_count = 0
@@ -54,6 +55,15 @@ pub view Dome() {
     Window.scroll_into_view("dome")
   }
 
+  // So may the one that opens a tried cage.
+  task come_into_view_again {
+    run while look_back.is_open
+    restart on look_back.opened
+
+    await next_draw()
+    Window.scroll_into_view("dome")
+  }
+
   fn press(event: PointerEvent) {
     if event.button != 0 { return }
     @pointers.press(event)
@@ -79,7 +89,9 @@ pub view Dome() {
   <canvas
     id="dome"
     role="img"
-    aria-label="A cage of caramel"
+    aria-label={
+      if handling.picture.subject is :nothing { "An empty plate" } else { "A cage of caramel" }
+    }
     class.handled={handling.can_be_handled}
     class.pointing={handling.pointed is not none}
     on.pointerdown={press(event)}

@@ -1,5 +1,7 @@
 // The state of the cage that's being played, and the clock that moves it along.
 import worker
+import ./look_back
+import ./motion
 import ./picture/bowl { making_seconds }
 import ./picture/camera { Camera }
 import ./picture/flight { Flight, flight_seconds, meets_sugar_at }
@@ -22,7 +24,7 @@ pub var cover: Cover? = none
 // The opening that the player last asked about, once the cage has been judged.
 var inspected = 0
 
-pub live is_paused = @cover is not none
+pub live is_paused = @cover is not none or look_back.is_open
 pub live stage = @current?.stage
 pub live choice = @current?.choice
 pub live has_met_sugar = @stage == :trying and @seconds >= meets_sugar_at
@@ -51,11 +53,8 @@ pub action serve(recipe: Recipe, seed: Int) {
   @table.glide_to(camera_in_turn(0.0))
   cage = await worker.run(() => cook.make_cage(recipe, seed)) else cook.make_cage(recipe, seed)
   @current = Round(cage)
-  @seconds = if prefers_stillness() { making_seconds } else { 0.0 }
+  @seconds = if motion.prefers_stillness() { making_seconds } else { 0.0 }
 }
-
-// Then the making is skipped, and the camera cuts instead of gliding.
-fn prefers_stillness() -> Bool { Window.matches_media("(prefers-reduced-motion: reduce)") }
 
 pub fn start_turn() {
   if edit @current is some(round) and round.stage == :ready {
@@ -113,19 +112,12 @@ pub fn resume() { @cover = none }
 task animate {
   run while not @is_paused and (@seconds < length_of(@stage) or @table.is_moving())
 
-  var last_frame = await Window.next_frame()
-  loop {
-    now = await Window.next_frame()
-
-    // A hidden tab gets no frames, so a long gap counts as a short one, and the turn isn't missed.
-    advance(min(now - last_frame, 250.0) / 1000.0)
-    last_frame = now
-  }
+  await motion.each_frame(elapsed => advance(elapsed))
 }
 
 fn advance(elapsed: F64) {
   @seconds = min(@seconds + elapsed, length_of(@stage))
-  if prefers_stillness() { @table = Turntable(@table.goal()) } else { @table.advance(elapsed) }
+  motion.advance_table(edit @table, elapsed)
   if @stage == :turning { @table = Turntable(camera_in_turn(@seconds)) }
   if @seconds < length_of(@stage) { return }
   match @stage {

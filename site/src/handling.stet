@@ -1,6 +1,8 @@
-// What the pointer and the keys do to the cage that's on show.
+// What the pointer and the keys do to the cage that's on show. That's the one in play, unless the
+// player is looking back.
 import vectors { Vec2 }
 import ./game
+import ./look_back
 import ./picture/camera { Camera }
 import ./picture/scene { Scene }
 import ./picture/turntable { Turntable }
@@ -9,8 +11,8 @@ import ./rules/cage { Cage }
 // Where the mouse is in the picture, unless it's dragging.
 var pointer: Vec2<F64>? = none
 
-live scene = game.picture
-live table = game.table
+live scene = if look_back.is_open { look_back.picture } else { game.picture }
+live table = if look_back.is_open { look_back.table } else { game.table }
 live is_judged = @scene.subject is :judged(_)
 live held_cage = cage_to_handle()
 
@@ -27,10 +29,13 @@ fn cage_to_handle() -> Frozen<Cage>? {
   }
 }
 
-fn pick(opening: Int) { game.pick(opening) }
+fn pick(opening: Int) {
+  if look_back.is_open { look_back.pick(opening) } else { game.pick(opening) }
+}
 
 fn move_table(move: fn(edit Turntable)) {
-  if @can_be_handled { game.move_table(move) }
+  if not @can_be_handled { return }
+  if look_back.is_open { look_back.move_table(move) } else { game.move_table(move) }
 }
 
 fn opening_under(place: Vec2<F64>) -> Int? {

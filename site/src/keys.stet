@@ -4,6 +4,7 @@ import widgets/shortcuts { Command }
 import ./batch
 import ./game
 import ./handling
+import ./look_back
 
 const spin_step = tau / 48.0
 
@@ -27,6 +28,7 @@ pub fn press(event: KeyEvent) {
     :spin_right => handling.spin(-spin_step)
     :gap_above => handling.pick_at_front(1)
     :gap_below => handling.pick_at_front(-1)
+    :bigger | :smaller | :go_on if look_back.is_open => {}
     :bigger => game.grow_berry(1)
     :smaller => game.grow_berry(-1)
     :go_on => if not event.repeat { go_on() }

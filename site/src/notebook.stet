@@ -4,9 +4,10 @@ import widgets/dialog
 import ./batch
 import ./game
 import ./habits { HabitsTable }
+import ./look_back { PastTry }
+import ./progress { LittleDome }
 import ./rules/notebook { Batch, cages_in_a_batch, total }
 import ./rules/recipe { Recipe }
-import ./wording
 
 pub view NotebookButton() {
   <button class="ghost" on.click={game.pause(:notebook)}>
@@ -39,6 +40,11 @@ view Pages(batches: List<Batch>) {
 view Entry(kept: Batch) {
   live name = batch.name_of(kept.number)
 
+  fn open(past: PastTry) {
+    look_back.open(past)
+    game.resume()
+  }
+
   fn carry_on() {
     game.resume()
     batch.carry_on(kept.number)
@@ -49,7 +55,12 @@ view Entry(kept: Batch) {
     <strong>{total(kept.verdicts).with_noun("point", "points")}</strong>
     <ol class="domes">
       for i, verdict in kept.verdicts key i {
-        <li class="done" data-tip={wording.title(Recipe.all[i])}>"{verdict.points()}"</li>
+        <li>
+          <LittleDome
+            past={PastTry { batch: kept.number, recipe: Recipe.all[i], verdict }}
+            on.open={open(value)}
+          />
+        </li>
       }
     </ol>
     if kept.verdicts.size < cages_in_a_batch {

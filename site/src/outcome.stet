@@ -1,5 +1,6 @@
 // What the panel says once a berry has been tried.
 import ./batch
+import ./picture/scene { Subject }
 import ./ranking { Ranking }
 import ./rules/lesson { Lesson }
 import ./rules/tried { TriedCage }
@@ -20,6 +21,24 @@ pub view Outcome(tried: TriedCage) {
   <button class="primary" on.click={batch.next_cage()}>
     if batch.recipe == :nest { "See your results" } else { "Next cage" }
   </button>
+}
+
+pub view PastOutcome(verdict: Verdict, subject: Subject) {
+  match subject {
+    :judged(tried) => {
+      <Words verdict={verdict} lessons={tried.lessons()}/>
+      if tried.choice is none { <p role="status">"Which gap you chose wasn't recorded."</p> }
+      <Ranking tried={tried}/>
+      <Points verdict={verdict}/>
+    }
+    :nothing => {
+      <Words verdict={verdict} lessons={[]}/>
+      <p role="status">"This cage has changed since you tried it."</p>
+      <p>"Its widest gap admitted {wording.millimeters(verdict.widest)}."</p>
+      <Points verdict={verdict}/>
+    }
+    else => <p class="lead" role="status">"The cook is making it again…"</p>
+  }
 }
 
 view Words(verdict: Verdict, lessons: List<Lesson>) {

@@ -2,12 +2,14 @@
 import icons { Icon }
 import ./batch
 import ./game
-import ./outcome { Outcome }
+import ./look_back
+import ./outcome { Outcome, PastOutcome }
 import ./picture/fruit
 import ./picture/turntable
 import ./progress { Progress }
 import ./results { Results }
 import ./rules/cage { Berry, largest_berry, smallest_berry }
+import ./rules/notebook { BatchNumber }
 import ./rules/recipe { Recipe }
 import ./rules/round { Round }
 import ./rules/tried { TriedCage }
@@ -15,17 +17,35 @@ import ./wording { millimeters }
 
 pub view Panel() {
   <section class="panel" tabindex="-1">
-    <Progress/>
-    if batch.recipe is some(recipe) {
-      <hgroup>
-        <p>"{batch.name} · Cage {Int(recipe) + 1} of {Recipe.all.size}"</p>
-        <h2>{wording.title(recipe)}</h2>
-      </hgroup>
-      <Controls recipe={recipe}/>
+    if look_back.opened is some(past) {
+      <LookingBack key="{past.batch} {past.recipe.name}" past={past}/>
     } else {
-      <Results/>
+      <Progress/>
+      if batch.recipe is some(recipe) {
+        <Heading number={batch.number} recipe={recipe}/>
+        <Controls recipe={recipe}/>
+      } else {
+        <Results/>
+      }
     }
   </section>
+}
+
+view Heading(number: BatchNumber, recipe: Recipe) {
+  <hgroup>
+    <p>"{batch.name_of(number)} · Cage {Int(recipe) + 1} of {Recipe.all.size}"</p>
+    <h2>{wording.title(recipe)}</h2>
+  </hgroup>
+}
+
+// The way back is at the top, where a second click can't land on a button that tries a berry.
+view LookingBack(past: look_back.PastTry) {
+  <div class="looking-back">
+    <p>"Looking back"</p>
+    <button class="primary" autofocus on.click={look_back.close()}>"Back to the game"</button>
+  </div>
+  <Heading number={past.batch} recipe={past.recipe}/>
+  <PastOutcome verdict={past.verdict} subject={look_back.subject}/>
 }
 
 view Controls(recipe: Recipe) {

@@ -1,20 +1,23 @@
 // A little dome for each cage of the batch, with what it scored, and the total so far.
 import ./batch
+import ./look_back { PastTry }
 import ./rules/recipe { Recipe }
-import ./rules/verdict { Verdict }
 import ./wording
 
 pub view Progress() {
   <div class="progress">
     <ol class="domes" aria-label="The batch's cages">
       for i, recipe in Recipe.all key i {
-        verdict: read Verdict? = batch.verdicts.get(i)
         <li
-          data-tip={wording.title(recipe)}
           aria-current={if batch.recipe == recipe { "step" }}
-          class.done={verdict is not none}
+          data-tip={if i >= batch.verdicts.size { wording.title(recipe) }}
         >
-          if verdict is some(scored) { "{scored.points()}" }
+          if batch.verdicts.get(i) is some(verdict) {
+            <LittleDome
+              past={PastTry { batch: batch.number, recipe, verdict }}
+              on.open={look_back.open(value)}
+            />
+          }
         </li>
       }
     </ol>
@@ -22,4 +25,18 @@ pub view Progress() {
       <strong>"{batch.total}"</strong> if batch.total == 1 { " point" } else { " points" }
     </p>
   </div>
+}
+
+pub view LittleDome(past: PastTry, on.open: PastTry) {
+  live title = wording.title(past.recipe)
+  live points = past.verdict.points()
+
+  <button
+    class="plain"
+    aria-label="{@title}, {batch.name_of(past.batch)}, {@points.with_noun("point", "points")}"
+    data-tip={@title}
+    on.click={on.open(past)}
+  >
+    "{@points}"
+  </button>
 }

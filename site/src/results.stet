@@ -3,6 +3,7 @@ import browser
 import icons { Icon }
 import widgets/toasts
 import ./batch
+import ./look_back { PastTry }
 import ./rules/notebook { cages_in_a_batch }
 import ./rules/recipe { Recipe }
 import ./rules/verdict { most_points }
@@ -27,13 +28,17 @@ pub view Results() {
     <p>"{batch.name} · {batch.total} of {perfect_total}"</p>
     <h2>{wording.standing(batch.total)}</h2>
   </hgroup>
-  <ul class="list results">
+  <ul class="results">
     for i, verdict in batch.verdicts key i {
       <li>
-        <div>
-          <span>{wording.title(Recipe.all[i])}</span><small>{wording.summary(verdict)}</small>
-        </div>
-        <strong>"{verdict.points()}"</strong>
+        <button
+          class="plain"
+          on.click={look_back.open(PastTry { batch: batch.number, recipe: Recipe.all[i], verdict })}
+        >
+          <span>{wording.title(Recipe.all[i])}<small>{wording.summary(verdict)}</small></span>
+          <strong>"{verdict.points()}"</strong>
+          <Icon name={icons.chevron_right}/>
+        </button>
       </li>
     }
   </ul>

@@ -3,6 +3,7 @@
 // seconds.
 import math
 import vectors { Vec3, vec3 }
+import ../rules/cage { Berry }
 import ../rules/fit
 import ../rules/sugar { Bead, dome_radius_mm }
 import ../rules/tried { TriedCage }
@@ -18,16 +19,22 @@ const hover_height = 1.55
 // `stoppers` are the beads that are in the berry's way.
 pub data Flight { aim: Vec3<F64>, radius: F64, passed: Bool, stoppers: List<Bead> }
 
+// It's none if the gap isn't known.
 pub fn Flight.of(tried: TriedCage) -> Flight? {
   opening = tried.cage.openings[try tried.choice]
   berry = tried.verdict.berry
   Flight {
     aim: opening.spot(),
-    radius: F64(berry) / 20.0 / dome_radius_mm,
+    radius: radius_of(berry),
     passed: tried.verdict.passed,
     stoppers: tried.cage.beads.filter(bead => fit.blocks(bead, opening.aim, berry)),
   }
 }
+
+fn radius_of(berry: Berry) -> F64 { F64(berry) / 20.0 / dome_radius_mm }
+
+// Where a berry that passed lies, if there's no knowing which way it came in.
+pub fn middle_of_plate(berry: Berry) -> Vec3<F64> { vec3(0.0, 0.0, radius_of(berry)) }
 
 // The try is watched from a little to one side, so that the berry is seen to move.
 pub fn Flight.camera(self) -> Camera {

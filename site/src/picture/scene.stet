@@ -7,7 +7,7 @@ import ../wording { millimeters, ordinal }
 import ./bowl
 import ./camera { Camera, Lens, picture_height, picture_width }
 import ./caramel { Ribbons }
-import ./flight { Flight, flight_seconds, meets_sugar_at }
+import ./flight { Flight, flight_seconds, meets_sugar_at, middle_of_plate }
 import ./fruit
 import ./gaps
 import ./labels { Area, Label }
@@ -17,7 +17,7 @@ import ./shapes { Pen, begin_disk }
 pub const reveal_seconds = 1.8
 
 // What's on the plate. It's the bowl while the cook is at work.
-pub type Subject = bowl | in_play(Round) | judged(TriedCage)
+pub type Subject = nothing | bowl | in_play(Round) | judged(TriedCage)
 
 pub fn Subject.of(current: Round?) -> Subject {
   round = current else return :bowl
@@ -40,6 +40,7 @@ pub fn Scene.draw(self, pen: Pen, units_per_pixel: F64) {
   pen.clear_rect(0, 0, picture_width, picture_height)
   plate.draw(pen, lens)
   match @subject {
+    :nothing => {}
     :bowl => bowl.draw(pen, lens)
     :in_play(round) if round.stage == :ready =>
       bowl.draw_making(pen, lens, round.cage.strands, @seconds)
@@ -63,7 +64,7 @@ fn Scene.draw_in_play(self, pen: Pen, lens: Lens, round: Round) {
 }
 
 fn Scene.draw_judged(self, pen: Pen, lens: Lens, tried: TriedCage, units_per_pixel: F64) {
-  flight = Flight.of(tried) else panic("a round that's judged has had a berry tried")
+  flight = Flight.of(tried)
   (berry, passed) = (tried.verdict.berry, tried.verdict.passed)
   if not passed { fruit.draw_saucer(pen) }
   ribbons = Ribbons(tried.cage.strands, lens)
@@ -71,11 +72,12 @@ fn Scene.draw_judged(self, pen: Pen, lens: Lens, tried: TriedCage, units_per_pix
   gaps.shade_all(pen, lens, tried.cage.value, @seconds / reveal_seconds)
 
   // A berry that passed is behind the shading, but is painted over it, or it could hardly be seen.
-  resting = if passed { lens.project(flight.position(flight_seconds)) } else { fruit.saucer }
+  on_plate = flight?.position(flight_seconds) else middle_of_plate(berry)
+  resting = if passed { lens.project(on_plate) } else { fruit.saucer }
   if passed { fruit.draw_halo(pen, resting, berry) }
   fruit.draw(pen, resting, berry)
   ribbons.draw_near(pen, lens)
-  caramel.redden(pen, lens, flight.stoppers)
+  caramel.redden(pen, lens, flight?.stoppers else [])
 
   marked = @marked(tried)
   names = marked.map(opening => @label(lens, tried, opening, units_per_pixel))
