@@ -1,9 +1,10 @@
 import test_tabs { BrowserTab, becomes_true, css, wait }
-import ./picture/camera { Lens }
+import vectors { vec2 }
 import ./player {
-  after_turn, choose, click_at, color, drag_by, first_cage, habits, in_view, open_game, play,
-  skip_turn, spot_of,
+  after_turn, choose, click_at, color, drag_by, first_cage, habits, in_view, open_game, open_with,
+  play, skip_turn, spot_of,
 }
+import ./rules/notebook { Notebook }
 
 with test_tabs
 
@@ -119,4 +120,97 @@ test "a turn or a flight goes on from where it stopped" {
       for key in ["up", "g"] { tab.press(key) }
     }
   }
+}
+
+// Batch 1's Trellis has two gaps of 22.0 mm. Opening 2 is 12 degrees up, and opening 3 is 33.
+test "of two gaps with the same width, the first try's is marked, in either tab and after a reload" {
+  set_time_limit(5m)
+  (first_gap, second_gap, rows, rim_lessons) =
+    each((3, 2, "3rd 22.0 mm, 3rd yours 22.0 mm", 1), (2, 3, "3rd yours 22.0 mm, 3rd 22.0 mm", 0))
+  cage = first_cage()
+  (first, second) = (open_game(), open_game())
+  play(first, cage, first_gap, 200)
+  expect first.count(css(".lesson")) == rim_lessons
+  play(second, cage, second_gap, 200)
+  expect second.has_text(css(".panel"), "You'd already tried this cage in another tab")
+  for (tab, reloads) in [(first, false), (second, false), (second, true)] {
+    if reloads { tab.reload() }
+    look_at(tab, "The Trellis, Batch 1, 29 points")
+    expect tab.texts(css(".ranking button"))[2..].join(", ") == rows
+    expect tab.count(css(".lesson")) == rim_lessons
+    tab.click("Notebook")
+    expect habits(tab)[5] == "All together | 1 | 0 | 0 | 29 | 2.0 mm"
+    expect habits(tab)[6] == rim_lessons.with_noun("rim lesson", "rim lessons")
+  }
+}
+
+// The verdicts are written as the page saved them before it recorded gaps.
+fn open_with_old(verdicts: [Str]) -> BrowserTab {
+  tab = open_game()
+  tab.store(
+    :local,
+    "notebook",
+    `{"batches":[{"number":1,"verdicts":[` + verdicts.join(",") + `]}],"best":0}`,
+  )
+  tab.reload()
+  tab.click("Notebook")
+  tab
+}
+
+const not_recorded = "Which gap you chose wasn't recorded."
+
+test "older tries count, but not their lessons, and a gap is marked only if it can be told" {
+  set_time_limit(120s)
+  tab = open_with_old([
+    `{"rank":3,"gap":220,"widest":266,"berry":200,"passed":true}`,
+    `{"rank":3,"gap":189,"widest":217,"berry":180,"passed":true}`,
+  ])
+  expect tab.texts(css(".batches strong")) == ["68 points"]
+  expect habits(tab)[5..]
+    == ["All together | 2 | 0 | 0 | 34 | 1.5 mm", "0 rim lessons", "0 sprawl lessons"]
+
+  look_at(tab, css(".batches .domes li:first-child button"))
+  expect tab.is_visible(not_recorded) and tab.count(css(".lesson")) == 0
+  expect tab.texts(css(".ranking button"))
+    == ["1st 26.6 mm", "2nd 22.9 mm", "3rd 22.0 mm", "3rd 22.0 mm"]
+  expect tab.texts(css(".points dd")) == ["0 of 30", "29 of 70"]
+
+  tab.click("Notebook")
+  look_at(tab, css(".batches .domes li:last-child button"))
+  expect not tab.is_visible(not_recorded) and tab.has_text(css(".ranking"), "3rd yours")
+  expect tab.texts(css(".lesson")) == ["Yours has more area, but less room for a round berry."]
+}
+
+test "a try at a cage that has since changed shows its figures with no cage, and still counts" {
+  set_time_limit(120s)
+  tab = open_with_old([`{"rank":2,"gap":229,"widest":280,"berry":200,"passed":true}`])
+  expect habits(tab)[0] == "The Trellis | 1 | 0 | 0 | 25 | 2.9 mm"
+  look_at(tab, css(".batches .domes button"))
+  expect tab.is_visible("This cage has changed since you tried it.")
+  expect tab.texts(css(".verdict .lead")) == ["Through, with 2.9 mm to spare."]
+  expect tab.texts(css(".points dd")) == ["0 of 30", "25 of 70"]
+  expect tab.count(css(".ranking")) == 0 and color(tab, vec2(470.0, 290.0)).a == 0
+}
+
+test "a cage is shown under its own batch's name, until a batch is carried on or the address changes" {
+  set_time_limit(120s)
+  var saved = Notebook()
+  saved.record(20270108, [Verdict { rank: 1, gap: 262, widest: 262, berry: 262, passed: true }])
+  saved.record(1, [Verdict { rank: 1, gap: 266, widest: 266, berry: 266, passed: true }])
+  tab = open_with(saved, 1)
+  for (button, heading) in [
+    ("Carry on with Batch 1", "Batch 1"),
+    ("Carry on with Batch 20270108", "Batch 20270108"),
+  ] {
+    tab.click("Notebook")
+    look_at(tab, "The Trellis, Batch 20270108, 100 points")
+    expect tab.is_visible("Batch 20270108 · Cage 1 of 5") and measured(tab) == ["1st yours 26.2 mm"]
+    tab.click("Notebook")
+    tab.click(button)
+    expect tab.is_visible("{heading} · Cage 2 of 5")
+  }
+
+  look_at(tab, "The Trellis, Batch 20270108, 100 points")
+  tab.back()
+  expect tab.is_visible("Batch 1 · Cage 2 of 5")
 }
