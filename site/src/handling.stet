@@ -67,13 +67,17 @@ pub fn inspect(opening: Int) {
 
 // The cage can be spun while the player chooses, but it can't be tilted until it has been judged.
 pub fn drag(across: F64, down: F64) {
-  tilt = if @is_judged { down } else { 0.0 }
-  move_table(table => table.drag(across, tilt))
+  allowed = if @is_judged { down } else { 0.0 }
+  move_table(table => table.drag(across, allowed))
 }
 
 pub fn spin(angle: F64) {
   goal = @table.goal()
   move_table(table => table.glide_to(Camera { ..goal, round: goal.round + angle }))
+}
+
+pub fn tilt(angle: F64) {
+  if @is_judged { move_table(table => table.tilt(angle)) }
 }
 
 pub fn fling(across_a_second: F64) { move_table(table => table.fling(across_a_second)) }

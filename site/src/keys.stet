@@ -8,11 +8,22 @@ import ./look_back
 
 const spin_step = tau / 48.0
 
-pub type Action = spin_left | spin_right | gap_above | gap_below | bigger | smaller | go_on
+pub type Action =
+  | spin_left
+  | spin_right
+  | tilt_up
+  | tilt_down
+  | gap_above
+  | gap_below
+  | bigger
+  | smaller
+  | go_on
 
 pub const commands: List<Command<Action>> = [
   Command { id: :spin_left, label: "Spin the plate left", keys: "left" },
   Command { id: :spin_right, label: "Spin the plate right", keys: "right" },
+  Command { id: :tilt_up, label: "See a tried cage from higher up", keys: "shift+up" },
+  Command { id: :tilt_down, label: "See a tried cage from lower down", keys: "shift+down" },
   Command { id: :gap_above, label: "Pick the next gap up the front", keys: "up" },
   Command { id: :gap_below, label: "Pick the next gap down the front", keys: "down" },
   Command { id: :bigger, label: "Make the berry bigger", keys: "b" },
@@ -26,6 +37,8 @@ pub fn press(event: KeyEvent) {
   match @listener.press(event, commands) else return {
     :spin_left => handling.spin(spin_step)
     :spin_right => handling.spin(-spin_step)
+    :tilt_up => handling.tilt(spin_step)
+    :tilt_down => handling.tilt(-spin_step)
     :gap_above => handling.pick_at_front(1)
     :gap_below => handling.pick_at_front(-1)
     :bigger | :smaller | :go_on if look_back.is_open => {}

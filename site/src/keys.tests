@@ -1,5 +1,5 @@
 import test_tabs { css, wait }
-import ./player { first_cage, open_cage, open_game, skip_turn }
+import ./player { after_turn, color, first_cage, in_view, open_cage, open_game, skip_turn, spot_of }
 import ./rules/cook
 import ./rules/recipe { Recipe }
 
@@ -83,4 +83,16 @@ test "the keys do nothing while the help is open" {
   tab.press("g")
   tab.click("Got it")
   expect tab.is_visible("Turn the cage")
+}
+
+test "the keys don't tilt a cage before its verdict" {
+  set_time_limit(120s)
+  cage = first_cage()
+  spots = in_view(cage, after_turn()).map(opening => spot_of(cage, opening, after_turn()))
+  tab = open_game()
+  skip_turn(tab)
+  colors = spots.map(spot => color(tab, spot))
+  tab.press("shift+down")
+  wait(2s)
+  expect spots.map(spot => color(tab, spot)) == colors
 }

@@ -1,4 +1,5 @@
-import test_tabs { BrowserTab, becomes_true, css, wait }
+import json
+import test_tabs { BrowserTab, becomes_true, css, open_blank_tab, wait }
 import vectors { vec2 }
 import ./player {
   after_turn, choose, click_at, color, drag_by, first_cage, habits, in_view, open_game, open_with,
@@ -213,4 +214,57 @@ test "a cage is shown under its own batch's name, until a batch is carried on or
   look_at(tab, "The Trellis, Batch 20270108, 100 points")
   tab.back()
   expect tab.is_visible("Batch 1 · Cage 2 of 5")
+}
+
+fn tab_to(tab: BrowserTab, target: Str) {
+  for _ in 0..20 {
+    if tab.is_focused(target) { return }
+    tab.press("tab")
+  }
+
+  panic("the Tab key doesn't reach {target}")
+}
+
+test "on a small phone, the keyboard opens a cage, tilts it, measures it and goes back" {
+  set_time_limit(120s)
+  var saved = Notebook()
+  saved.record(1, List.filled(5, Verdict {
+    rank: 2,
+    gap: 229,
+    widest: 266,
+    berry: 240,
+    passed: false,
+  }))
+
+  tab = open_blank_tab()
+  tab.store(:local, "notebook", json.encode(saved))
+  tab.resize(320, 450)
+  tab.set_frame_rate(5)
+  tab.visit("/?batch=1")
+  expect not tab.overflows_horizontally(css("html"))
+  list = each(".batches .domes", ".results", ".progress")
+  if list == ".batches .domes" {
+    tab_to(tab, "Notebook")
+    tab.press("enter")
+  }
+
+  tab_to(tab, css("{list} li:first-child button"))
+  tab.press("enter")
+  expect becomes_true(30s, () => measured(tab) == ["1st 26.6 mm"])
+  expect tab.is_focused("Back to the game") and not tab.overflows_horizontally(css("html"))
+  canvas = tab.bounding_box(css("#dome"))
+  expect canvas.y > -1.0 and canvas.y + canvas.height < 451.0
+
+  // From the side there's nothing this high in the picture, but from above there's the plate.
+  expect color(tab, vec2(470.0, 50.0)).a == 0
+  for _ in 0..12 { tab.press("shift+up") }
+  wait(2s)
+  expect color(tab, vec2(470.0, 50.0)).a == 255
+  for _ in 0..12 { tab.press("shift+down") }
+  for _ in 0..3 { tab.press("up") }
+  wait(2s)
+  expect color(tab, vec2(470.0, 50.0)).a == 0 and measured(tab) != ["1st 26.6 mm"]
+
+  tab.press("enter")
+  expect tab.is_visible("Spin another batch") and tab.is_focused(css(".panel"))
 }

@@ -32,6 +32,11 @@ pub fn Turntable.goal(self) -> Camera {
 
 pub fn Turntable.glide_to(edit self, goal: Camera) { @motion = :gliding(goal) }
 
+pub fn Turntable.tilt(edit self, angle: F64) {
+  goal = @goal()
+  @glide_to(Camera { ..goal, up: (goal.up + angle).clamp(lowest_view, pi / 2.0) })
+}
+
 // Distances and speeds are in the picture's units, so the front of the dome follows the pointer.
 pub fn Turntable.drag(edit self, across: F64, down: F64) {
   @camera.round -= across / dome_size
