@@ -50,6 +50,7 @@ fn mean(sum: Int, count: Int) -> Int? {
 
 pub fn all_tries(batches: [Batch]) -> List<Verdict> {
   claim result.size == batches.sum(batch => batch.verdicts.size)
+  claim every verdict: Verdict { times(result, verdict) == times_listed(batches, verdict) }
 
   batches.flat_map(batch => batch.verdicts)
 }
@@ -62,6 +63,27 @@ pub fn tries_at(recipe: Recipe, batches: [Batch]) -> List<Verdict> {
 
 // No try is in two styles, or in none.
 pub proof fn the_styles_share_out_the_tries(batches: [Batch], verdict: Verdict) {
-  claim Recipe.all.sum(recipe => tries_at(recipe, batches).count(tried => tried == verdict))
-    == all_tries(batches).count(tried => tried == verdict)
+  claim Recipe.all.sum(recipe => times(tries_at(recipe, batches), verdict))
+    == times_listed(batches, verdict)
+
+  last = batches.last() else return
+  earlier = batches[..batches.size - 1]
+  the_styles_share_out_the_tries(earlier, verdict)
+  prove batches == earlier + [last]
+  prove every recipe: Recipe {
+    times(tries_at(recipe, batches), verdict)
+      == times(tries_at(recipe, earlier), verdict) + once_if_at(last, recipe, verdict)
+  }
+
+  prove times(last.verdicts, verdict) == Recipe.all.sum(recipe => once_if_at(last, recipe, verdict))
+}
+
+spec fn times(tries: [Verdict], verdict: Verdict) -> Int { tries.count(tried => tried == verdict) }
+
+spec fn times_listed(batches: [Batch], verdict: Verdict) -> Int {
+  batches.sum(batch => times(batch.verdicts, verdict))
+}
+
+spec fn once_if_at(batch: Batch, recipe: Recipe, verdict: Verdict) -> Int {
+  if batch.verdicts.get(Int(recipe)) == verdict { 1 } else { 0 }
 }

@@ -50,8 +50,13 @@ pub fn Notebook.listed(self) -> List<Batch> {
 
 // This notebook, with the tries that a newer one has in every batch but one.
 pub fn Notebook.caught_up(self, newer: Notebook, except: BatchNumber) -> Notebook {
+  // Nothing is ever learned about that one, though it may have to make room.
+  claim result.verdicts(except) == @verdicts(except) or result.verdicts(except).is_empty()
+
   var notebook = self
   for batch in newer.batches {
+    invariant notebook.verdicts(except) == @verdicts(except) or notebook.verdicts(except).is_empty()
+
     if batch.number != except { notebook.record(batch.number, batch.verdicts) }
   }
 

@@ -1,5 +1,5 @@
 // A cage with the try that was made at it, which is all that a verdict shows.
-import ./cage { Cage }
+import ./cage { Cage, an_opening_is_found_at_its_spot }
 import ./lesson { Lesson, lessons_of }
 import ./round { Round }
 import ./verdict { Verdict }
@@ -32,6 +32,12 @@ pub fn TriedCage.recall(cage: Frozen<Cage>, verdict: Verdict) -> TriedCage? {
     tried.choice is not none and tried.choice == cage.opening_at(chosen.aim.direction())
   }
 
+  claim if verdict.widest == cage.widest() and verdict.chosen is some(chosen) {
+    (result is not none)
+      == (cage.opening_at(chosen.aim.direction()) is some(opening)
+        and has_figures_of(cage, opening, verdict))
+  }
+
   // If it wasn't, a gap is marked just when no other has the saved rank and width.
   claim if verdict.widest == cage.widest() and verdict.chosen is none {
     result is some(tried) and every opening in 0..cage.openings.size {
@@ -50,6 +56,11 @@ pub fn TriedCage.recall(cage: Frozen<Cage>, verdict: Verdict) -> TriedCage? {
 
   var choice: Int? = none
   for opening in 0..cage.openings.size {
+    invariant if choice is some(found) { 0 <= found < opening }
+    invariant every earlier in 0..opening {
+      has_figures_of(cage, earlier, verdict) == (choice == earlier)
+    }
+
     if not has_figures_of(cage, opening, verdict) { continue }
     if choice is not none { return TriedCage { cage, verdict, choice: none } }
     choice = opening
@@ -68,13 +79,18 @@ fn has_figures_of(cage: Frozen<Cage>, opening: Int, verdict: Verdict) -> Bool {
 // own or with none, and never with another.
 pub proof fn only_the_players_gap_is_marked(round: Round) {
   claim if round.verdict is some(verdict) {
-    TriedCage.recall(round.cage, verdict) is some(tried) and tried.choice == round.choice
+    if TriedCage.recall(round.cage, verdict) returns recalled {
+      recalled is some(tried) and tried.choice == round.choice
+    }
   }
 
   claim if round.verdict is some(verdict) {
-    TriedCage.recall(round.cage, Verdict { ..verdict, chosen: none }) is some(tried)
-      and (tried.choice is none or tried.choice == round.choice)
+    if TriedCage.recall(round.cage, Verdict { ..verdict, chosen: none }) returns recalled {
+      recalled is some(tried) and (tried.choice is none or tried.choice == round.choice)
+    }
   }
+
+  if round.choice is some(opening) { an_opening_is_found_at_its_spot(round.cage.value, opening) }
 }
 
 pub fn TriedCage.lessons(self) -> List<Lesson> {
