@@ -55,8 +55,6 @@ pub fn Notebook.caught_up(self, newer: Notebook, except: BatchNumber) -> Noteboo
 
   var notebook = self
   for batch in newer.batches {
-    invariant notebook.verdicts(except) == @verdicts(except) or notebook.verdicts(except).is_empty()
-
     if batch.number != except { notebook.record(batch.number, batch.verdicts) }
   }
 

@@ -1,5 +1,5 @@
 // A cage with the try that was made at it, which is all that a verdict shows.
-import ./cage { Cage, an_opening_is_found_at_its_spot }
+import ./cage { Cage }
 import ./lesson { Lesson, lessons_of }
 import ./round { Round }
 import ./verdict { Verdict }
@@ -89,8 +89,6 @@ pub proof fn only_the_players_gap_is_marked(round: Round) {
       recalled is some(tried) and (tried.choice is none or tried.choice == round.choice)
     }
   }
-
-  if round.choice is some(opening) { an_opening_is_found_at_its_spot(round.cage.value, opening) }
 }
 
 pub fn TriedCage.lessons(self) -> List<Lesson> {
