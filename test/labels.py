@@ -181,8 +181,30 @@ def the_players_label_lasts_to_the_outline(tab):
     tab.expect("labels", lambda shown: shown and all("yours" not in text for text, _, _ in shown))
 
 
+def a_full_notebook_opens_at_once(tab, site):
+    fan = {"rank": 3, "gap": 189, "widest": 217, "berry": 180, "passed": True}
+    batches = [{"number": number, "verdicts": [fan] * 5} for number in range(60, 0, -1)]
+    tab.value(f"localStorage.notebook = {json.dumps(json.dumps({'batches': batches, 'best': 195}))}")
+    tab.call("Page.navigate", url=f"{site}/?batch=61")
+    tab.expect_text("Turn the cage")
+    started = time.monotonic()
+    tab.value("document.querySelector('main > header button').click()")
+    tab.expect("document.querySelectorAll('.batches button').length", lambda count: count == 300)
+    tab.value("document.querySelector('.batches').offsetHeight")
+
+    # It takes about a tenth of a second. Making the cages again would take minutes.
+    assert time.monotonic() - started < 5
+
+
+def a_past_try_has_its_label(tab):
+    tab.value("document.querySelectorAll('.batches button')[1].click()")
+    tab.expect("labels", lambda shown: sorted(text for text, _, _ in shown) == ["1st", "2nd", "3rd · yours"])
+
+
 with open_tab() as game:
     address = serve_site()
     labels_stay_with_their_gaps(game, address)
     a_tie_shares_its_label(game, address)
     the_players_label_lasts_to_the_outline(game)
+    a_full_notebook_opens_at_once(game, address)
+    a_past_try_has_its_label(game)
