@@ -6,6 +6,7 @@ A pastry cook flicks caramel over a bowl, and leaves a cage. Which of its openin
 2. **Pick** a gap from above, where those near the rim look squashed. Drag to spin the plate.
 3. **Size** a berry, which is drawn to the cage's scale, and try it. You get one try.
 4. **See** every gap shaded by what it admits. Now you can tilt the cage, and tap any gap to measure it.
+5. **Learn** from the notebook, which sums up your habits and reopens any cage that you've tried.
 
 The widest gap scores 30. A berry that passes scores up to 70, by its weight against the biggest that the cage admits. A batch is five cages, each in its own style. There's a new batch every day, and `?batch=123` gives everyone the same cages. The keyboard can play it all, and the ? button lists the keys.
 
@@ -13,7 +14,7 @@ It's written in Stet, whose pages are experimental, and has been tried only in C
 
     stet run --watch       # serves it at http://127.0.0.1:8080
     stet test              # runs the tests, many of them in Chromium
-    stet test --scripts    # also reads the built site's labels, which needs Python 3.10
+    stet test --scripts    # also plays the built site, which needs Python 3.10
     stet prove             # proves the claims
     stet release           # writes the site to site/dist
 
@@ -21,22 +22,20 @@ It's written in Stet, whose pages are experimental, and has been tried only in C
 
 **Lessons.** When the chosen gap isn't the widest, the verdict gives each of these that applies, in this order. They don't change the points.
 - Rim: the widest gap's roomiest spot is less than 30 degrees above the plate, and the chosen gap's isn't.
-- Sprawl: the chosen gap has more area on the dome than the widest.
+- Sprawl: the chosen gap has more area on the dome than the widest, as measured on the survey's grid.
 
-**The notebook** opens at any stage, and the game waits. It lists the kept batches, most recently tried first. "Carry on" goes to an unfinished batch's next cage, or back to the game if that's the batch in play. A try whose berry is still flying in this tab doesn't show or count yet.
+**The notebook** opens at any stage, and the game waits. It lists the kept batches, most recently tried first. "Carry on" goes to an unfinished batch's next cage, or back to the game if that's the batch in play. A try whose berry is still flying in this tab doesn't show or count yet, and nor does any later try that another tab makes in the same batch meanwhile.
 
 **Habits** are above the list, for each style and for all together, and only the kept batches count. Means are rounded to the nearest point and 0.1 mm, halves up, and a mean of nothing is a dash.
 
 **Looking back.** A tried cage opens from the notebook, the results list or its little dome, as it was at its first try's verdict. Nothing can be tried there, and "Back to the game" finds the game just as it was left.
 - A try that was saved before gaps were recorded has its gap marked, with its lessons, only if just one gap has its rank and width. Such tries count in the habits, but never in the lesson counts.
-- If a try's saved widest width isn't its cage's today, its figures and points are shown with no cage.
+- If a try's saved widest width isn't its cage's today, its figures and points are shown with no cage. So they are if its recorded gap no longer has the saved rank and width.
+- Shift with the up or down arrow tilts the cage, there and at a verdict. Going to another batch ends the look back.
 
-**The picture.** The chosen gap is labeled as in "2nd · yours", which can be read whenever its roomiest spot is in sight. A berry that passed is plain to see.
+**The picture.** The chosen gap is labeled as in "2nd · yours", which can be read whenever its roomiest spot is in sight. A berry that passed is painted over the shading, and the labels keep clear of it and of each other.
 
-All of this works by keyboard, and on a phone 320 pixels wide. These must always hold:
-- Looking back shows only cages that the player has tried, and never marks any gap as theirs but the first try's.
-- Reading the notebook or looking back changes no score, nothing saved, and nothing about the cage in play.
-- The habits count each listed try exactly once.
+All of this works by keyboard, and on a phone 320 pixels wide.
 
 ## The rules that it keeps
 
@@ -67,6 +66,22 @@ A strand is a chain of small overlapping balls, in whole hundredths of a millime
 - Proved: the notebook keeps the first try at each cage, and ignores any later one. Earlier verdicts stay as they were, unless theirs is the oldest batch and has to make room. The best total changes only when a batch is finished with a better one.
 - Only tested: that the page hands each try to the notebook and saves it, the scores between 0 and 100, and the adding up.
 
+**Looking back shows only cages that the player has tried, and never marks any gap as theirs but the first try's.**
+- Proved: given the cage that it was made at, a try is found again with its own gap. Had it been saved before gaps were recorded, it gets its own gap or none, and gets one just when no other has that rank and width.
+- Proved: a try whose widest width isn't the cage's is never shown with that cage.
+- Only tested: that a try reads back from storage as it was saved, that only tried cages have a button, and that the button passes on the first try and has the right cage made.
+
+**Reading the notebook or looking back changes no score, nothing saved, and nothing about the cage in play.** That's only tested. A look back has its own turntable and its own copy of the cage.
+
+**The habits count each listed try exactly once.**
+- Proved: each kept batch that has a try is listed once, with just its own tries. Each of those is once among the tries of all together, and once among those of the five styles.
+- Proved: a row's cages tried is the number of its tries, and its berries stuck is the number that didn't pass. A mean is rounded to the nearest, halves up, and is missing just when there's nothing to average.
+- Only tested: the list's order, which style a try goes under, the other counts and sums, and that a flying berry is left out.
+
+**A lesson is given just when it applies.**
+- Proved: a verdict is saved with just the lessons that apply, in order, by the survey's spots and areas. The widest gap gets none.
+- Only tested: that the rim's line is at 30 degrees, and the areas themselves.
+
 **`?batch=N` gives everyone the same cages.** That's only tested. Five batches are pinned ball for ball, and cages from two of them are played in Chromium.
 
 The shading, the words and the controls are only tested, including that the arrow keys can reach every opening. No test hears the sounds. The proofs are about calls that return, so they don't rule out a panic or a search that never ends.
@@ -84,9 +99,9 @@ The shading, the words and the controls are only tested, including that the arro
 
 ## The code
 
-- site/src/rules has no vars or views. `flick` and `recipe` spin the strands, `patches`, `roomiest` and `survey` find the openings, `fit` and `overlap` test the berry, `ceiling` and `shadow` show that no bigger one would pass, and `cage` and `round` hold the rules.
+- site/src/rules has no vars or views. `flick` and `recipe` spin the strands, `patches`, `roomiest` and `survey` find the openings, `fit` and `overlap` test the berry, `ceiling` and `shadow` show that no bigger one would pass, and `cage` and `round` hold the rules. `notebook`, `habits`, `lesson` and `tried` hold what's learned from the tries.
 - site/src/picture has the camera and the painting.
-- site/src has the state, in `game` and `batch`, and the views.
+- site/src has the state, in `game`, `batch` and `look_back`, and the views. `handling` sends the pointer and the keys to whichever cage is on show.
 - test/labels.py plays the built site, since a page test can't read the text on a canvas.
 
-It uses Stet's look, icons, dialog, toasts, tooltips, shortcuts and extra/gestures. It leaves out extra/data_table, since its two lists have a few rows in a fixed order, with no columns to sort or filter. The gaps' labels are painted on the canvas, since a tooltip needs an element.
+It uses Stet's look, icons, dialog, toasts, tooltips, shortcuts, extra/gestures, and extra/data_table for the habits. The ranking, the results and the notebook's batches aren't tables, since they're lists of buttons in a fixed order, with no columns to sort or filter. The gaps' labels are painted on the canvas, since a tooltip needs an element.
