@@ -76,11 +76,11 @@ A strand is a chain of small overlapping balls, in whole hundredths of a millime
 **The habits count each listed try exactly once.**
 - Proved: each kept batch that has a try is listed once, with just its own tries. Each of those is once among the tries of all together, and once among those of the five styles.
 - Proved: a row's cages tried is the number of its tries, and its berries stuck is the number that didn't pass. A mean is rounded to the nearest, halves up, and is missing just when there's nothing to average.
-- Only tested: the list's order, which style a try goes under, the other counts and sums, and that a flying berry is left out.
+- Only tested: the list's order, which style a try goes under, the other counts, what each mean is taken of, and that a flying berry is left out.
 
 **A lesson is given just when it applies.**
-- Proved: a verdict is saved with just the lessons that apply, in order, by the survey's spots and areas. The widest gap gets none.
-- Only tested: that the rim's line is at 30 degrees, and the areas themselves.
+- Proved: a verdict holds just the lessons that apply, in order, by the survey's spots and areas. The widest gap gets none.
+- Only tested: that the rim's line is at 30 degrees, the areas themselves, and that the page shows and counts the lessons.
 
 **`?batch=N` gives everyone the same cages.** That's only tested. Five batches are pinned ball for ball, and cages from two of them are played in Chromium.
 
