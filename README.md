@@ -26,6 +26,12 @@ It's written in Stet, whose pages are experimental, and has been tried only in C
 
 **The notebook** opens at any stage, and the game waits. It lists the kept batches, most recently tried first. "Carry on" goes to an unfinished batch's next cage, or back to the game if that's the batch in play. A try whose berry is still flying in this tab doesn't show or count yet, and nor does any later try that another tab makes in the same batch meanwhile.
 
+**Removing a batch.** "Remove" asks first, by the batch's name. "Remove it" takes the batch off the list and out of the habits, in every tab and for good. The other batches keep their order, and the best total stays.
+- Any listed batch can be removed, except while its own berry is flying in this tab.
+- The game and a look back go on as they were. A tab that's playing the batch still has its tries, so trying its next cage there brings it back whole, at the top of the list.
+- Otherwise it's forgotten, like a batch that has had to make room. After a reload, or from its link, it starts again at its first cage, and those tries count as first tries.
+- In a full notebook, a new batch pushes out the oldest as its first berry leaves the saucer. The oldest is listed until that berry lands, but removing another meanwhile doesn't save it.
+
 **Habits** are above the list, for each style and for all together, and only the kept batches count. Means are rounded to the nearest point and 0.1 mm, halves up, and a mean of nothing is a dash.
 
 **Looking back.** A tried cage opens from the notebook, the results list or its little dome, as it was at its first try's verdict. Nothing can be tried there, and "Back to the game" finds the game just as it was left.
@@ -33,7 +39,7 @@ It's written in Stet, whose pages are experimental, and has been tried only in C
 - If a try's saved widest width isn't its cage's today, its figures and points are shown with no cage. So they are if its recorded gap no longer has the saved rank and width.
 - Shift with the up or down arrow tilts the cage, there and at a verdict. Going to another batch ends the look back.
 
-**The picture.** The chosen gap is labeled as in "2nd · yours", which can be read whenever its roomiest spot is in sight. A berry that passed is painted over the shading, and the labels keep clear of it and of each other.
+**The picture.** The chosen gap is labeled as in "2nd · yours", which can be read whenever its roomiest spot is in sight. A berry that passed is painted over the shading, and the labels keep clear of it and of each other. In the view that a verdict or a look back first settles on, it lies on the plate, clear of the widest gap's ring, and of the other rings too where there's room.
 
 All of this works by keyboard, and on a phone 320 pixels wide.
 
