@@ -103,3 +103,17 @@ pub fn Notebook.record(edit self, number: BatchNumber, played: [Verdict]) {
   if @batches.size >= batches_kept { _ = @batches.remove(0) }
   @batches.push(Batch { number, verdicts })
 }
+
+pub fn Notebook.remove(edit self, number: BatchNumber) {
+  claim @verdicts(number).is_empty()
+
+  // Every other batch keeps its tries and its place, and the best total stays.
+  claim every other: BatchNumber {
+    if other != number { @verdicts(other) == (old self).verdicts(other) }
+  }
+
+  claim @batches == (old @batches).filter(batch => batch.number != number)
+  claim @best == old @best
+
+  @batches.retain(batch => batch.number != number)
+}

@@ -43,3 +43,17 @@ test "a full notebook lists just what it did, until the try that's held back is 
   expect before.caught_up(after, number).listed() == before.listed()
   expect before.caught_up(after, 99).listed() == after.listed()
 }
+
+test "a removed batch leaves the others in order and the best total, and can come back whole" {
+  var notebook = Notebook()
+  notebook.record(7, [stuck])
+  notebook.record(8, [perfect, stuck])
+  notebook.record(9, List.filled(5, perfect))
+  notebook.record(10, [perfect])
+  for number in [8, 9, 9, 11] { notebook.remove(number) }
+  expect notebook.listed().map(batch => batch.number) == [10, 7] and notebook.best == 500
+
+  notebook.record(8, [perfect, stuck, perfect])
+  expect notebook.listed().map(batch => (batch.number, total(batch.verdicts)))
+    == [(8, 230), (10, 100), (7, 30)]
+}
