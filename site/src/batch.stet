@@ -17,6 +17,7 @@ var cages_cleared = 0
 var first_tries: List<Verdict> = []
 
 var before_latest_try = Notebook()
+var after_latest_try = Notebook()
 
 live saved = storage.slot("notebook", Notebook())
 pub live number = number_in_address() else @todays
@@ -34,7 +35,7 @@ pub live total = notebook.total(@verdicts)
 
 // The notebook as it's shown, which has no sign of a berry that's still in flight.
 pub live landed = if game.stage == :trying {
-  @before_latest_try.caught_up(@saved.value, @number)
+  @before_latest_try.caught_up(@after_latest_try, @saved.value, @number)
 } else {
   @saved.value
 }
@@ -60,11 +61,13 @@ pub fn try_berry() {
   game.try_berry()
   verdict = game.current?.verdict else return
   (batch, played) = (@number, @first_tries[..@cages_cleared] + [verdict])
-  (@before_latest_try, @first_tries) = @saved.change(it => {
+  (@before_latest_try, @after_latest_try) = @saved.change(it => {
     before = copy it
     it.record(batch, played)
-    (before, it.verdicts(batch))
+    (before, copy it)
   })
+
+  @first_tries = @after_latest_try.verdicts(batch)
 }
 
 pub fn next_cage() {

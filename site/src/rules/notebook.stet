@@ -48,12 +48,36 @@ pub fn Notebook.listed(self) -> List<Batch> {
   listed.filter(batch => not batch.verdicts.is_empty())
 }
 
-// This notebook, with the tries that a newer one has in every batch but one.
-pub fn Notebook.caught_up(self, newer: Notebook, except: BatchNumber) -> Notebook {
-  // Nothing is ever learned about that one, though it may have to make room.
+// This notebook, with all that has happened in a newer one, apart from the tries in one batch.
+// `with_try` is what this one became when the first of those was recorded.
+pub fn Notebook.caught_up(
+  self,
+  with_try: Notebook,
+  newer: Notebook,
+  except: BatchNumber,
+) -> Notebook {
+  // No try in that batch is ever learned of, though the batch may go.
   claim result.verdicts(except) == @verdicts(except) or result.verdicts(except).is_empty()
 
+  // A batch that has been removed since the try is gone from here too.
+  claim every number: BatchNumber {
+    if not with_try.verdicts(number).is_empty()
+        and not newer.batches.any(batch => batch.number == number) {
+      result.verdicts(number).is_empty()
+    }
+  }
+
   var notebook = self
+  for batch in @batches {
+    (then, now) = (with_try.verdicts(batch.number), newer.verdicts(batch.number))
+
+    // One that made room for the try wasn't removed. One that was may have been started afresh.
+    made_room = then.is_empty() and now.is_empty()
+    if not made_room and not now.starts_with(@verdicts(batch.number)) {
+      notebook.remove(batch.number)
+    }
+  }
+
   for batch in newer.batches {
     if batch.number != except { notebook.record(batch.number, batch.verdicts) }
   }

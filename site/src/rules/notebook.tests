@@ -40,8 +40,8 @@ test "a full notebook lists just what it did, until the try that's held back is 
   number = each(1, 30, 61)
   var after = copy before
   after.record(number, [stuck, perfect])
-  expect before.caught_up(after, number).listed() == before.listed()
-  expect before.caught_up(after, 99).listed() == after.listed()
+  expect before.caught_up(after, after, number).listed() == before.listed()
+  expect before.caught_up(after, after, 99).listed() == after.listed()
 }
 
 test "a removed batch leaves the others in order and the best total, and can come back whole" {
@@ -56,4 +56,38 @@ test "a removed batch leaves the others in order and the best total, and can com
   notebook.record(8, [perfect, stuck, perfect])
   expect notebook.listed().map(batch => (batch.number, total(batch.verdicts)))
     == [(8, 230), (10, 100), (7, 30)]
+}
+
+fn totals(notebook: Notebook) -> List<(Int, Int)> {
+  notebook.listed().map(batch => (Int(batch.number), total(batch.verdicts)))
+}
+
+test "while a try is held back, a removed batch goes at once, and comes back with just its new tries" {
+  var before = Notebook()
+  for number in [7, 8, 9] { before.record(number, [stuck]) }
+  var with_try = copy before
+  with_try.record(8, [stuck, perfect])
+  var newer = copy with_try
+  newer.remove(7)
+  expect totals(before.caught_up(with_try, newer, 8)) == [(9, 30), (8, 30)]
+
+  newer.remove(9)
+  newer.record(9, [perfect, perfect])
+  expect totals(before.caught_up(with_try, newer, 8)) == [(9, 200), (8, 30)]
+
+  // Another tab can remove the very batch whose try is held back.
+  newer.remove(8)
+  expect totals(before.caught_up(with_try, newer, 8)) == [(9, 200)]
+}
+
+test "removing one batch from a full notebook while a try is held back takes away no other" {
+  var before = Notebook()
+  for number in 1..=60 { before.record(number, [stuck]) }
+  var with_try = copy before
+  with_try.record(61, [perfect])
+  removed = each(2, 30, 60)
+  var newer = copy with_try
+  newer.remove(removed)
+  expect before.caught_up(with_try, newer, 61).listed()
+    == before.listed().filter(batch => batch.number != removed)
 }
