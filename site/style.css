@@ -74,8 +74,8 @@ h1 em { color: var(--caramel); white-space: nowrap; }
 .panel > button { min-height: 3rem; }
 .panel progress { width: 100%; }
 
-main button:not(.primary, .plain, .ghost) { background: #3a2418; color: var(--cream); }
-main button:not(.primary, .plain):hover { background: var(--line); }
+main button:not(.primary, .plain, .ghost, .danger) { background: #3a2418; color: var(--cream); }
+main button:not(.primary, .plain, .danger):hover { background: var(--line); }
 button.primary { background: linear-gradient(#ffc955, #ee9a22); color: #2a1505; font-weight: 700; }
 button.primary:hover:enabled { filter: brightness(1.08); }
 
@@ -179,11 +179,11 @@ button.primary:hover:enabled { filter: brightness(1.08); }
 
 /* The dialogs */
 
-dialog:is(.help, .notebook) { border: 1px solid var(--line); background: #21130f; color: var(--cream); }
-dialog:is(.help, .notebook) p { color: var(--faded); }
-dialog:is(.help, .notebook) h2 { color: var(--caramel); font: italic 1.8rem var(--font-heading); outline: none; }
+dialog:is(.help, .notebook, .confirm) { border: 1px solid var(--line); background: #21130f; color: var(--cream); }
+dialog:is(.help, .notebook, .confirm) p { color: var(--faded); }
+dialog:is(.help, .notebook, .confirm) h2 { color: var(--caramel); font: italic 1.8rem var(--font-heading); outline: none; }
 
-dialog.notebook { width: 40rem; }
+dialog.notebook { width: 40rem; outline: none; }
 .notebook > header { display: flex; align-items: center; justify-content: space-between; }
 .notebook h2 { margin: 0; }
 .notebook h3 { color: var(--faded); font: 0.75rem var(--font-sans); letter-spacing: 0.12em; text-transform: uppercase; }
@@ -213,7 +213,8 @@ dialog.notebook { width: 40rem; }
 
 .batches h4, .batches strong { width: 60%; margin: 0; font: 1.15rem var(--font-heading); }
 .batches strong { width: 40%; text-align: end; }
-.unfinished { display: flex; align-items: center; gap: 0.6rem; margin-inline-start: auto; color: var(--faded); }
+.batches p { width: 100%; margin: 0; font-size: 0.85rem; text-align: end; }
+.choices, .unfinished { display: flex; align-items: center; gap: 0.6rem; margin-inline-start: auto; color: var(--faded); }
 
 /* In a short window the cage stays in view while the panel scrolls. */
 @media (max-height: 44rem) and (min-width: 40.01rem) {

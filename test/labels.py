@@ -189,7 +189,7 @@ def a_full_notebook_opens_at_once(tab, site):
     tab.expect_text("Turn the cage")
     started = time.monotonic()
     tab.value("document.querySelector('main > header button').click()")
-    tab.expect("document.querySelectorAll('.batches button').length", lambda count: count == 300)
+    tab.expect("document.querySelectorAll('.batches .domes button').length", lambda count: count == 300)
     tab.value("document.querySelector('.batches').offsetHeight")
 
     # It takes about a tenth of a second. Making the cages again would take minutes.
@@ -197,7 +197,7 @@ def a_full_notebook_opens_at_once(tab, site):
 
 
 def a_past_try_has_its_label(tab):
-    tab.value("document.querySelectorAll('.batches button')[1].click()")
+    tab.value("document.querySelectorAll('.batches .domes button')[1].click()")
     tab.expect("labels", lambda shown: sorted(text for text, _, _ in shown) == ["1st", "2nd", "3rd · yours"])
 
 

@@ -1,7 +1,9 @@
 // The Widest Gap in Sugar: pick the opening in a caramel cage that would admit the biggest berry.
 import site
+import widgets/dialog
 import widgets/toasts
 import widgets/tooltips
+import ./batch
 import ./dome { Dome }
 import ./help { Help }
 import ./keys
@@ -10,6 +12,9 @@ import ./panel { Panel }
 import ./sound { SoundSwitch }
 
 const config = site.Config { base: "./" }
+
+// A removal can't be undone, so none is made without a yes.
+claim before batch.remove(_) { dialog.confirm returned true }
 
 view Page() {
   <main class="dark" on.keydown={keys.press(event)}>
@@ -21,6 +26,7 @@ view Page() {
     </header>
     <div class="stage"><Dome/></div>
     <Panel/>
+    <dialog.ConfirmDialog/>
     <toasts.ToastList/>
     <tooltips.Tooltips/>
   </main>

@@ -79,6 +79,19 @@ pub fn next_cage() {
   if @recipe is some(recipe) { game.serve(recipe, @number) }
 }
 
+pub fn has_berry_in_flight(number: BatchNumber) -> Bool {
+  number == @number and game.stage == :trying
+}
+
+// The tab's own copy of its first tries is left alone, so the game goes on as it was.
+pub fn remove(number: BatchNumber) {
+  if has_berry_in_flight(number) { return }
+  @saved.change(it => it.remove(number))
+
+  // A batch that made room for a flying berry's try is only listed from here.
+  @before_latest_try.remove(number)
+}
+
 pub fn carry_on(number: BatchNumber) {
   look_back.close()
   if number != @number { router.push("?batch={number}") }

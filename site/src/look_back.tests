@@ -2,17 +2,12 @@ import json
 import test_tabs { BrowserTab, becomes_true, css, open_blank_tab, wait }
 import vectors { vec2 }
 import ./player {
-  after_turn, choose, click_at, color, drag_by, first_cage, habits, in_view, open_game, open_with,
-  play, skip_turn, spot_of,
+  after_turn, choose, click_at, color, drag_by, first_cage, habits, in_view, look_at, open_game, open_with,
+  play, skip_turn, spot_of, tab_to,
 }
 import ./rules/notebook { Notebook }
 
 with test_tabs
-
-fn look_at(tab: BrowserTab, target: Str) {
-  tab.click(target)
-  expect becomes_true(30s, () => tab.is_visible("Looking back") and tab.count(css(".points")) == 1)
-}
 
 fn measured(tab: BrowserTab) -> List<Text> { tab.texts(css(".ranking [aria-pressed=true]")) }
 
@@ -214,15 +209,6 @@ test "a cage is shown under its own batch's name, until a batch is carried on or
   look_at(tab, "The Trellis, Batch 20270108, 100 points")
   tab.back()
   expect tab.is_visible("Batch 1 · Cage 2 of 5")
-}
-
-fn tab_to(tab: BrowserTab, target: Str) {
-  for _ in 0..20 {
-    if tab.is_focused(target) { return }
-    tab.press("tab")
-  }
-
-  panic("the Tab key doesn't reach {target}")
 }
 
 test "on a small phone, the keyboard opens a cage, tilts it, measures it and goes back" {

@@ -6,7 +6,7 @@ import ./game
 import ./habits { HabitsTable }
 import ./look_back { PastTry }
 import ./progress { LittleDome }
-import ./rules/notebook { Batch, cages_in_a_batch, total }
+import ./rules/notebook { Batch, BatchNumber, cages_in_a_batch, total }
 import ./rules/recipe { Recipe }
 
 pub view NotebookButton() {
@@ -17,9 +17,24 @@ pub view NotebookButton() {
 }
 
 view Pages(batches: List<Batch>) {
-  <dialog.Dialog class="notebook" aria-label="Notebook" on.close={game.resume()}>
+  action ask_to_remove(number: BatchNumber, row: Int) {
+    skip if running
+
+    question = "Remove {batch.name_of(number)}?"
+    if await dialog.confirm(question, accept: "Remove it", decline: "Keep it", is_destructive: true) {
+      batch.remove(number)
+    }
+
+    // The focus can't go back to a button that has gone, whichever tab removed its batch.
+    left = batch.landed.listed()
+    if left.any(kept => kept.number == number) { return }
+    nearest = left.get(row) else left.last()
+    Window.focus(nearest.map(kept => "batch-{kept.number}") else "notebook-title")
+  }
+
+  <dialog.Dialog class="notebook" aria-label="Notebook" tabindex="-1" on.close={game.resume()}>
     <header>
-      <h2 tabindex="-1" autofocus>"Notebook"</h2>
+      <h2 id="notebook-title" tabindex="-1" autofocus>"Notebook"</h2>
       <button class="icon ghost" aria-label="Close the notebook" on.click={game.resume()}>
         <Icon name={icons.x}/>
       </button>
@@ -31,14 +46,17 @@ view Pages(batches: List<Batch>) {
       <HabitsTable batches={batches}/>
       <h3>"Batches"</h3>
       <ul class="batches">
-        for kept in batches key kept.number { <Entry kept={kept}/> }
+        for row, kept in batches key kept.number {
+          <Entry kept={kept} on.remove={ask_to_remove(kept.number, row)}/>
+        }
       </ul>
     }
   </dialog.Dialog>
 }
 
-view Entry(kept: Batch) {
+view Entry(kept: Batch, on.remove) {
   live name = batch.name_of(kept.number)
+  live is_in_flight = batch.has_berry_in_flight(kept.number)
 
   fn open(past: PastTry) {
     look_back.open(past)
@@ -51,7 +69,7 @@ view Entry(kept: Batch) {
   }
 
   <li>
-    <h4>{@name}</h4>
+    <h4 id="batch-{kept.number}" tabindex="-1">{@name}</h4>
     <strong>{total(kept.verdicts).with_noun("point", "points")}</strong>
     <ol class="domes">
       for i, verdict in kept.verdicts key i {
@@ -63,13 +81,24 @@ view Entry(kept: Batch) {
         </li>
       }
     </ol>
-    if kept.verdicts.size < cages_in_a_batch {
-      <div class="unfinished">
-        <small>"{kept.verdicts.size} of {cages_in_a_batch}"</small>
-        <button class="small" aria-label="Carry on with {@name}" on.click={carry_on()}>
-          "Carry on"
-        </button>
-      </div>
-    }
+    <div class="choices">
+      if kept.verdicts.size < cages_in_a_batch {
+        <div class="unfinished">
+          <small>"{kept.verdicts.size} of {cages_in_a_batch}"</small>
+          <button class="small" aria-label="Carry on with {@name}" on.click={carry_on()}>
+            "Carry on"
+          </button>
+        </div>
+      }
+      <button
+        class="small ghost"
+        aria-label="Remove {@name}"
+        disabled={@is_in_flight}
+        on.click={on.remove()}
+      >
+        "Remove"
+      </button>
+    </div>
+    if @is_in_flight { <p>"It can't be removed while its berry is flying."</p> }
   </li>
 }

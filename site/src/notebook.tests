@@ -1,6 +1,6 @@
 import json
-import test_tabs { BrowserTab, becomes_true, css, wait }
-import ./player { choose, first_cage, habits, open_game, open_with, play, skip_turn }
+import test_tabs { becomes_true, css, wait }
+import ./player { choose, first_cage, habits, names, open_game, open_with, play, skip_turn, totals }
 import ./rules/cook
 import ./rules/notebook { Notebook }
 import ./rules/verdict { Verdict }
@@ -8,9 +8,6 @@ import ./rules/verdict { Verdict }
 with test_tabs
 
 const perfect = Verdict { rank: 1, gap: 200, widest: 200, berry: 200, passed: true }
-
-fn names(tab: BrowserTab) -> List<Text> { tab.texts(css(".batches h4")) }
-fn totals(tab: BrowserTab) -> List<Text> { tab.texts(css(".batches strong")) }
 
 test "the notebook starts empty, and the turn and the keys wait while it's open" {
   set_time_limit(120s)

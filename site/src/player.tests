@@ -114,6 +114,24 @@ pub fn choose(tab: BrowserTab, cage: Cage, opening: Int) {
   click_at(tab, spot_of(cage, opening, Camera { round, up: 1.0 }.lens()))
 }
 
+pub fn tab_to(tab: BrowserTab, target: Str) {
+  for _ in 0..20 {
+    if tab.is_focused(target) { return }
+    tab.press("tab")
+  }
+
+  panic("the Tab key doesn't reach {target}")
+}
+
+pub fn look_at(tab: BrowserTab, target: Str) {
+  tab.click(target)
+  expect becomes_true(30s, () => tab.is_visible("Looking back") and tab.count(css(".points")) == 1)
+}
+
+// The names and the totals of the batches in the open notebook.
+pub fn names(tab: BrowserTab) -> List<Text> { tab.texts(css(".batches h4")) }
+pub fn totals(tab: BrowserTab) -> List<Text> { tab.texts(css(".batches strong")) }
+
 // Each row of the open notebook's habits, and then its two counts of lessons.
 pub fn habits(tab: BrowserTab) -> List<Text> {
   tab.texts(css(".habits td")).chunks(6).map(row => row.join(" | "))
