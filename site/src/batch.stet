@@ -13,7 +13,7 @@ import ./rules/verdict { Verdict }
 var todays = batch_of_the_day(time.date(Clock.now() + 1m * Window.utc_offset_minutes()))
 var cages_cleared = 0
 
-// The tab keeps its own copy of these, in case the browser's storage is cleared under it.
+// The tab keeps its own copy of these, in case the batch is removed or storage is cleared.
 var first_tries: List<Verdict> = []
 
 var before_latest_try = Notebook()
@@ -57,10 +57,18 @@ task open_batch {
   game.serve(@recipe else :nest, @number)
 }
 
+// Another tab's tries go in the copy too, so that a removed batch can come back whole.
+task keep_up {
+  restart on @recorded
+
+  if @recorded.starts_with(@first_tries) { @first_tries = @recorded }
+}
+
 pub fn try_berry() {
   game.try_berry()
   verdict = game.current?.verdict else return
-  (batch, played) = (@number, @first_tries[..@cages_cleared] + [verdict])
+  batch = @number
+  played = if @first_tries.size > @cages_cleared { @first_tries } else { @first_tries + [verdict] }
   (@before_latest_try, @after_latest_try) = @saved.change(it => {
     before = copy it
     it.record(batch, played)

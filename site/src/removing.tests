@@ -238,3 +238,27 @@ test "on a small phone, the keyboard removes a batch that was saved before gaps 
   expect tab.is_focused(css(".batches h4", text: "Batch 7"))
   for box in ["html", ".notebook"] { expect not tab.overflows_horizontally(css(box)) }
 }
+
+test "a batch comes back with the tries that another tab had made in it, and those still stand" {
+  set_time_limit(120s)
+  var saved = Notebook()
+  saved.record(1, [perfect])
+  tab = open_with(saved, 1)
+  saved.record(1, List.filled(3, perfect))
+  tab.store(:local, "notebook", json.encode(saved))
+  tab.click("Notebook")
+  expect totals(tab) == ["300 points"]
+  if each(true, false) {
+    remove(tab, "Batch 1")
+  } else {
+    tab.store(:local, "notebook", json.encode(Notebook()))
+  }
+
+  expect tab.is_visible("Nothing tried yet.")
+  tab.press("escape")
+  expect tab.is_visible("The Fan") and tab.texts(css(".progress button")) == ["100"]
+  play(tab, cook.make_cage(:fan, 1), 2, 180)
+  expect tab.has_text(css(".panel"), "You'd already tried this cage in another tab")
+  tab.click("Notebook")
+  expect totals(tab) == ["300 points"] and tab.is_visible("3 of 5")
+}
