@@ -165,8 +165,8 @@ def a_tie_shares_its_label(tab, site):
     play_trellis(tab, site, 1, spins=27)
 
     # The player has found the widest. The gap on the left is fourth in the list, and ties for third.
-    # Their label is just below the middle of their ring, at (470, 523), to keep clear of the berry.
-    others = {"1st · yours": (470, 552), "2nd": (479, 271)}
+    # The berry lies clear of their ring, so their label is in the middle of it.
+    others = {"1st · yours": (470, 523), "2nd": (479, 271)}
     tab.expect_labels(others | {"3rd": (199, 368)})
     tab.point_at(199, 368)
     tab.expect_labels(others | {"3rd, 22.0 mm": (199, 368)})

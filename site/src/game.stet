@@ -3,8 +3,8 @@ import worker
 import ./look_back
 import ./motion
 import ./picture/bowl { making_seconds }
-import ./picture/camera { Camera }
 import ./picture/flight { Flight, flight_seconds, meets_sugar_at }
+import ./picture/rest { first_view }
 import ./picture/scene { Scene, Subject, reveal_seconds }
 import ./picture/turntable { Turntable, camera_in_turn, turn_seconds }
 import ./rules/cage { largest_berry, smallest_berry }
@@ -101,7 +101,7 @@ fn end_try() {
     round.end_try()
     @seconds = 0.0
     @inspected = 0
-    @table.glide_to(Camera.facing(round.cage.openings[0].spot()))
+    @table.glide_to(first_view(TriedCage.of(round) else return))
   }
 }
 

@@ -2,7 +2,7 @@
 // and imports neither the game nor the batch, so it can't disturb them.
 import worker
 import ./motion
-import ./picture/camera { Camera }
+import ./picture/rest { first_view }
 import ./picture/scene { Scene, Subject, reveal_seconds }
 import ./picture/turntable { Turntable, camera_in_turn }
 import ./rules/cook
@@ -39,7 +39,7 @@ pub action open(past: PastTry) {
   (recipe, seed) = (past.recipe, past.batch)
   cage = await worker.run(() => cook.make_cage(recipe, seed)) else cook.make_cage(recipe, seed)
   if TriedCage.recall(Frozen.of(cage), past.verdict) is some(tried) {
-    @table = Turntable(Camera.facing(tried.cage.openings[0].spot()))
+    @table = Turntable(first_view(tried))
     @subject = :judged(tried)
   } else {
     @subject = :nothing

@@ -1,12 +1,18 @@
+import math { tau }
 import test_tabs { css, wait }
-import vectors { vec2, vec3 }
-import ./picture/camera { Camera, dome_size }
+import vectors { Vec2, vec2 }
+import ./picture/camera { Camera, Lens, per_mm }
+import ./picture/rest { resting_place }
 import ./picture/shades { shade }
 import ./player {
-  click_at, color, drag_by, far_ends, first_cage, in_view, open_cage, open_game, play, spot_of,
+  click_at, color, drag_by, far_ends, first_cage, in_view, look_at, open_cage, open_game, play,
+  spot_of,
 }
+import ./rules/cage { Berry, Cage }
 import ./rules/cook
 import ./rules/recipe { Recipe }
+import ./rules/round { Round }
+import ./rules/tried { TriedCage }
 
 with test_tabs
 
@@ -110,19 +116,79 @@ test "a gap's ring is as wide as its berry, and only the sugar that was in the w
   }
 }
 
+fn berry_center(cage: Cage, opening: Int, berry: Berry, lens: Lens) -> Vec2<F64> {
+  var round = Round(cage)
+  round.start_turn()
+  round.end_turn()
+  round.choose(opening)
+  round.size_berry(berry)
+  round.try_berry()
+  lens.project(resting_place(TriedCage.of(round) else panic("the berry was tried")))
+}
+
+// Places on a berry that have no sugar in front of them, and are away from its gleam and its star.
+fn bare_places(cage: Cage, lens: Lens, center: Vec2<F64>, berry: Berry) -> List<Vec2<F64>> {
+  var places = List<Vec2<F64>>()
+  for across in -2..=2 {
+    for down in 0..=3 {
+      places.push(center + vec2(F64(across) * 0.2, F64(down) * 0.13) * (F64(berry) / 20.0 * per_mm))
+    }
+  }
+
+  places.filter(place => cage.beads.all(bead => {
+    sugar = bead.center.direction()
+    lens.nearness(sugar) < 0.0
+      or (lens.project(sugar) - place).length() / per_mm > bead.radius_mm() + 0.6
+  }))
+}
+
 test "a berry that passed keeps its own red under the shading, and no label covers it" {
   set_time_limit(120s)
   (recipe, berry) = each((Recipe.trellis, 210), (Recipe.fan, 200), (Recipe.fan, 60))
   cage = cook.make_cage(recipe, 1)
-  aim = cage.openings[0].spot()
   tab = open_cage(recipe, 1)
   play(tab, cage, 0, berry)
-
-  // It lies near the middle of the plate, and is seen through the widest gap or the one above.
-  radius = F64(berry) / 1200.0
-  center = Camera.facing(aim).lens().project(vec3(aim.x * 0.1, aim.y * 0.1, radius))
-  for outward in [vec2(0.0, 0.0), vec2(0.4, 0.2), vec2(-0.4, 0.3), vec2(0.0, 0.4)] {
-    pixel = color(tab, center + outward * (radius * dome_size))
+  lens = Camera.facing(cage.openings[0].spot()).lens()
+  places = bare_places(cage, lens, berry_center(cage, 0, berry, lens), berry)
+  expect places.size >= 4
+  for place in places {
+    pixel = color(tab, place)
     expect pixel.r > 130 and pixel.r > pixel.g + 60
+  }
+}
+
+test "a berry that passed is plain to see and clear of the widest ring, at its verdict and later" {
+  set_time_limit(5m)
+  (recipe, opening, berry, dome) = each(
+    (Recipe.curls, 2, 231, "The Curls, Batch 4711, 37 points"),
+    (Recipe.nest, 0, 270, "The Nest, Batch 4711, 94 points"),
+  )
+  cage = cook.make_cage(recipe, 4711)
+  lens = Camera.facing(cage.openings[0].spot()).lens()
+  center = berry_center(cage, opening, berry, lens)
+  ring_radius = F64(cage.widest()) / 20.0 * per_mm
+  expect (center - lens.center).length() > ring_radius + F64(berry) / 20.0 * per_mm + 10.0
+  places = bare_places(cage, lens, center, berry)
+  expect places.size >= 8
+
+  tab = open_cage(recipe, 4711)
+  play(tab, cage, opening, berry)
+  for is_looking_back in [false, true] {
+    if is_looking_back { look_at(tab, dome) }
+    wait(1s)
+
+    // The cranberry is red and the gooseberry a yellowish green, and every shade has more blue.
+    for place in places {
+      pixel = color(tab, place)
+      expect pixel.r > 100 and pixel.r > pixel.b + 40 and (pixel.g > pixel.r) == (recipe == :nest)
+    }
+
+    // The widest gap's own pale shade fills its ring, above and below its label.
+    for step in 0..12 {
+      angle = (F64(step) + 0.5) / 12.0 * tau
+      if angle.sin().abs() < 0.5 { continue }
+      pixel = color(tab, lens.center + vec2(angle.cos(), angle.sin()) * (ring_radius - 8.0))
+      expect pixel.g > 200 and pixel.b > 170
+    }
   }
 }

@@ -9,6 +9,7 @@ import ../rules/sugar { Bead, dome_radius_mm }
 import ../rules/tried { TriedCage }
 import ./camera { Camera }
 import ./easing { ease, progress }
+import ./rest { inner_radius, resting_place }
 
 const lined_up_at = 1.1
 pub const meets_sugar_at = 2.0
@@ -16,8 +17,8 @@ const falls_at = 2.6
 pub const flight_seconds = 3.5
 const hover_height = 1.55
 
-// `stoppers` are the beads that are in the berry's way.
-pub data Flight { aim: Vec3<F64>, radius: F64, passed: Bool, stoppers: List<Bead> }
+// `stoppers` are the beads that are in the berry's way, and `rest` is where it ends if it passes.
+pub data Flight { aim: Vec3<F64>, radius: F64, passed: Bool, stoppers: List<Bead>, rest: Vec3<F64> }
 
 // It's none if the gap isn't known.
 pub fn Flight.of(tried: TriedCage) -> Flight? {
@@ -28,13 +29,11 @@ pub fn Flight.of(tried: TriedCage) -> Flight? {
     radius: radius_of(berry),
     passed: tried.verdict.passed,
     stoppers: tried.cage.beads.filter(bead => fit.blocks(bead, opening.aim, berry)),
+    rest: resting_place(tried),
   }
 }
 
 fn radius_of(berry: Berry) -> F64 { F64(berry) / 20.0 / dome_radius_mm }
-
-// Where a berry that passed lies, if there's no knowing which way it came in.
-pub fn middle_of_plate(berry: Berry) -> Vec3<F64> { vec3(0.0, 0.0, radius_of(berry)) }
 
 // The try is watched from a little to one side, so that the berry is seen to move.
 pub fn Flight.camera(self) -> Camera {
@@ -63,9 +62,13 @@ pub fn Flight.position(self, time: F64) -> Vec3<F64> {
     return meeting + @aim * (0.12 * bounce(progress(time, meets_sugar_at, falls_at)))
   }
 
-  inside = meeting.mix(@aim * (0.95 - @radius), progress(time, meets_sugar_at, falls_at).powi(2))
-  on_plate = vec3(@aim.x * 0.1, @aim.y * 0.1, @radius)
+  inside =
+    meeting.mix(@aim * (inner_radius - @radius), progress(time, meets_sugar_at, falls_at).powi(2))
   lands_at = falls_at + 0.4
+
+  // It lands partway to its rest, where the dome is high enough for it to hop.
+  landing = vec3(@rest.x * 0.4, @rest.y * 0.4, @radius)
+  on_plate = landing.mix(@rest, progress(time, lands_at, flight_seconds))
   hop = vec3(0.0, 0.0, 0.15 * bounce(progress(time, lands_at, flight_seconds)))
   inside.mix(on_plate, progress(time, falls_at, lands_at)) + hop
 }

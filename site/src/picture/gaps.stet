@@ -47,7 +47,7 @@ pub fn shade_all(pen: Pen, lens: Lens, cage: Cage, shown: F64) {
 }
 
 // The middle and the radius of the widest berry that an opening admits, as it's halfway through.
-fn widest_berry(opening: Opening) -> (Vec3<F64>, F64) {
+pub fn widest_berry(opening: Opening) -> (Vec3<F64>, F64) {
   radius = F64(opening.width) / 20.0 / dome_radius_mm
   (opening.spot() * (1.0 - radius * radius).sqrt(), radius)
 }

@@ -7,11 +7,12 @@ import ../wording { millimeters, ordinal }
 import ./bowl
 import ./camera { Camera, Lens, picture_height, picture_width }
 import ./caramel { Ribbons }
-import ./flight { Flight, flight_seconds, meets_sugar_at, middle_of_plate }
+import ./flight { Flight, meets_sugar_at }
 import ./fruit
 import ./gaps
 import ./labels { Area, Label }
 import ./plate
+import ./rest { resting_place }
 import ./shapes { Pen, begin_disk }
 
 pub const reveal_seconds = 1.8
@@ -72,8 +73,7 @@ fn Scene.draw_judged(self, pen: Pen, lens: Lens, tried: TriedCage, units_per_pix
   gaps.shade_all(pen, lens, tried.cage.value, @seconds / reveal_seconds)
 
   // A berry that passed is behind the shading, but is painted over it, or it could hardly be seen.
-  on_plate = flight?.position(flight_seconds) else middle_of_plate(berry)
-  resting = if passed { lens.project(on_plate) } else { fruit.saucer }
+  resting = if passed { lens.project(resting_place(tried)) } else { fruit.saucer }
   if passed { fruit.draw_halo(pen, resting, berry) }
   fruit.draw(pen, resting, berry)
   ribbons.draw_near(pen, lens)
