@@ -80,6 +80,17 @@ class Tab:
         for kind in ["keyDown", "keyUp"] * times:
             self.call("Input.dispatchKeyEvent", type=kind, key=key)
 
+    def press_escape(self):
+        """The browser closes a dialog only for a key that has its code."""
+        for kind in ["rawKeyDown", "keyUp"]:
+            self.call("Input.dispatchKeyEvent", type=kind, key="Escape", windowsVirtualKeyCode=27)
+
+    def enter(self, selector):
+        """One Escape would close all the dialogs that a script had opened with no real key press."""
+        self.value(f"document.querySelector({json.dumps(selector)}).focus()")
+        for kind in ["keyDown", "keyUp"]:
+            self.call("Input.dispatchKeyEvent", type=kind, key="Enter", text="\r", windowsVirtualKeyCode=13)
+
     def point_at(self, x, y):
         box = self.value("document.querySelector('#dome').getBoundingClientRect().toJSON()")
         scale = box["width"] / 1000
@@ -201,6 +212,28 @@ def a_past_try_has_its_label(tab):
     tab.expect("labels", lambda shown: sorted(text for text, _, _ in shown) == ["1st", "2nd", "3rd · yours"])
 
 
+def a_batch_is_removed_from_a_full_notebook(tab):
+    dialogs = "[...document.querySelectorAll('dialog[open]')].map(dialog => dialog.className)"
+    tab.enter("main > header button")
+    tab.expect_text("Batch 30")
+    for _ in range(3):
+        tab.enter('[aria-label="Remove Batch 30"]')
+        tab.expect_text("Remove Batch 30?")
+        tab.press_escape()
+        tab.expect(dialogs, lambda shown: shown == ["notebook"])
+
+    tab.enter('[aria-label="Remove Batch 30"]')
+    tab.expect_text("Remove Batch 30?")
+    started = time.monotonic()
+    tab.enter(".confirm .danger")
+    tab.expect("document.querySelectorAll('.batches .domes button').length", lambda count: count == 295)
+    tab.expect("document.activeElement.textContent", lambda focused: focused == "Batch 31")
+    assert time.monotonic() - started < 5
+    saved = json.loads(tab.value("localStorage.notebook"))
+    assert [batch["number"] for batch in saved["batches"]] == [n for n in range(60, 0, -1) if n != 30]
+    assert saved["best"] == 195
+
+
 with open_tab() as game:
     address = serve_site()
     labels_stay_with_their_gaps(game, address)
@@ -208,3 +241,4 @@ with open_tab() as game:
     the_players_label_lasts_to_the_outline(game)
     a_full_notebook_opens_at_once(game, address)
     a_past_try_has_its_label(game)
+    a_batch_is_removed_from_a_full_notebook(game)

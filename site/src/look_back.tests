@@ -3,8 +3,8 @@ import test_tabs { BrowserTab, becomes_true, css, open_blank_tab, wait }
 import vectors { vec2 }
 import ./picture/camera { Camera }
 import ./player {
-  after_turn, choose, click_at, color, drag_by, first_cage, habits, in_view, look_at, open_game, open_with,
-  play, skip_turn, spot_of, tab_to,
+  after_turn, choose, click_at, color, drag_by, first_cage, habits, in_view, look_at, open_game,
+  open_with, play, skip_turn, spot_of, tab_to,
 }
 import ./rules/notebook { Notebook }
 

@@ -17,19 +17,27 @@ pub view NotebookButton() {
 }
 
 view Pages(batches: List<Batch>) {
-  action ask_to_remove(number: BatchNumber, row: Int) {
+  action ask_to_remove(number: BatchNumber) {
     skip if running
 
+    numbers = batches.map(kept => kept.number)
+    row = numbers.find(number) else return
+    nearest_first = numbers[row..] + numbers[..row].reversed()
     question = "Remove {batch.name_of(number)}?"
-    if await dialog.confirm(question, accept: "Remove it", decline: "Keep it", is_destructive: true) {
+    if await dialog.confirm(
+      question,
+      accept: "Remove it",
+      decline: "Keep it",
+      is_destructive: true,
+    ) {
       batch.remove(number)
     }
 
     // The focus can't go back to a button that has gone, whichever tab removed its batch.
-    left = batch.landed.listed()
-    if left.any(kept => kept.number == number) { return }
-    nearest = left.get(row) else left.last()
-    Window.focus(nearest.map(kept => "batch-{kept.number}") else "notebook-title")
+    match nearest_first.first_where(other => not batch.landed.verdicts(other).is_empty()) {
+      some(nearest) => if nearest != number { Window.focus("batch-{nearest}") }
+      none => Window.focus("notebook-title")
+    }
   }
 
   <dialog.Dialog class="notebook" aria-label="Notebook" tabindex="-1" on.close={game.resume()}>
@@ -46,8 +54,8 @@ view Pages(batches: List<Batch>) {
       <HabitsTable batches={batches}/>
       <h3>"Batches"</h3>
       <ul class="batches">
-        for row, kept in batches key kept.number {
-          <Entry kept={kept} on.remove={ask_to_remove(kept.number, row)}/>
+        for kept in batches key kept.number {
+          <Entry kept={kept} on.remove={ask_to_remove(kept.number)}/>
         }
       </ul>
     }
