@@ -3,7 +3,6 @@ import site
 import widgets/dialog
 import widgets/toasts
 import widgets/tooltips
-import ./batch
 import ./dome { Dome }
 import ./help { Help }
 import ./keys
@@ -12,9 +11,6 @@ import ./panel { Panel }
 import ./sound { SoundSwitch }
 
 const config = site.Config { base: "./" }
-
-// A removal can't be undone, so none is made without a yes.
-claim before batch.remove(_) { dialog.confirm returned true }
 
 view Page() {
   <main class="dark" on.keydown={keys.press(event)}>

@@ -61,17 +61,26 @@ pub fn Notebook.caught_up(
 
   // A batch that has been removed since the try is gone from here too.
   claim every number: BatchNumber {
-    if not with_try.verdicts(number).is_empty()
-        and not newer.batches.any(batch => batch.number == number) {
-      result.verdicts(number).is_empty()
-    }
+    if was_removed(number, with_try, newer) { result.verdicts(number).is_empty() }
   }
 
   var notebook = self
-  for batch in @batches {
+  for at, batch in @batches {
+    invariant every number: BatchNumber {
+      notebook.verdicts(number) == @verdicts(number) or notebook.verdicts(number).is_empty()
+    }
+
+    invariant every number: BatchNumber {
+      if was_removed(number, with_try, newer)
+          and not @batches[at..].any(later => later.number == number) {
+        notebook.verdicts(number).is_empty()
+      }
+    }
+
     (then, now) = (with_try.verdicts(batch.number), newer.verdicts(batch.number))
 
-    // One that made room for the try wasn't removed. One that was may have been started afresh.
+    // A batch that made room for the try stays. One that was removed goes, even if it has been
+    // started afresh.
     made_room = then.is_empty() and now.is_empty()
     if not made_room and not now.starts_with(@verdicts(batch.number)) {
       notebook.remove(batch.number)
@@ -79,10 +88,18 @@ pub fn Notebook.caught_up(
   }
 
   for batch in newer.batches {
+    invariant every number: BatchNumber {
+      if was_removed(number, with_try, newer) { notebook.verdicts(number).is_empty() }
+    }
+
     if batch.number != except { notebook.record(batch.number, batch.verdicts) }
   }
 
   notebook
+}
+
+spec fn was_removed(number: BatchNumber, older: Notebook, newer: Notebook) -> Bool {
+  not older.verdicts(number).is_empty() and not newer.batches.any(batch => batch.number == number)
 }
 
 // Only the first try at a cage counts, even if it's played again in another tab. `played` starts at
