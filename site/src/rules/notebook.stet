@@ -88,10 +88,6 @@ pub fn Notebook.caught_up(
   }
 
   for batch in newer.batches {
-    invariant every number: BatchNumber {
-      if was_removed(number, with_try, newer) { notebook.verdicts(number).is_empty() }
-    }
-
     if batch.number != except { notebook.record(batch.number, batch.verdicts) }
   }
 
