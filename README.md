@@ -6,7 +6,7 @@ A pastry cook flicks caramel over a bowl, and leaves a cage. Which of its openin
 2. **Pick** a gap from above, where those near the rim look squashed. Drag to spin the plate.
 3. **Size** a berry, which is drawn to the cage's scale, and try it. You get one try.
 4. **See** every gap shaded by what it admits. Now you can tilt the cage, and tap any gap to measure it.
-5. **Learn** from the notebook, which sums up your habits and reopens any cage that you've tried.
+5. **Learn** from the notebook, which sums up your habits and reopens any cage that you've tried. You can remove a batch that spoils them.
 
 The widest gap scores 30. A berry that passes scores up to 70, by its weight against the biggest that the cage admits. A batch is five cages, each in its own style. There's a new batch every day, and `?batch=123` gives everyone the same cages. The keyboard can play it all, and the ? button lists the keys.
 
@@ -26,9 +26,9 @@ It's written in Stet, whose pages are experimental, and has been tried only in C
 
 **The notebook** opens at any stage, and the game waits. It lists the kept batches, most recently tried first. "Carry on" goes to an unfinished batch's next cage, or back to the game if that's the batch in play. A try whose berry is still flying in this tab doesn't show or count yet, and nor does any later try that another tab makes in the same batch meanwhile.
 
-**Removing a batch.** "Remove" asks first, by the batch's name. "Remove it" takes the batch off the list and out of the habits, in every tab and for good. The other batches keep their order, and the best total stays.
+**Removing a batch.** "Remove" asks first, by the batch's name. "Remove it" takes the batch off the list and out of the habits, in every tab and after a reload. The other batches keep their order, and the best total stays.
 - Any listed batch can be removed, except while its own berry is flying in this tab.
-- The game and a look back go on as they were. A tab that's playing the batch still has its tries, so trying its next cage there brings it back whole, at the top of the list.
+- The game and a look back go on as they were. A tab that's playing the batch still has its tries, so trying its next cage there brings it back whole, at the top of the list. That includes any tries that it had heard of from another tab.
 - Otherwise it's forgotten, like a batch that has had to make room. After a reload, or from its link, it starts again at its first cage, and those tries count as first tries.
 - In a full notebook, a new batch pushes out the oldest as its first berry leaves the saucer. The oldest is listed until that berry lands, but removing another meanwhile doesn't save it.
 
@@ -39,7 +39,7 @@ It's written in Stet, whose pages are experimental, and has been tried only in C
 - If a try's saved widest width isn't its cage's today, its figures and points are shown with no cage. So they are if its recorded gap no longer has the saved rank and width.
 - Shift with the up or down arrow tilts the cage, there and at a verdict. Going to another batch ends the look back.
 
-**The picture.** The chosen gap is labeled as in "2nd · yours", which can be read whenever its roomiest spot is in sight. A berry that passed is painted over the shading, and the labels keep clear of it and of each other. In the view that a verdict or a look back first settles on, it lies on the plate, clear of the widest gap's ring, and of the other rings too where there's room.
+**The picture.** The chosen gap is labeled as in "2nd · yours", which can be read whenever its roomiest spot is in sight. A berry that passed is painted over the shading, and the labels keep clear of it and of each other. In the view that a verdict or a look back first settles on, it lies on the plate, clear of the widest gap's ring, and of the other rings too where there's room. That view faces the widest gap, or is turned a little aside if a berry of over 32 mm needs the room.
 
 All of this works by keyboard, and on a phone 320 pixels wide.
 
@@ -69,7 +69,7 @@ A strand is a chain of small overlapping balls, in whole hundredths of a millime
 **The score is fair, and the first try stands.**
 - Proved: a cage scores from 0 to 100, only the biggest berry that could pass anywhere scores 100, and trying a berry again changes nothing.
 - Proved: a round judges the gap and the berry that it was given. That the controls give it the right ones is only tested.
-- Proved: the notebook keeps the first try at each cage, and ignores any later one. Earlier verdicts stay as they were, unless theirs is the oldest batch and has to make room. The best total changes only when a batch is finished with a better one.
+- Proved: the notebook keeps the first try at each cage, and ignores any later one. A try leaves earlier verdicts as they were, unless theirs is the oldest batch and has to make room. The best total changes only when a batch is finished with a better one.
 - Only tested: that the page hands each try to the notebook and saves it, the scores between 0 and 100, and the adding up.
 
 **Looking back shows only cages that the player has tried, and never marks any gap as theirs but the first try's.**
@@ -79,7 +79,12 @@ A strand is a chain of small overlapping balls, in whole hundredths of a millime
 
 **Reading the notebook or looking back changes no score, nothing saved, and nothing about the cage in play.** That's only tested. A look back has its own turntable and its own copy of the cage.
 
-**The habits count each listed try exactly once.**
+**Removing a batch changes no other batch, and not the best total.**
+- Proved: the removed batch has no tries left, every other keeps its tries and its place in what's saved, and the best total is the same.
+- Proved: holding back a flying berry's try never brings back a batch that was in storage just after that try, and has since been removed.
+- Only tested: that the list follows a removal during a flight and loses no other batch, that the page asks first and removes the batch that it named, that a flying berry's batch is refused, and that the game and a look back are undisturbed. So is that the batch in play comes back whole.
+
+**The habits count each listed try exactly once, and no other.**
 - Proved: each kept batch that has a try is listed once, with just its own tries. Each of those is once among the tries of all together, and once among those of the five styles.
 - Proved: a row's cages tried is the number of its tries, and its berries stuck is the number that didn't pass. A mean is rounded to the nearest, halves up, and is missing just when there's nothing to average.
 - Only tested: the list's order, which style a try goes under, the other counts, what each mean is taken of, and that a flying berry is left out.
@@ -90,7 +95,7 @@ A strand is a chain of small overlapping balls, in whole hundredths of a millime
 
 **`?batch=N` gives everyone the same cages.** That's only tested. Five batches are pinned ball for ball, and cages from two of them are played in Chromium.
 
-The shading, the words and the controls are only tested, including that the arrow keys can reach every opening. No test hears the sounds. The proofs are about calls that return, so they don't rule out a panic or a search that never ends.
+Where a passed berry lies is only tested, on a grid of sizes up to 40 mm and places for the widest gap. The shading, the words and the controls are only tested too, including that the arrow keys can reach every opening. No test hears the sounds. The proofs are about calls that return, so they don't rule out a panic or a search that never ends.
 
 ## What the brief left open
 
@@ -100,13 +105,13 @@ The shading, the words and the controls are only tested, including that the arro
 - A berry that only grazes the sugar passes. The rim counts as a strand, and the plate is never in the way.
 - Strands that touch divide a gap. Those within about half a millimeter may or may not, by how they fall on the survey's grid, and the highlight shows which before the try. A chink that wouldn't pass 1 mm isn't an opening, and isn't shaded.
 - Widths are rounded down to 0.1 mm, and openings with the same width share a rank. A gap that clears a tenth by under 0.001 mm may be put at the tenth below, and if it's the widest, the cage is melted down.
-- The first try at a cage stands, even after a reload or in another tab, which says so and shows the first try's points. The browser keeps the last 60 batches and the best total. If they're cleared in mid-batch, the next try saves that batch again.
+- The first try at a cage stands, even after a reload or in another tab, which says so and shows the first try's points. That lasts for as long as its batch is kept. The browser keeps the last 60 batches and the best total. If they're cleared in mid-batch, the next try saves that batch again.
 - "Today" is the device's date. Changing a recipe changes every batch's cages, and the figures in the tests.
 
 ## The code
 
 - site/src/rules has no vars or views. `flick` and `recipe` spin the strands, `patches`, `roomiest` and `survey` find the openings, `fit` and `overlap` test the berry, `ceiling` and `shadow` show that no bigger one would pass, and `cage` and `round` hold the rules. `notebook`, `habits`, `lesson` and `tried` hold what's learned from the tries.
-- site/src/picture has the camera and the painting.
+- site/src/picture has the camera and the painting. `rest` finds where a passed berry lies.
 - site/src has the state, in `game`, `batch` and `look_back`, and the views. `handling` sends the pointer and the keys to whichever cage is on show.
 - test/labels.py plays the built site, since a page test can't read the text on a canvas.
 
