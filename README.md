@@ -66,28 +66,29 @@ A strand is a chain of small overlapping balls, in whole hundredths of a millime
 - Only tested: that the grid's walls match the sugar. The patches are compared with a tracing of the balls that touch, which doesn't use the grid.
 - Only tested: that pointing at an opening finds the same one from every side, that the choice turns with its gap, and that the canvas's labels give the right ranks in the right places. So is that an opening is painted just where it's picked, except within 0.4 mm of the sugar or the dome's outline.
 
-**The score is fair, and the first try stands.**
+**The score is fair, and the first try stands for as long as its batch is kept.**
 - Proved: a cage scores from 0 to 100, only the biggest berry that could pass anywhere scores 100, and trying a berry again changes nothing.
 - Proved: a round judges the gap and the berry that it was given. That the controls give it the right ones is only tested.
-- Proved: the notebook keeps the first try at each cage, and ignores any later one. A try leaves earlier verdicts as they were, unless theirs is the oldest batch and has to make room. The best total changes only when a batch is finished with a better one.
-- Only tested: that the page hands each try to the notebook and saves it, the scores between 0 and 100, and the adding up.
+- Proved: once the notebook has a try at a cage, it ignores any later one. Recording a try changes no earlier verdict, except that a full notebook drops one batch to make room.
+- Proved: the best total changes only when a batch is finished with a better one. That may be a batch that was removed and played again.
+- Only tested: that the batch that's dropped is the one tried longest ago, that the page hands each try to the notebook and saves it, the scores between 0 and 100, and the adding up.
 
 **Looking back shows only cages that the player has tried, and never marks any gap as theirs but the first try's.**
-- Proved: given the cage that it was made at, a try is found again with its own gap. Had it been saved before gaps were recorded, it gets its own gap or none, and gets one just when no other has that rank and width.
+- Proved: in the cage that it was made at, a try has its own gap marked. So does one that was saved before gaps were recorded, unless another gap has the same rank and width, and then none is marked.
 - Proved: a try whose widest width isn't the cage's is never shown with that cage.
 - Only tested: that a try reads back from storage as it was saved, that only tried cages have a button, and that the button passes on the first try and has the right cage made.
 
 **Reading the notebook or looking back changes no score, nothing saved, and nothing about the cage in play.** That's only tested. A look back has its own turntable and its own copy of the cage.
 
 **Removing a batch changes no other batch, and not the best total.**
-- Proved: the removed batch has no tries left, every other keeps its tries and its place in what's saved, and the best total is the same.
-- Proved: holding back a flying berry's try never brings back a batch that was in storage just after that try, and has since been removed.
-- Only tested: that the list follows a removal during a flight and loses no other batch, that the page asks first and removes the batch that it named, that a flying berry's batch is refused, and that the game and a look back are undisturbed. So is that the batch in play comes back whole.
+- Proved: just after a removal, the notebook has none of that batch's tries, every other batch has its tries and its place, and the best total is the same. A tab that has the batch in play can still bring it back.
+- Proved: a saved batch that's removed while a berry flies is left out of the list that's worked out for that flight. That the page shows this list, and that it loses no other batch, is only tested.
+- Only tested: that the page asks first, removes the batch that was chosen, and refuses a flying berry's batch. So is that a removal lasts after a reload and shows in other tabs, that the game and a look back are undisturbed, and that the batch in play comes back whole.
 
 **The habits count each listed try exactly once, and no other.**
-- Proved: each kept batch that has a try is listed once, with just its own tries. Each of those is once among the tries of all together, and once among those of the five styles.
-- Proved: a row's cages tried is the number of its tries, and its berries stuck is the number that didn't pass. A mean is rounded to the nearest, halves up, and is missing just when there's nothing to average.
-- Only tested: the list's order, which style a try goes under, the other counts, what each mean is taken of, and that a flying berry is left out.
+- Proved: each kept batch that has a try is listed once, with just its own tries. Each of those counts once in "All together", and once among the five styles' rows.
+- Proved: a row's "Cages tried" is the number of its tries, and its "Berries stuck" is the number that didn't pass. A mean is rounded to the nearest, halves up, and is missing just when there's nothing to average.
+- Only tested: the list's order, which style a try goes under, the other counts, what each mean is taken of, that a flying berry is left out, and that the table shows these figures in the right places.
 
 **A lesson is given just when it applies.**
 - Proved: a verdict holds just the lessons that apply, in order, by the survey's spots and areas. The widest gap gets none.
