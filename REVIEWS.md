@@ -35,3 +35,25 @@ README.md's rules allow each of these, but each could hurt a player.
 - About 1,900 random steps were taken in pairs of tabs, one of them a phone, with 21 removals. Nothing panicked, and 117 readings of the list and the habits matched sums made from storage.
 - Double clicks and double taps on "Remove" and "Remove it", keys while a dialog is open, Back during a flight or the question, a page restored by Back, full and cut-off storage, odd `?batch=` values, and time zones on either side of the date line.
 - Where a passed berry lies, in pictures of eight cages on a small phone, with berries up to 37.0 mm.
+
+## 2027-01-08, a second look, at 07bb33e
+
+One small bug, and one thing for the owner to decide. Both were seen in the built site, in Chromium. The code is the same as for the review above, whose findings weren't tried again.
+
+### Bug
+
+**In high-contrast mode, the gap that's being measured can't be read.**
+- Input: turn on forced colors, as Windows' contrast themes do. (Chromium's emulation of it was used.) In batch 1, press G twice, the up arrow, and G to try the Trellis. At the verdict, press the up arrow to measure another gap.
+- Right answer: the list shows "1st, 26.6 mm", and then "9th, 18.2 mm", as it does in ordinary colors. README.md says that any gap can be measured, and that the keyboard can play it all.
+- What it did: the selected row is white on white in a light theme, and black on nearly black in a dark one. So the 1st row looks blank at the verdict, and then the 9th does. That row is the only place where the keyboard shows the 9th's width, and it goes when another gap is picked. The key to the shading is blank too, in both themes.
+
+### For the owner to decide
+
+**Should a double tap that closes a dialog resize the berry?** On a touch screen of 390 by 664, try batch 1's Trellis, and choose a gap in its Fan. Open the notebook, and double-tap "Carry on". The second tap lands on the slider, and the berry goes from 15.0 to 31.5 mm. A double tap on the help's "Got it" makes it 3.0 mm. The new size is shown, but the one that the player had settled on is lost. Where "Try the berry" lies underneath instead, the second tap is ignored.
+
+### Also tried, with nothing found
+
+- 10,000 cages from the range that "Spin another batch" draws on (batches 100000 to 100999, and 998000 to 998999), in a native build. None panicked or was repeated. Against the tests' tracing, no two gaps were joined and none was split or missing, and the arrow keys' steps reached every opening.
+- A full notebook of 300 tries, worked out from the native build's cages, in batches 1 to 30 and 99999970 to 99999999. Each was looked back at in the built site, 320 pixels wide. Each had the same number of gaps, the right lessons and its own gap's label, and no labels overlapped. The longest wait was 1.3 s.
+- The site in a subfolder, with the network lost in mid-batch, with the worker's script missing, and with storage blocked. The challenge link, Back and Forward between batches, and 40 look backs opened in quick succession.
+- A held Enter, the letter keys on the slider, a drag that ends off the canvas, a two-finger tap, a tap after a pinch zoom, and the notes that are played for a choice and for a stuck berry whose flight is paused.
