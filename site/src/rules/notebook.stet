@@ -23,7 +23,23 @@ Batch is Json
 
 // The batch that was played last comes last. `best` is the best total of any that was finished.
 pub type Notebook { batches: List<Batch> = [], pub readonly best: Int = 0 }
+  // Whatever is done to a notebook, a first try stands while its batch is among the last 60 tried.
+  claim every method {
+    every number: BatchNumber {
+      @verdicts(number).starts_with((old self).verdicts(number))
+        or was_pushed_out(number, old self, self)
+    }
+  }
+
 pub Notebook is Json
+
+// The notebook is full without this batch, which was the oldest apart from the one just tried.
+spec fn was_pushed_out(number: BatchNumber, before: Notebook, after: Notebook) -> Bool {
+  newest = after.batches.last() else return false
+  after.batches.size >= 60
+    and after.verdicts(number).is_empty()
+    and before.batches.first_where(batch => batch.number != newest.number)?.number == number
+}
 
 pub fn Notebook.new() -> Notebook { Notebook {} }
 

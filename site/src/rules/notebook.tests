@@ -91,3 +91,67 @@ test "removing one batch from a full notebook while a try is held back takes awa
   expect before.caught_up(with_try, newer, 61).listed()
     == before.listed().filter(batch => batch.number != removed)
 }
+
+// The notebook starts with batches 1 to 59, so these are its oldest, its newest, and some new ones.
+const drawn_batches: List<BatchNumber> = [1, 2, 3, 59, 60, 61, 62]
+
+type Drawn = Int where 0 <= it < 7
+type CageCount = Int where 1 <= it <= 5
+type Step = play(batch: Drawn, cages: CageCount, scores: Bool) | remove(batch: Drawn) | reload
+
+// What a player expects of the notebook, in the ticket's words.
+data Expected {
+  last_tried_first: List<BatchNumber> = [],
+  first_tries: Map<(Int, Int), Verdict> = Map(),
+  removed: List<BatchNumber> = [],
+  best: Int = 0,
+}
+
+fn Expected.tries(self, number: BatchNumber) -> List<Verdict> {
+  [0, 1, 2, 3, 4].filter_map(cage => @first_tries.get((number, cage)))
+}
+
+fn Expected.try_cage(edit self, number: BatchNumber, cage: Int, verdict: Verdict) {
+  if @first_tries.has((number, cage)) { return }
+  @first_tries[(number, cage)] = verdict
+  @removed.retain(other => other != number)
+  @last_tried_first = [number] + @last_tried_first.filter(other => other != number)
+  if @last_tried_first.size == 61 and @last_tried_first.pop() is some(oldest) {
+    @first_tries.retain((place, _) => place.0 != oldest)
+  }
+
+  if cage == 4 {
+    @best = max(@best, @tries(number).sum(tried => tried.points()))
+  }
+}
+
+test "first tries stand and the list is right, whatever is played or removed" (steps: List<Step>) {
+  var notebook = Notebook(), expected = Expected {}
+  for number in 1..=59 {
+    notebook.record(number, [stuck])
+    expected.try_cage(number, 0, stuck)
+  }
+
+  for step in steps {
+    match step {
+      :play(batch, cages, scores) => {
+        verdict = if scores { perfect } else { stuck }
+        for cage in 0..cages {
+          notebook.record(drawn_batches[batch], List.filled(cage + 1, verdict))
+          expected.try_cage(drawn_batches[batch], cage, verdict)
+        }
+      }
+      :remove(batch) => {
+        notebook.remove(drawn_batches[batch])
+        expected.removed.push(drawn_batches[batch])
+      }
+      :reload => notebook = json.decode<Notebook>(json.encode(notebook))
+    }
+
+    for number in drawn_batches { expect notebook.verdicts(number) == expected.tries(number) }
+    listed = expected.last_tried_first.filter(number => not expected.removed.has(number))
+    expect notebook.listed().map(batch => (batch.number, batch.verdicts))
+      == listed.map(number => (number, expected.tries(number)))
+    expect notebook.best == expected.best
+  }
+}
