@@ -24,15 +24,16 @@ It's written in Stet, whose pages are experimental, and has been tried only in C
 - Rim: the widest gap's roomiest spot is less than 30 degrees above the plate, and the chosen gap's isn't.
 - Sprawl: the chosen gap has more area on the dome than the widest, as measured on the survey's grid.
 
-**The notebook** opens at any stage, and the game waits. It lists the kept batches, most recently tried first. "Carry on" goes to an unfinished batch's next cage, or back to the game if that's the batch in play. A try whose berry is still flying in this tab doesn't show or count yet, and nor does any later try that another tab makes in the same batch meanwhile.
+**The notebook** opens at any stage, and the game waits. It lists the kept batches that haven't been removed, most recently tried first. "Carry on" goes to an unfinished batch's next cage, or back to the game if that's the batch in play. A try whose berry is still flying in this tab doesn't show or count yet, and nor does any later try that another tab makes in the same batch meanwhile.
 
-**Removing a batch.** "Remove" asks first, by the batch's name. "Remove it" takes the batch off the list and out of the habits, in every tab and after a reload. The other batches keep their order, and the best total stays.
-- Any listed batch can be removed, except while its own berry is flying in this tab.
-- The game and a look back go on as they were. A tab that's playing the batch still has its tries, so trying its next cage there brings it back whole, at the top of the list. That includes any tries that it had heard of from another tab.
-- Otherwise it's forgotten, like a batch that has had to make room. After a reload, or from its link, it starts again at its first cage, and those tries count as first tries.
-- In a full notebook, a new batch pushes out the oldest as its first berry leaves the saucer. The oldest is listed until that berry lands, but removing another meanwhile doesn't save it.
+**Removing a batch.** "Remove" asks first, by the batch's name. "Remove it" takes the batch off the list and out of the habits, in every tab and after a reload, and does nothing else. Its first tries still stand.
+- Any listed batch can be removed, except while its own berry is flying in this tab. The game and a look back go on as they were.
+- A removed batch opens at its next untried cage, or at its results, and its tried cages can be looked back at from there.
+- It comes back whole, at the top of the list, once a berry lands at one of its untried cages. As with any try, other tabs list it as soon as the berry leaves the saucer. Trying a cage that another tab had already tried doesn't bring it back, so a finished batch stays off the list.
+- It keeps its place among the last 60 batches, and is forgotten just when it would have been. A removal frees no room.
+- In a full notebook, a new batch pushes out the oldest as its first berry leaves the saucer. The oldest is listed until that berry lands.
 
-**Habits** are above the list, for each style and for all together, and only the kept batches count. Means are rounded to the nearest point and 0.1 mm, halves up, and a mean of nothing is a dash.
+**Habits** are above the list, for each style and for all together, and only the listed batches count. Means are rounded to the nearest point and 0.1 mm, halves up, and a mean of nothing is a dash.
 
 **Looking back.** A tried cage opens from the notebook, the results list or its little dome, as it was at its first try's verdict. Nothing can be tried there, and "Back to the game" finds the game just as it was left.
 - A try that was saved before gaps were recorded has its gap marked, with its lessons, only if just one gap has its rank and width. Such tries count in the habits, but never in the lesson counts.
@@ -66,12 +67,12 @@ A strand is a chain of small overlapping balls, in whole hundredths of a millime
 - Only tested: that the grid's walls match the sugar. The patches are compared with a tracing of the balls that touch, which doesn't use the grid.
 - Only tested: that pointing at an opening finds the same one from every side, that the choice turns with its gap, and that the canvas's labels give the right ranks in the right places. So is that an opening is painted just where it's picked, except within 0.4 mm of the sugar or the dome's outline.
 
-**The score is fair, and the first try stands for as long as its batch is kept.**
+**The score is fair, and the first try stands for as long as its batch is among the last 60 tried, removed or not.**
 - Proved: a cage scores from 0 to 100, only the biggest berry that could pass anywhere scores 100, and trying a berry again changes nothing.
 - Proved: a round judges the gap and the berry that it was given. That the controls give it the right ones is only tested.
-- Proved: once the notebook has a try at a cage, it ignores any later one. Recording a try changes no earlier verdict, except that a full notebook drops one batch to make room.
-- Proved: the best total changes only when a batch is finished with a better one. That may be a batch that was removed and played again.
-- Only tested: that the batch that's dropped is the one tried longest ago, that the page hands each try to the notebook and saves it, the scores between 0 and 100, and the adding up.
+- Proved: once the notebook has a try at a cage, it ignores any later one. No change to a notebook, including a removal, alters or loses an earlier try, except that a full notebook drops one batch to make room and still holds 60.
+- Proved: the best total changes only when a batch is finished with a better one.
+- Only tested: that the batch that's dropped is the one tried longest ago, that the page hands each try to the notebook and saves it, that it opens a batch at its next untried cage, the scores between 0 and 100, and the adding up.
 
 **Looking back shows only cages that the player has tried, and never marks any gap as theirs but the first try's.**
 - Proved: in the cage that it was made at, a try has its own gap marked. So does one that was saved before gaps were recorded, unless another gap has the same rank and width, and then none is marked.
@@ -81,12 +82,13 @@ A strand is a chain of small overlapping balls, in whole hundredths of a millime
 **Reading the notebook or looking back changes no score, nothing saved, and nothing about the cage in play.** That's only tested. A look back has its own turntable and its own copy of the cage.
 
 **Removing a batch changes no other batch, and not the best total.**
-- Proved: just after a removal, the notebook has none of that batch's tries, every other batch has its tries and its place, and the best total is the same. A tab that has the batch in play can still bring it back.
+- Proved: a removal takes that batch off the list, and no other. Every batch keeps its tries and its place, and the best total is the same.
+- Proved: recording a first try lists its batch again. Recording any other try changes nothing, and no try brings back another batch.
 - Proved: a saved batch that's removed while a berry flies is left out of the list that's worked out for that flight. That the page shows this list, and that it loses no other batch, is only tested.
-- Only tested: that the page asks first, removes the batch that was chosen, and refuses a flying berry's batch. So is that a removal lasts after a reload and shows in other tabs, that the game and a look back are undisturbed, and that the batch in play comes back whole.
+- Only tested: that the page asks first, removes the batch that was chosen, and refuses a flying berry's batch. So is that a removal lasts after a reload and shows in other tabs, that the game and a look back are undisturbed, and that a batch comes back at the top, and not before its berry lands.
 
 **The habits count each listed try exactly once, and no other.**
-- Proved: each kept batch that has a try is listed once, with just its own tries. Each of those counts once in "All together", and once among the five styles' rows.
+- Proved: each kept batch that has a try and hasn't been removed is listed once, with just its own tries, and no other batch is listed. Each of those counts once in "All together", and once among the five styles' rows.
 - Proved: a row's "Cages tried" is the number of its tries, and its "Berries stuck" is the number that didn't pass. A mean is rounded to the nearest, halves up, and is missing just when there's nothing to average.
 - Only tested: the list's order, which style a try goes under, the other counts, what each mean is taken of, that a flying berry is left out, and that the table shows these figures in the right places.
 
@@ -106,7 +108,7 @@ Where a passed berry lies is only tested, on a grid of sizes up to 40 mm and pla
 - A berry that only grazes the sugar passes. The rim counts as a strand, and the plate is never in the way.
 - Strands that touch divide a gap. Those within about half a millimeter may or may not, by how they fall on the survey's grid, and the highlight shows which before the try. A chink that wouldn't pass 1 mm isn't an opening, and isn't shaded.
 - Widths are rounded down to 0.1 mm, and openings with the same width share a rank. A gap that clears a tenth by under 0.001 mm may be put at the tenth below, and if it's the widest, the cage is melted down.
-- The first try at a cage stands, even after a reload or in another tab, which says so and shows the first try's points. That lasts for as long as its batch is kept. The browser keeps the last 60 batches and the best total. If they're cleared in mid-batch, the next try saves that batch again.
+- The first try at a cage stands, even after a reload or in another tab, which says so and shows the first try's points. That lasts for as long as its batch is kept. The browser keeps the last 60 batches and the best total. If they're cleared in mid-batch, the next try saves that batch again, and a removed one stays removed unless that's a first try.
 - "Today" is the device's date. Changing a recipe changes every batch's cages, and the figures in the tests.
 
 ## The code

@@ -230,7 +230,8 @@ def a_batch_is_removed_from_a_full_notebook(tab):
     tab.expect("document.activeElement.textContent", lambda focused: focused == "Batch 31")
     assert time.monotonic() - started < 5
     saved = json.loads(tab.value("localStorage.notebook"))
-    assert [batch["number"] for batch in saved["batches"]] == [n for n in range(60, 0, -1) if n != 30]
+    kept = [(batch["number"], len(batch["verdicts"]), batch["is_removed"]) for batch in saved["batches"]]
+    assert kept == [(number, 5, number == 30) for number in range(60, 0, -1)]
     assert saved["best"] == 195
 
 

@@ -13,8 +13,9 @@ import ./rules/verdict { Verdict }
 var todays = batch_of_the_day(time.date(Clock.now() + 1m * Window.utc_offset_minutes()))
 var cages_cleared = 0
 
-// The tab keeps its own copy of these, in case the batch is removed or storage is cleared.
+// The tab keeps its own copy of these, in case the batch has to make room or storage is cleared.
 var first_tries: List<Verdict> = []
+var was_removed = false
 
 var before_latest_try = Notebook()
 var after_latest_try = Notebook()
@@ -24,6 +25,7 @@ pub live number = number_in_address() else @todays
 pub live name = name_of(@number)
 pub live best = @saved.value.best
 live recorded = @saved.value.verdicts(@number)
+live is_removed = @saved.value.is_removed(@number)
 
 // It's none once the last cage has been cleared away.
 pub live recipe = Recipe.all.get(@cages_cleared)
@@ -50,28 +52,33 @@ task open_batch {
   restart on @number
 
   look_back.close()
-  @first_tries = @recorded
+  (@first_tries, @was_removed) = (@recorded, @is_removed)
   @cages_cleared = @first_tries.size
 
   // A batch that's already finished has its last cage on show.
   game.serve(@recipe else :nest, @number)
 }
 
-// Another tab's tries go in the copy too, so that a removed batch can come back whole.
+// What another tab does to the batch goes in the copy too.
 task keep_up {
-  restart on @recorded
+  restart on @recorded, @is_removed
 
-  if @recorded.starts_with(@first_tries) { @first_tries = @recorded }
+  if @recorded.starts_with(@first_tries) { (@first_tries, @was_removed) = (@recorded, @is_removed) }
 }
 
 pub fn try_berry() {
   game.try_berry()
   verdict = game.current?.verdict else return
   batch = @number
-  played = if @first_tries.size > @cages_cleared { @first_tries } else { @first_tries + [verdict] }
+  is_repeat = @first_tries.size > @cages_cleared
+  played = if is_repeat { @first_tries } else { @first_tries + [verdict] }
+  stays_removed = is_repeat and @was_removed
   (@before_latest_try, @after_latest_try) = @saved.change(it => {
     before = copy it
     it.record(batch, played)
+
+    // A repeat saves something only if the notebook has lost the batch, and that mustn't list it.
+    if stays_removed and it != before { it.remove(batch) }
     (before, copy it)
   })
 
@@ -91,7 +98,6 @@ pub fn has_berry_in_flight(number: BatchNumber) -> Bool {
   number == @number and game.stage == :trying
 }
 
-// The tab's own copy of its first tries is left alone, so the game goes on as it was.
 pub fn remove(number: BatchNumber) {
   if has_berry_in_flight(number) { return }
   @saved.change(it => it.remove(number))

@@ -26,6 +26,7 @@ view Pages(batches: List<Batch>) {
     question = "Remove {batch.name_of(number)}?"
     if await dialog.confirm(
       question,
+      detail: "Its first tries still stand.",
       accept: "Remove it",
       decline: "Keep it",
       is_destructive: true,
@@ -34,7 +35,7 @@ view Pages(batches: List<Batch>) {
     }
 
     // The focus can't go back to a button that has gone, whichever tab removed its batch.
-    match nearest_first.first_where(other => not batch.landed.verdicts(other).is_empty()) {
+    match nearest_first.first_where(other => batch.landed.is_listed(other)) {
       some(nearest) => if nearest != number { Window.focus("batch-{nearest}") }
       none => Window.focus("notebook-title")
     }

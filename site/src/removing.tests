@@ -208,10 +208,8 @@ test "a look back goes on when its batch is removed, and so do the results" {
   expect tab.texts(css(".ranking [aria-pressed=true]")) == ["2nd 22.9 mm"]
   tab.click("Back to the game")
   expect tab.is_visible("Batch 1 · 500 of 500") and tab.is_visible("Your best batch scored 500.")
-
-  // Once the tab has forgotten it too, it starts again.
   tab.reload()
-  expect tab.is_visible("Batch 1 · Cage 1 of 5")
+  expect tab.is_visible("Batch 1 · 500 of 500")
 }
 
 test "on a small phone, the keyboard removes a batch that was saved before gaps were recorded" {
@@ -239,8 +237,9 @@ test "on a small phone, the keyboard removes a batch that was saved before gaps 
   for box in ["html", ".notebook"] { expect not tab.overflows_horizontally(css(box)) }
 }
 
-test "a batch comes back with the tries that another tab had made in it, and those still stand" {
-  set_time_limit(120s)
+test "another tab's tries stand, and a repeat doesn't list a removed batch even if storage is cleared" {
+  set_time_limit(5m)
+  (is_removed, is_cleared) = each((true, false), (false, true), (true, true))
   var saved = Notebook()
   saved.record(1, [perfect])
   tab = open_with(saved, 1)
@@ -248,19 +247,21 @@ test "a batch comes back with the tries that another tab had made in it, and tho
   tab.store(:local, "notebook", json.encode(saved))
   tab.click("Notebook")
   expect totals(tab) == ["300 points"]
-  if each(true, false) {
-    remove(tab, "Batch 1")
-  } else {
-    tab.store(:local, "notebook", json.encode(Notebook()))
-  }
-
+  if is_removed { remove(tab, "Batch 1") }
+  if is_cleared { tab.store(:local, "notebook", json.encode(Notebook())) }
   expect tab.is_visible("Nothing tried yet.")
   tab.press("escape")
   expect tab.is_visible("The Fan") and tab.texts(css(".progress button")) == ["100"]
   play(tab, cook.make_cage(:fan, 1), 2, 180)
   expect tab.has_text(css(".panel"), "You'd already tried this cage in another tab")
+  tab.reload()
+  expect tab.is_visible("The Curls") and progress(tab).last() == "300 points"
   tab.click("Notebook")
-  expect totals(tab) == ["300 points"] and tab.is_visible("3 of 5")
+  if is_removed {
+    expect tab.is_visible("Nothing tried yet.")
+  } else {
+    expect totals(tab) == ["300 points"] and tab.is_visible("3 of 5")
+  }
 }
 
 fn progress(tab: BrowserTab) -> List<Text> { tab.texts(css(".progress :is(button, p)")) }

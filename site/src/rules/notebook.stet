@@ -16,7 +16,8 @@ pub fn batch_of_the_day(day: time.Date) -> BatchNumber {
 
 pub fn total(verdicts: [Verdict]) -> Int { verdicts.sum(verdict => verdict.points()) }
 
-pub data Batch { number: BatchNumber, verdicts: List<Verdict> }
+// A batch that's removed is left off the list and out of the habits, but is kept like any other.
+pub data Batch { number: BatchNumber, verdicts: List<Verdict>, is_removed: Bool = false }
   where verdicts.size <= cages_in_a_batch
 
 Batch is Json
@@ -47,13 +48,20 @@ pub fn Notebook.verdicts(self, number: BatchNumber) -> List<Verdict> {
   @batches.last_where(batch => batch.number == number)?.verdicts else []
 }
 
-// The kept batches, from the one that was tried last.
+pub fn Notebook.is_removed(self, number: BatchNumber) -> Bool {
+  @batches.last_where(batch => batch.number == number)?.is_removed else false
+}
+
+pub fn Notebook.is_listed(self, number: BatchNumber) -> Bool {
+  not @verdicts(number).is_empty() and not @is_removed(number)
+}
+
+// The batches that haven't been removed, from the one that was tried last.
 pub fn Notebook.listed(self) -> List<Batch> {
-  // Each batch that has a try is listed once, with just its own tries.
+  // Each of them that has a try is listed once, with just its own tries.
   claim every batch in result { batch.verdicts == @verdicts(batch.number) }
   claim every number: BatchNumber {
-    result.count(batch => batch.number == number)
-      == (if @verdicts(number).is_empty() { 0 } else { 1 })
+    result.count(batch => batch.number == number) == (if @is_listed(number) { 1 } else { 0 })
   }
 
   var listed = List<Batch>()
@@ -61,7 +69,7 @@ pub fn Notebook.listed(self) -> List<Batch> {
     if not listed.any(newer => newer.number == batch.number) { listed.push(batch) }
   }
 
-  listed.filter(batch => not batch.verdicts.is_empty())
+  listed.filter(batch => not batch.verdicts.is_empty() and not batch.is_removed)
 }
 
 // This notebook, with all that has happened in a newer one, apart from the tries in one batch.
@@ -75,42 +83,38 @@ pub fn Notebook.caught_up(
   // No try in that batch is ever learned of, though the batch may go.
   claim result.verdicts(except) == @verdicts(except) or result.verdicts(except).is_empty()
 
-  // A batch that has been removed since the try is gone from here too.
+  // A batch that has been removed or forgotten since the try isn't listed here either.
   claim every number: BatchNumber {
-    if was_removed(number, with_try, newer) { result.verdicts(number).is_empty() }
+    if newer.is_removed(number) or was_forgotten(number, with_try, newer) {
+      not result.is_listed(number)
+    }
   }
 
-  var notebook = self
-  for at, batch in @batches {
-    invariant every number: BatchNumber {
-      notebook.verdicts(number) == @verdicts(number) or notebook.verdicts(number).is_empty()
-    }
+  // A batch that made room for the try stays. One that has been forgotten since goes, even if it
+  // has been started afresh.
+  batches = @batches.filter(batch => {
+    (then, now) = (with_try.verdicts(batch.number), newer.verdicts(batch.number))
+    made_room = then.is_empty() and now.is_empty()
+    made_room or now.starts_with(@verdicts(batch.number))
+  })
 
+  var notebook = Notebook { ..self, batches }
+  for at, batch in newer.batches {
     invariant every number: BatchNumber {
-      if was_removed(number, with_try, newer)
-          and not @batches[at..].any(later => later.number == number) {
-        notebook.verdicts(number).is_empty()
+      if (newer.is_removed(number) or was_forgotten(number, with_try, newer))
+          and not newer.batches[at..].any(later => later.number == number) {
+        not notebook.is_listed(number)
       }
     }
 
-    (then, now) = (with_try.verdicts(batch.number), newer.verdicts(batch.number))
-
-    // A batch that made room for the try stays. One that was removed goes, even if it has been
-    // started afresh.
-    made_room = then.is_empty() and now.is_empty()
-    if not made_room and not now.starts_with(@verdicts(batch.number)) {
-      notebook.remove(batch.number)
-    }
-  }
-
-  for batch in newer.batches {
     if batch.number != except { notebook.record(batch.number, batch.verdicts) }
+    if batch.is_removed { notebook.remove(batch.number) }
   }
 
   notebook
 }
 
-spec fn was_removed(number: BatchNumber, older: Notebook, newer: Notebook) -> Bool {
+spec fn was_forgotten(number: BatchNumber, older: Notebook, newer: Notebook) -> Bool {
   not older.verdicts(number).is_empty() and not newer.batches.any(batch => batch.number == number)
 }
 
@@ -123,9 +127,10 @@ pub fn Notebook.record(edit self, number: BatchNumber, played: [Verdict]) {
   // A cage that has been tried is never left without a verdict.
   claim @verdicts(number).size >= played.size
 
-  // A first try is kept, after the earlier cages' verdicts. Any other try changes nothing.
+  // A first try is kept, after the earlier cages' verdicts, and lists its batch even if that was
+  // removed. Any other try changes nothing.
   claim if played.size > earlier.size {
-    @verdicts(number) == earlier + played[earlier.size..]
+    @verdicts(number) == earlier + played[earlier.size..] and @is_listed(number)
   } else {
     identical(self, old self)
   }
@@ -136,6 +141,13 @@ pub fn Notebook.record(edit self, number: BatchNumber, played: [Verdict]) {
       (old @batches).count(batch => batch.number != number) >= batches_kept
         and (old @batches).first_where(batch => batch.number != number)?.number == other
         and @verdicts(other).is_empty()
+    }
+  }
+
+  // No other batch is removed or brought back.
+  claim every other: BatchNumber {
+    if other != number and not @verdicts(other).is_empty() {
+      @is_removed(other) == (old self).is_removed(other)
     }
   }
 
@@ -158,15 +170,17 @@ pub fn Notebook.record(edit self, number: BatchNumber, played: [Verdict]) {
 }
 
 pub fn Notebook.remove(edit self, number: BatchNumber) {
-  claim @verdicts(number).is_empty()
-
-  // Every other batch keeps its tries and its place, and the best total stays.
+  // That batch leaves the list, and no other does.
   claim every other: BatchNumber {
-    if other != number { @verdicts(other) == (old self).verdicts(other) }
+    @is_listed(other) == (other != number and (old self).is_listed(other))
   }
 
-  claim @batches == (old @batches).filter(batch => batch.number != number)
+  // Every batch keeps its tries and its place, and the best total stays.
+  claim every other: BatchNumber { @verdicts(other) == (old self).verdicts(other) }
+  claim @batches.map(batch => batch.number) == (old @batches).map(batch => batch.number)
   claim @best == old @best
 
-  @batches.retain(batch => batch.number != number)
+  for edit batch in @batches {
+    if batch.number == number { batch.is_removed = true }
+  }
 }

@@ -62,7 +62,7 @@ fn totals(notebook: Notebook) -> List<(Int, Int)> {
   notebook.listed().map(batch => (Int(batch.number), total(batch.verdicts)))
 }
 
-test "while a try is held back, a removed batch goes at once, and comes back with just its new tries" {
+test "while a try is held back, a removed batch goes at once, and a first try brings it back whole" {
   var before = Notebook()
   for number in [7, 8, 9] { before.record(number, [stuck]) }
   var with_try = copy before
@@ -72,11 +72,24 @@ test "while a try is held back, a removed batch goes at once, and comes back wit
   expect totals(before.caught_up(with_try, newer, 8)) == [(9, 30), (8, 30)]
 
   newer.remove(9)
+  newer.record(9, [perfect])
+  expect totals(before.caught_up(with_try, newer, 8)) == [(8, 30)]
   newer.record(9, [perfect, perfect])
-  expect totals(before.caught_up(with_try, newer, 8)) == [(9, 200), (8, 30)]
+  expect totals(before.caught_up(with_try, newer, 8)) == [(9, 130), (8, 30)]
 
   // Another tab can remove the very batch whose try is held back.
   newer.remove(8)
+  expect totals(before.caught_up(with_try, newer, 8)) == [(9, 130)]
+}
+
+test "while a try is held back, a forgotten batch goes at once, and comes back with just its new tries" {
+  var before = Notebook()
+  for number in [7, 8, 9] { before.record(number, [stuck]) }
+  var with_try = copy before
+  with_try.record(8, [stuck, perfect])
+  var newer = Notebook()
+  expect totals(before.caught_up(with_try, newer, 8)).is_empty()
+  newer.record(9, [perfect, perfect])
   expect totals(before.caught_up(with_try, newer, 8)) == [(9, 200)]
 }
 
