@@ -1,13 +1,18 @@
 // A tab that's left open overnight.
 import clock { FakeClock }
+import json
 import test_tabs { BrowserTab, becomes_true, css, open_blank_tab, wait }
-import ./player { names }
+import ./player { names, skip_turn }
+import ./rules/notebook { Notebook }
+import ./rules/verdict { Verdict }
 
 // It's 09:00 UTC on 8 January 2027.
 with test_tabs, Clock = FakeClock { ms: 1_799_398_800_000 }
 
-fn open_today() -> BrowserTab {
+fn open_today(zone: Str = "UTC", saved: Notebook? = none) -> BrowserTab {
   tab = open_blank_tab()
+  if saved is some(kept) { tab.store(:local, "notebook", json.encode(kept)) }
+  tab.set_time_zone(zone)
   tab.set_frame_rate(5)
   tab.visit("/")
   expect becomes_true(30s, () => tab.is_visible("Turn the cage"))
@@ -40,4 +45,56 @@ test "in yesterday's tab, removing today's batch leaves yesterday's" {
   first.press("escape")
   expect first.is_visible("Batch 20270108 · Cage 1 of 5")
   expect first.texts(css(".verdict")) == verdict
+}
+
+type Opened = nothing | notebook | question
+
+fn name_on(today: Int, batch: Int) -> Text {
+  if batch == today { "Today's batch" } else { "Batch {batch}" }
+}
+
+test "whenever midnight comes, names go by the device's date, and the batch that was pressed goes" {
+  set_time_limit(10m)
+  (zone, until_midnight) = each(("Asia/Tokyo", 6h), ("America/Los_Angeles", 23h))
+  open_at_midnight = each(Opened.all)
+  (pressed, other) = each((20270108, 20270109), (20270109, 20270108))
+  var saved = Notebook()
+  for number in [20270108, 20270109] {
+    saved.record(number, [Verdict { rank: 1, gap: 200, widest: 200, berry: 200, passed: true }])
+  }
+
+  tab = open_today(zone: zone, saved: saved)
+  skip_turn(tab)
+  for key in ["up", "b"] { tab.press(key) }
+  wait(until_midnight - 5m)
+
+  var today = 20270108
+  for opened in Opened.all {
+    match opened {
+      :nothing => {}
+      :notebook => tab.click("Notebook")
+      :question => {
+        tab.click(css(".batches > li:has(#batch-{pressed}) button", text: "Remove"))
+        expect tab.is_visible("Remove {name_on(today, pressed)}?")
+      }
+    }
+
+    if opened != :nothing {
+      expect names(tab) == [name_on(today, 20270109), name_on(today, 20270108)]
+    }
+
+    expect tab.texts(css(".panel hgroup p")) == ["{name_on(today, 20270108)} · Cage 2 of 5"]
+    if opened == open_at_midnight {
+      wait(10m)
+      today = 20270109
+    }
+  }
+
+  tab.click("Remove it")
+  tab.press("escape")
+  tab.click("Notebook")
+  expect names(tab) == [name_on(today, other)]
+  tab.press("escape")
+  expect tab.is_visible("Batch 20270108 · Cage 2 of 5") and tab.is_enabled("Try the berry")
+  expect tab.texts(css(".berry-size")) == ["15.5 mm"]
 }
