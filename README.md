@@ -109,7 +109,8 @@ Where a passed berry lies is only tested, on a grid of sizes up to 40 mm and pla
 - Strands that touch divide a gap. Those within about half a millimeter may or may not, by how they fall on the survey's grid, and the highlight shows which before the try. A chink that wouldn't pass 1 mm isn't an opening, and isn't shaded.
 - Widths are rounded down to 0.1 mm, and openings with the same width share a rank. A gap that clears a tenth by under 0.001 mm may be put at the tenth below, and if it's the widest, the cage is melted down.
 - The first try at a cage stands, even after a reload or in another tab, which says so and shows the first try's points. That lasts for as long as its batch is kept. The browser keeps the last 60 batches and the best total. If they're cleared in mid-batch, the next try saves that batch again, and a removed one stays removed unless that's a first try.
-- "Today" is the device's date. Changing a recipe changes every batch's cages, and the figures in the tests.
+- "Today" is the device's date. An address with no batch gets the batch of the day that the page was loaded, so midnight never takes away the batch or the cage in play. Which batch is called "Today's batch", in the game's heading too, goes by the date when the page, the notebook or its question last opened. "Remove it" removes the batch whose "Remove" was pressed, whatever it's called by then. All that is only tested.
+- Changing a recipe changes every batch's cages, and the figures in the tests.
 
 ## The code
 

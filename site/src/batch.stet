@@ -10,7 +10,10 @@ import ./rules/recipe { Recipe }
 import ./rules/verdict { Verdict }
 
 // This is read once, so that midnight doesn't take away a cage that's being played.
-var todays = batch_of_the_day(time.date(Clock.now() + 1m * Window.utc_offset_minutes()))
+var todays_at_load = batch_of_today()
+
+// The names go by this, which `check_date` brings up to date.
+var todays = @todays_at_load
 var cages_cleared = 0
 
 // The tab keeps its own copy of these, in case the batch has to make room or storage is cleared.
@@ -21,7 +24,7 @@ var before_latest_try = Notebook()
 var after_latest_try = Notebook()
 
 live saved = storage.slot("notebook", Notebook())
-pub live number = number_in_address() else @todays
+pub live number = number_in_address() else @todays_at_load
 pub live name = name_of(@number)
 pub live best = @saved.value.best
 live recorded = @saved.value.verdicts(@number)
@@ -41,6 +44,12 @@ pub live landed = if game.stage == :trying {
 } else {
   @saved.value
 }
+
+fn batch_of_today() -> BatchNumber {
+  batch_of_the_day(time.date(Clock.now() + 1m * Window.utc_offset_minutes()))
+}
+
+pub fn check_date() { @todays = batch_of_today() }
 
 pub fn name_of(number: BatchNumber) -> Text {
   if number == @todays { "Today's batch" } else { "Batch {number}" }

@@ -10,7 +10,12 @@ import ./rules/notebook { Batch, BatchNumber, cages_in_a_batch, total }
 import ./rules/recipe { Recipe }
 
 pub view NotebookButton() {
-  <button class="ghost" on.click={game.pause(:notebook)}>
+  fn open() {
+    batch.check_date()
+    game.pause(:notebook)
+  }
+
+  <button class="ghost" on.click={open()}>
     <Icon name={icons.notebook_text}/><span>"Notebook"</span>
   </button>
   if game.cover == :notebook { <Pages batches={batch.landed.listed()}/> }
@@ -23,6 +28,7 @@ view Pages(batches: List<Batch>) {
     numbers = batches.map(kept => kept.number)
     row = numbers.find(number) else return
     nearest_first = numbers[row..] + numbers[..row].reversed()
+    batch.check_date()
     question = "Remove {batch.name_of(number)}?"
     if await dialog.confirm(
       question,
