@@ -3,19 +3,11 @@
 
 A page test can only read the canvas's pixels, and has no real worker for the cook.
 """
-import contextlib
-import fcntl
-import functools
-import http.server
 import json
 import math
-import os
-import shutil
-import signal
-import subprocess
-import tempfile
-import threading
 import time
+
+from chromium import open_tab, serve_site
 
 # This keeps the text that shows in the latest picture, and where it is in the picture's units.
 RECORDER = """
@@ -29,113 +21,11 @@ RECORDER = """
 """
 
 
-class Tab:
-    """A tab that's driven through Chromium's debugging pipes."""
-
-    def __init__(self, requests, replies):
-        self.requests, self.replies, self.session = requests, replies, {}
-        target = self.call("Target.createTarget", url="about:blank")
-        self.session = self.call("Target.attachToTarget", flatten=True, **target)
-        self.call("Page.enable")
-        self.call("Page.addScriptToEvaluateOnNewDocument", source=RECORDER)
-        stillness = {"name": "prefers-reduced-motion", "value": "reduce"}
-        self.call("Emulation.setEmulatedMedia", features=[stillness])
-
-    def call(self, method, **params):
-        request = {"id": 1, "method": method, "params": params, **self.session}
-        self.requests.write(json.dumps(request).encode() + b"\0")
-        while "id" not in (reply := self.next_message()):
-            pass
-        assert "result" in reply, reply
-        return reply["result"]
-
-    def next_message(self):
-        message = bytearray()
-        while (byte := self.replies.read(1)) != b"\0":
-            assert byte, "Chromium has stopped"
-            message += byte
-        return json.loads(message)
-
-    def value(self, code):
-        answer = self.call("Runtime.evaluate", expression=code, returnByValue=True)
-        assert "exceptionDetails" not in answer, answer
-        return answer["result"].get("value")
-
-    def expect(self, code, is_right):
-        deadline = time.monotonic() + 90
-        while not is_right(found := self.value(code)):
-            assert time.monotonic() < deadline, f"{code} is {found!r}"
-            time.sleep(0.1)
-
-    def expect_text(self, text):
-        self.expect("document.body?.innerText ?? ''", lambda shown: text in shown)
-
-    def expect_labels(self, places):
-        self.expect("labels", lambda shown: (
-            sorted(text for text, _, _ in shown) == sorted(places)
-            and all(math.dist(places[text], (x, y)) < 2.5 for text, x, y in shown)
-        ))
-
-    def press(self, key, times=1):
-        for kind in ["keyDown", "keyUp"] * times:
-            self.call("Input.dispatchKeyEvent", type=kind, key=key)
-
-    def press_escape(self):
-        """The browser closes a dialog only for a key that has its code."""
-        for kind in ["rawKeyDown", "keyUp"]:
-            self.call("Input.dispatchKeyEvent", type=kind, key="Escape", windowsVirtualKeyCode=27)
-
-    def enter(self, selector):
-        """One Escape would close all the dialogs that a script had opened with no real key press."""
-        self.value(f"document.querySelector({json.dumps(selector)}).focus()")
-        for kind in ["keyDown", "keyUp"]:
-            self.call("Input.dispatchKeyEvent", type=kind, key="Enter", text="\r", windowsVirtualKeyCode=13)
-
-    def point_at(self, x, y):
-        box = self.value("document.querySelector('#dome').getBoundingClientRect().toJSON()")
-        scale = box["width"] / 1000
-        place = {"x": box["x"] + x * scale, "y": box["y"] + y * scale}
-        self.call("Input.dispatchMouseEvent", type="mouseMoved", **place)
-
-
-@contextlib.contextmanager
-def open_tab():
-    names = [os.environ.get("CHROME"), os.environ.get("CHROME_PATH"), "chromium", "google-chrome"]
-    program = next(name for name in names if name and shutil.which(name))
-    flags = ["--headless", "--remote-debugging-pipe", "--window-size=1280,900"]
-    flags += ["--disable-background-networking"]
-    if os.geteuid() == 0:
-        flags.append("--no-sandbox")  # Root can't have Chromium's own sandbox.
-    (their_input, requests), (replies, their_output) = os.pipe(), os.pipe()
-
-    def move_pipes_to_3_and_4():
-        copies = [fcntl.fcntl(end, fcntl.F_DUPFD_CLOEXEC, 5) for end in (their_input, their_output)]
-        os.dup2(copies[0], 3)
-        os.dup2(copies[1], 4)
-
-    with tempfile.TemporaryDirectory(ignore_cleanup_errors=True) as profile:
-        command = [program, *flags, f"--user-data-dir={profile}"]
-        browser = subprocess.Popen(
-            command,
-            preexec_fn=move_pipes_to_3_and_4,
-            close_fds=False,
-            stderr=subprocess.DEVNULL,
-            start_new_session=True,
-        )
-        os.close(their_input)
-        os.close(their_output)
-        try:
-            yield Tab(open(requests, "wb", buffering=0), open(replies, "rb"))
-        finally:
-            os.killpg(browser.pid, signal.SIGKILL)
-            browser.wait()
-
-
-def serve_site():
-    files = functools.partial(http.server.SimpleHTTPRequestHandler, directory=os.environ["SITE"])
-    server = http.server.ThreadingHTTPServer(("127.0.0.1", 0), files)
-    threading.Thread(target=server.serve_forever, daemon=True).start()
-    return f"http://127.0.0.1:{server.server_port}"
+def expect_labels(tab, places):
+    tab.expect("labels", lambda shown: (
+        sorted(text for text, _, _ in shown) == sorted(places)
+        and all(math.dist(places[text], (x, y)) < 2.5 for text, x, y in shown)
+    ))
 
 
 def play_trellis(tab, site, batch, spins):
@@ -157,19 +47,19 @@ def labels_stay_with_their_gaps(tab, site):
     # It would cover the third gap's label at (341, 664), so that one moves down.
     others = {"2nd": (227, 286), "3rd": (341, 698)}
     first, yours = {"1st": (470, 435)}, {"50th · yours": (428, 660)}
-    tab.expect_labels(first | yours | others)
+    expect_labels(tab, first | yours | others)
     tab.point_at(470, 435)
-    tab.expect_labels({"1st, 26.2 mm": (470, 435)} | yours | others)
+    expect_labels(tab, {"1st, 26.2 mm": (470, 435)} | yours | others)
     tab.point_at(428, 711)
-    tab.expect_labels(first | {"50th · yours, 9.4 mm": (428, 660)} | others)
+    expect_labels(tab, first | {"50th · yours, 9.4 mm": (428, 660)} | others)
     tab.point_at(388, 551)
-    tab.expect_labels(first | yours | others | {"4th, 21.7 mm": (388, 551)})
+    expect_labels(tab, first | yours | others | {"4th, 21.7 mm": (388, 551)})
 
     # With the runner-up turned to face the player, their own gap is at the very outline.
     tab.point_at(20, 20)
     tab.value("document.querySelectorAll('.ranking button')[1].click()")
     yours = {"50th · yours": (812, 378)}
-    tab.expect_labels({"1st": (637, 232), "2nd": (470, 460), "3rd": (792, 466)} | yours)
+    expect_labels(tab, {"1st": (637, 232), "2nd": (470, 460), "3rd": (792, 466)} | yours)
 
 
 def a_tie_shares_its_label(tab, site):
@@ -178,9 +68,9 @@ def a_tie_shares_its_label(tab, site):
     # The player has found the widest. The gap on the left is fourth in the list, and ties for third.
     # The berry lies clear of their ring, so their label is in the middle of it.
     others = {"1st · yours": (470, 523), "2nd": (479, 271)}
-    tab.expect_labels(others | {"3rd": (199, 368)})
+    expect_labels(tab, others | {"3rd": (199, 368)})
     tab.point_at(199, 368)
-    tab.expect_labels(others | {"3rd, 22.0 mm": (199, 368)})
+    expect_labels(tab, others | {"3rd, 22.0 mm": (199, 368)})
 
 
 def the_players_label_lasts_to_the_outline(tab):
@@ -236,6 +126,7 @@ def a_batch_is_removed_from_a_full_notebook(tab):
 
 
 with open_tab() as game:
+    game.call("Page.addScriptToEvaluateOnNewDocument", source=RECORDER)
     address = serve_site()
     labels_stay_with_their_gaps(game, address)
     a_tie_shares_its_label(game, address)
