@@ -45,7 +45,7 @@ class Tab:
         return json.loads(message)
 
     def value(self, code):
-        answer = self.call("Runtime.evaluate", expression=code, returnByValue=True)
+        answer = self.call("Runtime.evaluate", expression=code, returnByValue=True, awaitPromise=True)
         assert "exceptionDetails" not in answer, answer
         return answer["result"].get("value")
 
