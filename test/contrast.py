@@ -3,7 +3,6 @@
 
 A page test can't force the colors, or read a pixel that isn't on a canvas.
 """
-import collections
 import json
 
 from chromium import open_tab, serve_site
@@ -13,16 +12,24 @@ READER = """
   async function hold(png) {
     const bytes = Uint8Array.from(atob(png), letter => letter.charCodeAt(0))
     const picture = await createImageBitmap(new Blob([bytes]))
-    window.held = new OffscreenCanvas(picture.width, picture.height).getContext("2d")
+    window.held = new OffscreenCanvas(picture.width, picture.height).getContext("2d", { willReadFrequently: true })
     held.drawImage(picture, 0, 0)
   }
 
-  const pixels = (x, y, width, height) => [...held.getImageData(x, y, width, height).data]
   const all = selector => [...document.querySelectorAll(selector)]
+
+  // The commonest comes first.
+  function colorsIn({ x, y, width, height }) {
+    const counts = new Map()
+    for (const pixel of new Uint32Array(held.getImageData(x, y, width, height).data.buffer)) {
+      counts.set(pixel, (counts.get(pixel) ?? 0) + 1)
+    }
+    return [...counts].sort((a, b) => b[1] - a[1]).map(([pixel]) => [0, 8, 16].map(at => pixel >> at & 255))
+  }
 
   function middle(element) {
     const { x, y, width, height } = element.getBoundingClientRect()
-    return `rgb(${pixels(x + width / 2, y + height / 2, 1, 1).slice(0, 3).join(", ")})`
+    return `rgb(${colorsIn({ x: x + width / 2, y: y + height / 2, width: 1, height: 1 })[0].join(", ")})`
   }
 
   function texts(element) {
@@ -31,8 +38,10 @@ READER = """
       const range = new Range()
       range.selectNode(text)
       const [line] = range.getClientRects()
-      if (text.data.trim() && line && text.parentElement.offsetWidth > 1) {
-        found.push([text.data, pixels(line.x, line.y, line.width, line.height)])
+
+      // A disabled button is dimmed on purpose.
+      if (text.data.trim() && line && !text.parentElement.closest(":disabled")) {
+        found.push([text.data, colorsIn(line)])
       }
     }
     return found
@@ -58,24 +67,30 @@ def contrast(one, other):
 
 def take_picture(tab):
     tab.expect("document.getAnimations().filter(it => it.playState == 'running').length", lambda n: n == 0)
-    tab.value(f"hold('{tab.call('Page.captureScreenshot')['data']}')")
+    picture = tab.call("Page.captureScreenshot", optimizeForSpeed=True)
+    tab.value(f"hold('{picture['data']}')")
 
 
 def read(tab, selector):
     """Checks that the first match's text stands out from its ground, and gives that ground."""
     found = tab.value(f"texts(all({json.dumps(selector)})[0])")
     assert found, f"{selector} has no text"
-    for text, levels in found:
-        colors = collections.Counter(zip(levels[0::4], levels[1::4], levels[2::4]))
-        [(ground, _)] = colors.most_common(1)
+    for text, colors in found:
+        ground = colors[0]
         best = max(contrast(ground, color) for color in colors)
         assert best >= 4.5, f"{text!r} has a contrast of {best:.1f}"
     return ground
 
 
+def expect_readable(tab, selector, words):
+    tab.expect_text(words)
+    take_picture(tab)
+    read(tab, selector)
+
+
 def expect_selected(tab, words):
     tab.expect(f"all('{SELECTED}').map(row => row.innerText.split(/\\s+/).join(' '))", lambda rows: rows == [words])
-    take_picture(tab)
+    expect_readable(tab, "main", "admits")
     assert contrast(read(tab, SELECTED), read(tab, ".ranking [aria-pressed=false]")) >= 3
 
     # Every dot, and every step of the key, is in the color that the page gave it.
@@ -86,17 +101,54 @@ def expect_selected(tab, words):
 
 def the_gap_that_is_measured_can_be_read(tab, site):
     tab.call("Page.navigate", url=f"{site}/?batch=1")
-    tab.expect_text("Turn the cage")
-    for key in ["g", "g", "ArrowUp", "g"]:
+    for words, key in [("Turn the cage", "g"), ("Watch closely.", "g"), ("Pick the", "ArrowUp"), ("Now size", "g")]:
+        expect_readable(tab, "main", words)
         tab.press(key)
     expect_selected(tab, "1st 26.6 mm")
     tab.press("ArrowUp")
     expect_selected(tab, "9th 18.2 mm")
 
 
+def every_row_can_be_read_under_the_mouse(tab):
+    rows = ["1st 26.6 mm", "2nd 22.9 mm", "3rd 22.0 mm", "3rd 22.0 mm", "72nd yours 4.5 mm"]
+    for index, words in enumerate(rows):
+        box = tab.value(f"all('.ranking button')[{index}].getBoundingClientRect().toJSON()")
+        place = {"x": box["x"] + box["width"] / 2, "y": box["y"] + box["height"] / 2}
+        tab.call("Input.dispatchMouseEvent", type="mouseMoved", **place)
+        expect_readable(tab, "main", "admits")
+        tab.value(f"all('.ranking button')[{index}].click()")
+        expect_selected(tab, words)
+
+
+def every_other_screen_can_be_read(tab):
+    tab.enter('[aria-label="How to play"]')
+    expect_readable(tab, ".help", "Got it")
+    tab.press_escape()
+    tab.enter("main > header button")
+    expect_readable(tab, ".notebook", "Carry on")
+    tab.enter('[aria-label="Remove Batch 1"]')
+    expect_readable(tab, ".confirm", "Keep it")
+    tab.press_escape()
+    tab.enter(".batches .domes button")
+    tab.expect_text("Looking back")
+    expect_selected(tab, "1st 26.6 mm")
+    every_row_can_be_read_under_the_mouse(tab)
+
+    saved = json.loads(tab.value("localStorage.notebook"))
+    saved["batches"][0]["verdicts"] *= 5
+    tab.value(f"localStorage.notebook = {json.dumps(json.dumps(saved))}")
+    tab.call("Page.reload")
+    expect_readable(tab, "main", "Spin another batch")
+
+
 address = serve_site()
 for theme in ["light", "dark"]:
     with open_tab() as game:
         game.call("Page.addScriptToEvaluateOnNewDocument", source=READER)
+
+        # A screenshot has only what's in the window.
+        game.call("Emulation.setDeviceMetricsOverride", width=1000, height=1100, deviceScaleFactor=1, mobile=False)
         game.set_media({"forced-colors": "active", "prefers-color-scheme": theme})
         the_gap_that_is_measured_can_be_read(game, address)
+        every_row_can_be_read_under_the_mouse(game)
+        every_other_screen_can_be_read(game)
