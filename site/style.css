@@ -177,6 +177,17 @@ button.primary:hover:enabled { filter: brightness(1.08); }
 .results button > span { display: grid; flex: 1; }
 .results small, .results svg { color: var(--faded); }
 
+@media (forced-colors: active) {
+  /* The look exempts a pressed button from the forced colors, so ours would show through. */
+  .ranking button[aria-pressed="true"] { background: Highlight; color: HighlightText; }
+  .ranking em { color: inherit; }
+
+  /* A swatch has to match the cage's shading. */
+  .swatch { forced-color-adjust: none; }
+  .ranking .swatch, .key > div { outline: 1px solid CanvasText; }
+  .ranking [aria-pressed="true"] .swatch { outline-color: HighlightText; }
+}
+
 /* The dialogs */
 
 dialog:is(.help, .notebook, .confirm) { border: 1px solid var(--line); background: #21130f; color: var(--cream); }
