@@ -30,8 +30,9 @@ pub fn open_with(saved: Notebook, batch: BatchNumber) -> BrowserTab {
   tab
 }
 
-pub fn open_on_screen(width: Int, height: Int, pixel_ratio: F64 = 1.0) -> BrowserTab {
+pub fn open_on_screen(width: Int, height: Int, pixel_ratio: F64 = 1.0, has_touch: Bool = false) -> BrowserTab {
   tab = open_blank_tab()
+  if has_touch { tab.add_touch_screen() }
   tab.resize(width, height, pixel_ratio: pixel_ratio)
   visit_batch(tab, 1)
   tab
