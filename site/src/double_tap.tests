@@ -60,3 +60,70 @@ test "a double tap on Carry on or Got it leaves the berry alone, and a later tap
   tab.tap("Berry size")
   expect berry(tab) == "21.5 mm"
 }
+
+// The buttons that open each dialog, and the one that closes it, or none for a press outside it.
+// The last one leaves the notebook empty.
+const closings: List<(List<Text>, Text?)> = [
+  (["How to play"], "Got it"),
+  (["How to play"], none),
+  (["Notebook"], "Close the notebook"),
+  (["Notebook"], "Carry on with Batch 1"),
+  (["Notebook"], css(".batches .domes button")),
+  (["Notebook"], none),
+  (["Notebook", "Remove Batch 1"], "Keep it"),
+  (["Notebook", "Remove Batch 1"], "Remove it"),
+]
+
+const corner = vec2(2.0, 2.0)
+
+test "however a press closes a dialog, no press in the next half second does anything" {
+  set_time_limit(10m)
+  has_touch = each(true, false)
+  tab = open_at_fan(has_touch)
+  slider = middle_of(tab, "Berry size")
+  others = [css("#dome"), "Bigger berry", "Try the berry", "Notebook"].map(it => middle_of(tab, it))
+  for (openers, closer) in closings {
+    for opener in openers { tab.click(opener) }
+    wait(1s)
+    first = if closer is some(button) { middle_of(tab, button) } else { corner }
+    press_at(tab, first, has_touch)
+    wait(100ms)
+    expect tab.count(css("dialog[open]")) == openers.size - 1
+    (shown, focused) = (tab.screen(), tab.texts(css(":focus")))
+    for place in [first, corner] + others { press_at(tab, place, has_touch) }
+
+    // This one starts just inside the limit, and ends after it.
+    wait(350ms)
+    press_at(tab, slider, has_touch, held: 200ms)
+    wait(1s)
+    expect tab.screen() == shown and tab.texts(css(":focus")) == focused
+    if openers.size == 2 { tab.press("escape") }
+    if tab.is_visible("Back to the game") { tab.click("Back to the game") }
+  }
+
+  tab.press("g")
+  wait(7s)
+  expect tab.texts(css(".verdict p"))[1]
+    == "Your blueberry was 15.0 mm, and your gap admits 18.9 mm. It's the 3rd widest."
+}
+
+test "keys work at once, and so does a press that can't be the second half of a double" {
+  set_time_limit(5m)
+  has_touch = each(true, false)
+  tab = open_at_fan(has_touch)
+  bigger = middle_of(tab, "Bigger berry")
+  tab.click("How to play")
+  press_at(tab, middle_of(tab, "Got it"), has_touch)
+  tab.press("b")
+  expect berry(tab) == "15.5 mm"
+  wait(550ms)
+  for _ in 0..2 { press_at(tab, bigger, has_touch) }
+  expect berry(tab) == "16.5 mm"
+
+  for (key, size) in [("escape", "17.0 mm"), ("enter", "17.5 mm")] {
+    tab.click("How to play")
+    tab.press_in("Got it", key)
+    press_at(tab, bigger, has_touch)
+    expect berry(tab) == size
+  }
+}
