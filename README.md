@@ -42,6 +42,8 @@ It's written in Stet, whose pages are experimental, and has been tried only in C
 
 **The picture.** The chosen gap is labeled as in "2nd · yours", which can be read whenever its roomiest spot is in sight. A berry that passed is painted over the shading, and the labels keep clear of it and of each other. In the view that a verdict or a look back first settles on, it lies on the plate, clear of the widest gap's ring, and of the other rings too where there's room. That view faces the widest gap, or is turned a little aside if a berry of over 32 mm needs the room.
 
+**Double taps.** For half a second after a tap or click in a dialog, any press that begins on what's under that dialog does nothing, wherever it lands. So the second half of a double that closes a dialog never reaches the game, or the notebook under its question. A later press works as usual, and the keys work at once.
+
 **High contrast.** With forced colors, the ranking's selected row has the theme's highlight, and the dots and the key keep the colors of the shading.
 
 All of this works by keyboard, and on a phone 320 pixels wide.
@@ -118,7 +120,7 @@ Where a passed berry lies is only tested, on a grid of sizes up to 40 mm and pla
 
 - site/src/rules has no vars or views. `flick` and `recipe` spin the strands, `patches`, `roomiest` and `survey` find the openings, `fit` and `overlap` test the berry, `ceiling` and `shadow` show that no bigger one would pass, and `cage` and `round` hold the rules. `notebook`, `habits`, `lesson` and `tried` hold what's learned from the tries.
 - site/src/picture has the camera and the painting. `rest` finds where a passed berry lies.
-- site/src has the state, in `game`, `batch` and `look_back`, and the views. `handling` sends the pointer and the keys to whichever cage is on show.
+- site/src has the state, in `game`, `batch` and `look_back`, and the views. `handling` sends the pointer and the keys to whichever cage is on show, and `double_tap` shields what's under a dialog.
 - test/labels.py plays the built site, since a page test can't read the text on a canvas. test/contrast.py reads its screenshots with forced colors. Both drive it through test/chromium.py.
 
-It uses Stet's look, icons, dialog, toasts, tooltips, shortcuts, extra/gestures, and extra/data_table for the habits. The ranking, the results and the notebook's batches aren't tables, since they're lists of buttons in a fixed order, with no columns to sort or filter. The gaps' labels are painted on the canvas, since a tooltip needs an element.
+It uses Stet's look, icons, dialog, toasts, tooltips, shortcuts, extra/gestures, and extra/data_table for the habits. The ranking, the results and the notebook's batches aren't tables, since they're lists of buttons in a fixed order, with no columns to sort or filter. `gestures.Taps` isn't used for a dialog's double tap, since it can tell a double only once the slider has taken the press. The gaps' labels are painted on the canvas, since a tooltip needs an element.

@@ -194,6 +194,8 @@ dialog:is(.help, .notebook, .confirm) { border: 1px solid var(--line); backgroun
 dialog:is(.help, .notebook, .confirm) p { color: var(--faded); }
 dialog:is(.help, .notebook, .confirm) h2 { color: var(--caramel); font: italic 1.8rem var(--font-heading); outline: none; }
 
+.shield { position: fixed; inset: 0; z-index: 10; margin: 0; }
+
 dialog.notebook { width: 40rem; outline: none; }
 .notebook > header { display: flex; align-items: center; justify-content: space-between; }
 .notebook h2 { margin: 0; }

@@ -4,6 +4,7 @@ import widgets/dialog
 import widgets/toasts
 import widgets/tooltips
 import ./dome { Dome }
+import ./double_tap { Shield }
 import ./help { Help }
 import ./keys
 import ./notebook { NotebookButton }
@@ -13,7 +14,7 @@ import ./sound { SoundSwitch }
 const config = site.Config { base: "./" }
 
 view Page() {
-  <main class="dark" on.keydown={keys.press(event)}>
+  <main class="dark" on.keydown={keys.press(event)} on.mount={double_tap.watch_clicks()}>
     <header>
       <h1>"The Widest Gap " <em>"in Sugar"</em></h1>
       <NotebookButton/>
@@ -22,6 +23,7 @@ view Page() {
     </header>
     <div class="stage"><Dome/></div>
     <Panel/>
+    <Shield layer={0}/>
     <dialog.ConfirmDialog/>
     <toasts.ToastList/>
     <tooltips.Tooltips/>

@@ -3,8 +3,8 @@ import test_tabs { BrowserTab, becomes_true, css, open_blank_tab, wait }
 import vectors { vec2 }
 import ./picture/camera { Camera }
 import ./player {
-  after_turn, choose, click_at, color, drag_by, first_cage, habits, in_view, look_at, open_game,
-  open_with, play, skip_turn, spot_of, tab_to,
+  after_turn, choose, click_at, click_once, color, drag_by, first_cage, habits, in_view, look_at,
+  open_game, open_with, play, skip_turn, spot_of, tab_to,
 }
 import ./rules/notebook { Notebook }
 
@@ -203,7 +203,7 @@ test "a cage is shown under its own batch's name, until a batch is carried on or
     look_at(tab, "The Trellis, Batch 20270108, 100 points")
     expect tab.is_visible("Batch 20270108 · Cage 1 of 5") and measured(tab) == ["1st yours 26.2 mm"]
     tab.click("Notebook")
-    tab.click(button)
+    click_once(tab, button)
     expect tab.is_visible("{heading} · Cage 2 of 5")
   }
 

@@ -2,7 +2,7 @@
 import clock { FakeClock }
 import json
 import test_tabs { BrowserTab, becomes_true, css, open_blank_tab, wait }
-import ./player { names, skip_turn }
+import ./player { click_once, names, skip_turn }
 import ./rules/notebook { Notebook }
 import ./rules/verdict { Verdict }
 
@@ -90,7 +90,7 @@ test "whenever midnight comes, names go by the device's date, and the batch that
     }
   }
 
-  tab.click("Remove it")
+  click_once(tab, "Remove it")
   tab.press("escape")
   tab.click("Notebook")
   expect names(tab) == [name_on(today, other)]

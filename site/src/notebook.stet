@@ -2,6 +2,7 @@
 import icons { Icon }
 import widgets/dialog
 import ./batch
+import ./double_tap { Shield }
 import ./game
 import ./habits { HabitsTable }
 import ./look_back { PastTry }
@@ -66,6 +67,7 @@ view Pages(batches: List<Batch>) {
         }
       </ul>
     }
+    <Shield layer={1}/>
   </dialog.Dialog>
 }
 

@@ -1,6 +1,8 @@
 import json
 import test_tabs { becomes_true, css, wait }
-import ./player { choose, first_cage, habits, names, open_game, open_with, play, skip_turn, totals }
+import ./player {
+  choose, click_once, first_cage, habits, names, open_game, open_with, play, skip_turn, totals,
+}
 import ./rules/cook
 import ./rules/notebook { Notebook }
 import ./rules/verdict { Verdict }
@@ -58,7 +60,7 @@ test "a try is listed once its berry has landed, and an earlier batch can be car
   ]
 
   // This is the batch in play, so it stays at its verdict.
-  tab.click("Carry on with Batch 20270108")
+  click_once(tab, "Carry on with Batch 20270108")
   expect names(tab).is_empty() and tab.is_visible("Through, with nothing to spare!")
   tab.click("Notebook")
   tab.click("Carry on with Batch 1")

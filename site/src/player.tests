@@ -30,7 +30,12 @@ pub fn open_with(saved: Notebook, batch: BatchNumber) -> BrowserTab {
   tab
 }
 
-pub fn open_on_screen(width: Int, height: Int, pixel_ratio: F64 = 1.0, has_touch: Bool = false) -> BrowserTab {
+pub fn open_on_screen(
+  width: Int,
+  height: Int,
+  pixel_ratio: F64 = 1.0,
+  has_touch: Bool = false,
+) -> BrowserTab {
   tab = open_blank_tab()
   if has_touch { tab.add_touch_screen() }
   tab.resize(width, height, pixel_ratio: pixel_ratio)
@@ -124,8 +129,14 @@ pub fn tab_to(tab: BrowserTab, target: Str) {
   panic("the Tab key doesn't reach {target}")
 }
 
-pub fn look_at(tab: BrowserTab, target: Str) {
+// A click that came sooner after one that closed a dialog would be the second half of a double.
+pub fn click_once(tab: BrowserTab, target: Str) {
   tab.click(target)
+  wait(550ms)
+}
+
+pub fn look_at(tab: BrowserTab, target: Str) {
+  click_once(tab, target)
   expect becomes_true(30s, () => tab.is_visible("Looking back") and tab.count(css(".points")) == 1)
 }
 

@@ -3,8 +3,8 @@ import json
 import test_tabs { BrowserTab, css, open_blank_tab, wait }
 import ./picture/camera { Camera }
 import ./player {
-  choose, color, habits, in_view, look_at, names, open_cage, open_game, open_with, play, skip_turn,
-  spot_of, tab_to, totals,
+  choose, click_once, color, habits, in_view, look_at, names, open_cage, open_game, open_with, play,
+  skip_turn, spot_of, tab_to, totals,
 }
 import ./rules/cook
 import ./rules/notebook { BatchNumber, Notebook }
@@ -28,7 +28,7 @@ fn play_batch(tab: BrowserTab, batch: BatchNumber, tries: [(Int, Int)]) {
 
 fn remove(tab: BrowserTab, name: Str) {
   tab.click("Remove {name}")
-  tab.click("Remove it")
+  click_once(tab, "Remove it")
 }
 
 fn has_focus_in_notebook(tab: BrowserTab) -> Bool { tab.count(css(".notebook:focus-within")) == 1 }
@@ -48,7 +48,7 @@ test "a batch is removed only on a yes, and leaves the habits for good but not t
   for escapes in [false, true] {
     tab.click("Remove Batch 1")
     expect tab.is_visible("Remove Batch 1?")
-    if escapes { tab.press("escape") } else { tab.click("Keep it") }
+    if escapes { tab.press("escape") } else { click_once(tab, "Keep it") }
     expect not tab.is_visible("Remove Batch 1?") and tab.is_focused("Remove Batch 1")
     expect tab.texts(css(".notebook")) == page and tab.stored(:local, "notebook") == saved
   }
@@ -83,7 +83,7 @@ test "the batch in play goes on as it was when it's removed, and its next try br
   tab.click("Notebook")
   remove(tab, "Batch 1")
   expect tab.is_visible("Nothing tried yet.") and has_focus_in_notebook(tab)
-  tab.click("Close the notebook")
+  click_once(tab, "Close the notebook")
   tab.hover("Try the berry")
   wait(1s)
   expect spots.map(spot => color(tab, spot)) == colors
