@@ -1,7 +1,8 @@
 import json
 import test_tabs { becomes_true, css, wait }
 import ./player {
-  choose, click_once, first_cage, habits, names, open_game, open_with, play, skip_turn, totals,
+  choose, click_once, first_cage, habits, names, open_game, open_on_screen, open_with, play,
+  skip_turn, totals,
 }
 import ./rules/cook
 import ./rules/notebook { Notebook }
@@ -123,4 +124,16 @@ test "a full notebook fits a phone that's 320 pixels wide, with no sideways scro
   (sheet, last_cell) =
     (tab.bounding_box(css(".notebook")), tab.bounding_box(css(".habits th:last-child")))
   expect sheet.x >= 0.0 and last_cell.x + last_cell.width <= sheet.x + sheet.width
+}
+
+test "on a touch screen, the notebook doesn't scroll sideways" {
+  set_time_limit(120s)
+  tab = open_on_screen(390, 664, has_touch: true)
+  for key in ["g", "g", "up", "g"] { tab.press(key) }
+  wait(7s)
+  tab.tap("Notebook")
+  for width in [390, 360, 320] {
+    tab.resize(width, 664)
+    expect names(tab) == ["Batch 1"] and not tab.overflows_horizontally(css(".notebook"))
+  }
 }
