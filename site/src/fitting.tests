@@ -1,0 +1,60 @@
+// Every screen and dialog fits the window's width, with a mouse or with a finger's bigger controls.
+import json
+import test_tabs { BrowserTab, becomes_true, css, wait }
+import ./player { look_at, open_on_screen }
+import ./rules/notebook { Notebook }
+import ./rules/verdict { Verdict }
+
+with test_tabs
+
+// They're common phones, and both sides of each width at which the styles change.
+const widths = [320, 352, 353, 360, 390, 544, 545, 640, 641, 832, 833]
+
+// Nothing in the box scrolls sideways or is cut off, and the box is all in the window.
+fn expect_to_fit(tab: BrowserTab, box: Str) {
+  wait(1s)
+  for width in widths {
+    tab.resize(width, 664)
+    expect not tab.overflows_horizontally(css("html, {box}, {box} .habits"))
+    outer = tab.bounding_box(css(box))
+    expect outer.x >= 0.0 and outer.x + outer.width <= F64(width)
+    for part in tab.bounding_boxes(css("{box} :is(button, input, h2, h4, p, td, th, strong)")) {
+      expect part.x >= outer.x and part.x + part.width <= outer.x + outer.width
+    }
+  }
+}
+
+test "each stage of a cage fits, and so does the help" {
+  set_time_limit(5m)
+  tab = open_on_screen(320, 664, has_touch: each(true, false))
+  for keys in ["g g up", "g"] {
+    expect_to_fit(tab, "main")
+    for key in keys.words() { tab.press(key) }
+  }
+
+  expect becomes_true(30s, () => tab.is_visible("Next cage"))
+  expect_to_fit(tab, "main")
+  tab.click("How to play")
+  expect_to_fit(tab, ".help")
+}
+
+test "the notebook fits, empty or not, and so do its question, the results and a look back" {
+  set_time_limit(5m)
+  tab = open_on_screen(320, 664, has_touch: each(true, false))
+  tab.click("Notebook")
+  expect_to_fit(tab, ".notebook")
+
+  var saved = Notebook()
+  perfect = Verdict { rank: 1, gap: 266, widest: 266, berry: 266, passed: true }
+  saved.record(1, List.filled(5, perfect))
+  saved.record(99_999_999, List.filled(4, Verdict { ..perfect, berry: 30 }))
+  tab.store(:local, "notebook", json.encode(saved))
+  expect_to_fit(tab, ".notebook")
+  tab.click("Remove Batch 99999999")
+  expect_to_fit(tab, ".confirm")
+
+  tab.reload()
+  expect_to_fit(tab, "main")
+  look_at(tab, css(".results li:first-child button"))
+  expect_to_fit(tab, "main")
+}
