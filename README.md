@@ -46,7 +46,7 @@ It's written in Stet, whose pages are experimental, and has been tried only in C
 
 **High contrast.** With forced colors, the ranking's selected row has the theme's highlight, and the dots and the key keep the colors of the shading.
 
-All of this works by keyboard, and on a phone 320 pixels wide.
+All of this works by keyboard, and on a phone 320 pixels wide, where nothing scrolls sideways.
 
 ## The rules that it keeps
 
@@ -102,7 +102,7 @@ A strand is a chain of small overlapping balls, in whole hundredths of a millime
 
 **`?batch=N` gives everyone the same cages.** That's only tested. Five batches are pinned ball for ball, and cages from two of them are played in Chromium.
 
-Where a passed berry lies is only tested, on a grid of sizes up to 40 mm and places for the widest gap. The shading, the words and the controls are only tested too, including that the arrow keys can reach every opening. No test hears the sounds. The proofs are about calls that return, so they don't rule out a panic or a search that never ends.
+Where a passed berry lies is only tested, on a grid of sizes up to 40 mm and places for the widest gap. The shading, the words and the controls are only tested too, including that the arrow keys can reach every opening, double taps, and the fit on a phone. High contrast is tested in Chromium's emulation of it. No test hears the sounds. The proofs are about calls that return, so they don't rule out a panic or a search that never ends.
 
 ## What the brief left open
 

@@ -260,6 +260,10 @@ dialog.notebook { width: 40rem; outline: none; }
   main > header > button:not(.icon) { padding-inline: 0.3rem; font-size: 0.9rem; }
   main > header > button:not(.icon) svg { display: none; }
   dialog.notebook { max-width: calc(100vw - 0.5rem); padding: 0.8rem 0.6rem; }
+
+  /* The look pulls this button into the padding, by more than there is here on a touch screen. */
+  .notebook > header > button { margin-inline-end: -0.4rem; }
+
   .habits { margin-inline: 0; padding-inline: 0; }
   .habits :is(th, td) { padding-inline: 0.15rem; font-size: 0.75rem; }
   .habits th { font-size: 0.68rem; }
