@@ -90,6 +90,7 @@ test "however a press closes a dialog, no press in the next half second does any
     wait(100ms)
     expect tab.count(css("dialog[open]")) == openers.size - 1
     (shown, focused) = (tab.screen(), tab.texts(css(":focus")))
+    boxes = tab.bounding_boxes(css("main, dialog[open]"))
     for place in [first, corner] + others { press_at(tab, place, has_touch) }
 
     // This one starts just inside the limit, and ends after it.
@@ -97,6 +98,7 @@ test "however a press closes a dialog, no press in the next half second does any
     press_at(tab, slider, has_touch, held: 200ms)
     wait(1s)
     expect tab.screen() == shown and tab.texts(css(":focus")) == focused
+    expect tab.bounding_boxes(css("main, dialog[open]")) == boxes
     if openers.size == 2 { tab.press("escape") }
     if tab.is_visible("Back to the game") { tab.click("Back to the game") }
   }

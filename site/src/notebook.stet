@@ -55,6 +55,8 @@ view Pages(batches: List<Batch>) {
         <Icon name={icons.x}/>
       </button>
     </header>
+    // It isn't last, since the look trims the margin of whatever is.
+    <Shield layer={1}/>
     if batches.is_empty() {
       <p>"Nothing tried yet."</p>
     } else {
@@ -67,7 +69,6 @@ view Pages(batches: List<Batch>) {
         }
       </ul>
     }
-    <Shield layer={1}/>
   </dialog.Dialog>
 }
 
