@@ -76,7 +76,7 @@ A strand is a chain of small overlapping balls, in whole hundredths of a millime
 - Proved: a round judges the gap and the berry that it was given. That the controls give it the right ones is only tested.
 - Proved: once the notebook has a try at a cage, it ignores any later one. No change to a notebook, including a removal, alters or loses an earlier try, except that a full notebook drops one batch to make room and still holds 60.
 - Proved: the best total changes only when a batch is finished with a better one.
-- Only tested: that the batch that's dropped is the one tried longest ago, that the page hands each try to the notebook and saves it, that it opens a batch at its next untried cage, the scores between 0 and 100, and the adding up.
+- Only tested: that a 61st batch always drops one, however many are removed, and that it's the one tried longest ago. So is that the page hands each try to the notebook and saves it, that it opens a batch at its next untried cage, the scores between 0 and 100, and the adding up.
 
 **Looking back shows only cages that the player has tried, and never marks any gap as theirs but the first try's.**
 - Proved: in the cage that it was made at, a try has its own gap marked. So does one that was saved before gaps were recorded, unless another gap has the same rank and width, and then none is marked.
@@ -87,7 +87,7 @@ A strand is a chain of small overlapping balls, in whole hundredths of a millime
 
 **Removing a batch changes no other batch, and not the best total.**
 - Proved: a removal takes that batch off the list, and no other. Every batch keeps its tries and its place, and the best total is the same.
-- Proved: recording a first try lists its batch again. Recording any other try changes nothing, and no try brings back another batch.
+- Proved: recording a first try lists its batch again. Recording any other try changes nothing, and no try brings back another batch. That the page hands a repeat to the notebook as a repeat is only tested.
 - Proved: a saved batch that's removed while a berry flies is left out of the list that's worked out for that flight. That the page shows this list, and that it loses no other batch, is only tested.
 - Only tested: that the page asks first, removes the batch that was chosen, and refuses a flying berry's batch. So is that a removal lasts after a reload and shows in other tabs, that the game and a look back are undisturbed, and that a batch comes back at the top, and not before its berry lands.
 
