@@ -3,6 +3,7 @@ import json
 import test_tabs { BrowserTab, becomes_true, css, wait }
 import ./player { look_at, open_on_screen }
 import ./rules/notebook { Notebook }
+import ./rules/sample_tries { perfect_at }
 import ./rules/verdict { Verdict }
 
 with test_tabs
@@ -45,7 +46,7 @@ test "the notebook fits, empty or not, and so do its question, the results and a
   expect_to_fit(tab, ".notebook")
 
   var saved = Notebook()
-  perfect = Verdict { rank: 1, gap: 266, widest: 266, berry: 266, passed: true }
+  perfect = perfect_at(266)
   saved.record(1, List.filled(5, perfect))
   saved.record(99_999_999, List.filled(4, Verdict { ..perfect, berry: 30 }))
   tab.store(:local, "notebook", json.encode(saved))

@@ -7,6 +7,7 @@ import ./player {
   open_game, open_with, play, skip_turn, spot_of, tab_to,
 }
 import ./rules/notebook { Notebook }
+import ./rules/sample_tries { perfect_at }
 
 with test_tabs
 
@@ -192,8 +193,8 @@ test "a try at a cage that has since changed shows its figures with no cage, and
 test "a cage is shown under its own batch's name, until a batch is carried on or the address changes" {
   set_time_limit(120s)
   var saved = Notebook()
-  saved.record(20270108, [Verdict { rank: 1, gap: 262, widest: 262, berry: 262, passed: true }])
-  saved.record(1, [Verdict { rank: 1, gap: 266, widest: 266, berry: 266, passed: true }])
+  saved.record(20270108, [perfect_at(262)])
+  saved.record(1, [perfect_at(266)])
   tab = open_with(saved, 1)
   for (button, heading) in [
     ("Carry on with Batch 1", "Batch 1"),

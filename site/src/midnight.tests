@@ -4,7 +4,7 @@ import json
 import test_tabs { BrowserTab, becomes_true, css, open_blank_tab, wait }
 import ./player { click_once, names, skip_turn }
 import ./rules/notebook { Notebook }
-import ./rules/verdict { Verdict }
+import ./rules/sample_tries { notebook_of, perfect }
 
 // It's 09:00 UTC on 8 January 2027.
 with test_tabs, Clock = FakeClock { ms: 1_799_398_800_000 }
@@ -58,11 +58,7 @@ test "whenever midnight comes, names go by the device's date, and the batch that
   (zone, until_midnight) = each(("Asia/Tokyo", 6h), ("America/Los_Angeles", 23h))
   open_at_midnight = each(Opened.all)
   (pressed, other) = each((20270108, 20270109), (20270109, 20270108))
-  var saved = Notebook()
-  for number in [20270108, 20270109] {
-    saved.record(number, [Verdict { rank: 1, gap: 200, widest: 200, berry: 200, passed: true }])
-  }
-
+  saved = notebook_of(20270108, 20270109, [perfect])
   tab = open_today(zone: zone, saved: saved)
   skip_turn(tab)
   for key in ["up", "b"] { tab.press(key) }

@@ -6,11 +6,10 @@ import ./player {
 }
 import ./rules/cook
 import ./rules/notebook { Notebook }
+import ./rules/sample_tries { miss, perfect }
 import ./rules/verdict { Verdict }
 
 with test_tabs
-
-const perfect = Verdict { rank: 1, gap: 200, widest: 200, berry: 200, passed: true }
 
 test "the notebook starts empty, and the turn and the keys wait while it's open" {
   set_time_limit(120s)
@@ -103,7 +102,7 @@ test "a try that couldn't be saved is listed for the visit" {
 test "a full notebook opens at once, and counts only the batches that it keeps" {
   set_time_limit(120s)
   var saved = Notebook()
-  saved.record(1, [Verdict { rank: 2, gap: 100, widest: 200, berry: 150, passed: false }])
+  saved.record(1, [miss])
   for number in 2..=61 { saved.record(number, List.filled(5, perfect)) }
   tab = open_with(saved, 1)
   tab.click("Notebook")

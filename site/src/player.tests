@@ -7,8 +7,8 @@ import ./rules/cage { Cage }
 import ./rules/cook
 import ./rules/notebook { BatchNumber, Notebook }
 import ./rules/recipe { Recipe }
+import ./rules/sample_tries { miss, notebook_of }
 import ./rules/tracing { open_places }
-import ./rules/verdict { Verdict }
 
 pub fn first_cage() -> Cage { cook.make_cage(:trellis, 1) }
 
@@ -16,10 +16,7 @@ pub fn open_game() -> BrowserTab { open_cage(:trellis, 1) }
 
 // The batch's earlier cages are already in the notebook, and scored nothing.
 pub fn open_cage(recipe: Recipe, batch: BatchNumber) -> BrowserTab {
-  var played = Notebook()
-  stuck = Verdict { rank: 2, gap: 100, widest: 200, berry: 150, passed: false }
-  played.record(batch, List.filled(Int(recipe), stuck))
-  open_with(played, batch)
+  open_with(notebook_of(batch, batch, List.filled(Int(recipe), miss)), batch)
 }
 
 pub fn open_with(saved: Notebook, batch: BatchNumber) -> BrowserTab {

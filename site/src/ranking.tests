@@ -11,8 +11,7 @@ import ./player {
 import ./rules/cage { Berry, Cage }
 import ./rules/cook
 import ./rules/recipe { Recipe }
-import ./rules/round { Round }
-import ./rules/tried { TriedCage }
+import ./rules/sample_tries { tried_cage }
 
 with test_tabs
 
@@ -117,13 +116,7 @@ test "a gap's ring is as wide as its berry, and only the sugar that was in the w
 }
 
 fn berry_center(cage: Cage, opening: Int, berry: Berry, lens: Lens) -> Vec2<F64> {
-  var round = Round(cage)
-  round.start_turn()
-  round.end_turn()
-  round.choose(opening)
-  round.size_berry(berry)
-  round.try_berry()
-  lens.project(resting_place(TriedCage.of(round) else panic("the berry was tried")))
+  lens.project(resting_place(tried_cage(cage, opening, berry)))
 }
 
 // Places on a berry that have no sugar in front of them, and are away from its gleam and its star.

@@ -9,11 +9,9 @@ import ./player {
 import ./rules/cook
 import ./rules/notebook { BatchNumber, Notebook }
 import ./rules/recipe { Recipe }
-import ./rules/verdict { Verdict }
+import ./rules/sample_tries { notebook_of, perfect, perfect_at }
 
 with test_tabs
-
-const perfect = Verdict { rank: 1, gap: 200, widest: 200, berry: 200, passed: true }
 
 // The opening and the berry that are tried at each cage.
 const tries_in_1: List<(Int, Int)> = [(1, 240), (2, 180), (1, 230), (0, 297), (0, 260)]
@@ -129,8 +127,7 @@ test "a batch can't be removed while its berry flies, but another goes at once" 
 
 test "while a berry flies in a full notebook, just the batches that are removed go, in any tab" {
   set_time_limit(120s)
-  var saved = Notebook()
-  for number in 2..=61 { saved.record(number, [perfect]) }
+  saved = notebook_of(2, 61, [perfect])
   tab = open_with(saved, 1)
   for key in ["g", "g", "up", "g"] { tab.press(key) }
   tab.click("Notebook")
@@ -167,8 +164,7 @@ test "a removal shows in another tab, whose next try doesn't undo it" {
 
 test "two tabs that ask at once each remove only the batch that they named, and keep the focus" {
   set_time_limit(120s)
-  var saved = Notebook()
-  for number in [6, 7, 8, 9] { saved.record(number, [perfect]) }
+  saved = notebook_of(6, 9, [perfect])
   (first, second) = (open_with(saved, 1), open_game())
   for tab in [first, second] { tab.click("Notebook") }
   second.focus("Remove Batch 9")
@@ -187,14 +183,7 @@ test "two tabs that ask at once each remove only the batch that they named, and 
 test "a look back goes on when its batch is removed, and so do the results" {
   set_time_limit(120s)
   var saved = Notebook()
-  saved.record(1, List.filled(5, Verdict {
-    rank: 1,
-    gap: 266,
-    widest: 266,
-    berry: 266,
-    passed: true,
-  }))
-
+  saved.record(1, List.filled(5, perfect_at(266)))
   tab = open_game()
   tab.store(:local, "notebook", json.encode(saved))
   tab.reload()
@@ -372,8 +361,7 @@ test "of two tabs at a removed batch's last cage, the first to try it sets the t
 test "a removed batch keeps its place among the last 60, and frees no room" {
   set_time_limit(5m)
   removed = each(30, 2)
-  var saved = Notebook()
-  for number in 2..=61 { saved.record(number, [perfect]) }
+  saved = notebook_of(2, 61, [perfect])
   tab = open_with(saved, 1)
   open_and_remove(tab, "Batch {removed}")
   play_batch(tab, 1, tries_in_1[..1])

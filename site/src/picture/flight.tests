@@ -1,19 +1,13 @@
 import ../rules/cook
-import ../rules/round { Round }
+import ../rules/sample_tries { tried_cage }
 
 test "the berry that's shown never overlaps a strand, and ends up inside only if it fits" {
   set_time_limit(120s)
   cage = cook.make_cage(each(:crown, :curls), 2)
   for opening in 0..8 {
     for excess in [-40, 0, 1, 60] {
-      var round = Round(cage)
-      round.start_turn()
-      round.end_turn()
-      round.choose(opening)
-      round.size_berry(cage.openings[opening].width + excess)
-      round.try_berry()
-      flight = Flight.of(TriedCage.of(round) else panic("the berry was tried"))
-        else panic("its gap is known")
+      tried = tried_cage(cage, opening, cage.openings[opening].width + excess)
+      flight = Flight.of(tried) else panic("its gap is known")
       end = flight.position(flight_seconds)
       expect (end.length() + flight.radius < 0.951) == (excess <= 0)
       expect excess > 0

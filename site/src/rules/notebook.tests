@@ -1,4 +1,5 @@
-const perfect = Verdict { rank: 1, gap: 200, widest: 200, berry: 200, passed: true }
+import ./sample_tries { notebook_of, perfect }
+
 const stuck = Verdict { rank: 1, gap: 200, widest: 200, berry: 210, passed: false }
 
 test "only the first try at a cage counts, and each batch has its own" {
@@ -26,8 +27,7 @@ test "the best total outlasts its batch" {
 expect time.Date.parse("2027-01-08").map(batch_of_the_day) == 20270108
 
 test "the batch that was tried last is listed first, and a second try doesn't move one" {
-  var notebook = Notebook()
-  for number in [7, 8, 9] { notebook.record(number, [stuck]) }
+  var notebook = notebook_of(7, 9, [stuck])
   notebook.record(8, [stuck, perfect])
   notebook.record(7, [perfect])
   expect notebook.listed().map(batch => (batch.number, total(batch.verdicts)))
@@ -35,8 +35,7 @@ test "the batch that was tried last is listed first, and a second try doesn't mo
 }
 
 test "a full notebook lists just what it did, until the try that's held back is let in" {
-  var before = Notebook()
-  for number in 1..=60 { before.record(number, [stuck]) }
+  before = notebook_of(1, 60, [stuck])
   number = each(1, 30, 61)
   var after = copy before
   after.record(number, [stuck, perfect])
@@ -63,8 +62,7 @@ fn totals(notebook: Notebook) -> List<(Int, Int)> {
 }
 
 test "while a try is held back, a removed batch goes at once, and a first try brings it back whole" {
-  var before = Notebook()
-  for number in [7, 8, 9] { before.record(number, [stuck]) }
+  before = notebook_of(7, 9, [stuck])
   var with_try = copy before
   with_try.record(8, [stuck, perfect])
   var newer = copy with_try
@@ -83,8 +81,7 @@ test "while a try is held back, a removed batch goes at once, and a first try br
 }
 
 test "while a try is held back, a forgotten batch goes at once, and comes back with just its new tries" {
-  var before = Notebook()
-  for number in [7, 8, 9] { before.record(number, [stuck]) }
+  before = notebook_of(7, 9, [stuck])
   var with_try = copy before
   with_try.record(8, [stuck, perfect])
   var newer = Notebook()
@@ -94,8 +91,7 @@ test "while a try is held back, a forgotten batch goes at once, and comes back w
 }
 
 test "removing one batch from a full notebook while a try is held back takes away no other" {
-  var before = Notebook()
-  for number in 1..=60 { before.record(number, [stuck]) }
+  before = notebook_of(1, 60, [stuck])
   var with_try = copy before
   with_try.record(61, [perfect])
   removed = each(2, 30, 60)
@@ -112,7 +108,8 @@ type Drawn = Int where 0 <= it < 7
 type CageCount = Int where 1 <= it <= 5
 type Step = play(batch: Drawn, cages: CageCount, scores: Bool) | remove(batch: Drawn) | reload
 
-// What a player expects of the notebook, in the ticket's words.
+// What a player expects of the notebook. A cage's first try stands, and puts its batch at the top
+// of the list. A removal only hides a batch, and the 61st to be tried pushes out the oldest.
 data Expected {
   last_tried_first: List<BatchNumber> = [],
   first_tries: Map<(Int, Int), Verdict> = Map(),

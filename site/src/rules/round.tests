@@ -1,30 +1,22 @@
+import ./sample_tries { tried_round }
 import ./samples { lantern }
 
 // Opening 0 is the hole at the top, which admits 34.0 mm.
-fn new_round() -> Round {
-  Round(Cage.offer(lantern(73.0)) else panic("it's a fair cage"))
-}
-
-fn tried(opening: Int, berry: Berry) -> Round {
-  var round = new_round()
-  round.start_turn()
-  round.end_turn()
-  round.choose(opening)
-  round.size_berry(berry)
-  round.try_berry()
-  round
-}
+fn fair_cage() -> Cage { Cage.offer(lantern(73.0)) else panic("it's a fair cage") }
 
 test "a berry passes the opening that was chosen only if it fits that one" {
-  chosen = ChosenGap { aim: new_round().cage.openings[0].aim, lessons: [] }
-  expect tried(0, 340).verdict
+  cage = fair_cage()
+  chosen = ChosenGap { aim: cage.openings[0].aim, lessons: [] }
+  expect tried_round(cage, 0, 340).verdict
     == Verdict { rank: 1, gap: 340, widest: 340, berry: 340, passed: true, chosen }
-  expect tried(0, 341).verdict?.passed == false
-  expect tried(5, 330).verdict is some(verdict) and not verdict.passed and verdict.rank == 2
+  expect tried_round(cage, 0, 341).verdict?.passed == false
+  expect tried_round(cage, 5, 330).verdict is some(verdict)
+    and not verdict.passed
+    and verdict.rank == 2
 }
 
 test "nothing can be chosen until the cage has turned, or tried until a gap is chosen" {
-  var round = new_round()
+  var round = Round(fair_cage())
   round.choose(0)
   round.end_turn()
   expect round.stage == :ready
@@ -36,7 +28,7 @@ test "nothing can be chosen until the cage has turned, or tried until a gap is c
 }
 
 test "a berry that stuck can't be shrunk and tried again" {
-  var round = tried(0, 350)
+  var round = tried_round(fair_cage(), 0, 350)
   if each(false, true) { round.end_try() }
   round.start_turn()
   round.end_turn()

@@ -1,15 +1,11 @@
 import json
 import ./cook
+import ./sample_tries { tried_cage }
 
 fn first_cage() -> Frozen<Cage> { Frozen.of(cook.make_cage(:trellis, 1)) }
 
 fn verdict_on(cage: Frozen<Cage>, opening: Int) -> Verdict {
-  var round = Round(cage.value)
-  round.start_turn()
-  round.end_turn()
-  round.choose(opening)
-  round.try_berry()
-  round.verdict else panic("the berry was tried")
+  tried_cage(cage.value, opening, 150).verdict
 }
 
 test "every gap of a cage is found again from its saved try, even among gaps of the same width" {
