@@ -1,6 +1,6 @@
 import test_tabs { BrowserTab, css, wait }
 import vectors { vec2 }
-import ./player { color, open_game, open_on_screen, skip_turn }
+import ./player { color, open_game, skip_turn }
 
 with test_tabs
 
@@ -38,7 +38,7 @@ test "the turn isn't used up while the help covers it" {
 
 test "on a small phone that's held sideways, the turn isn't scrolled out of sight" {
   set_time_limit(120s)
-  tab = open_on_screen(568, 320)
+  tab = open_game(screen: (568, 320))
   tab.click("Turn the cage")
   wait(1s)
   expect tab.bounding_box(css("#dome")).y > -1.0
@@ -60,7 +60,7 @@ fn expect_to_be_seen(tab: BrowserTab, caption: Str, window_height: Int) {
 test "the turn and the berry's flight are seen on any screen, wherever the page was scrolled to" {
   set_time_limit(120s)
   (width, height) = each((320, 450), (640, 300), (844, 340), (1280, 600))
-  tab = open_on_screen(width, height)
+  tab = open_game(screen: (width, height))
   tab.scroll_by("Turn the cage", 0.0, 1000.0)
   tab.press("g")
   expect_to_be_seen(tab, "Watch closely.", height)

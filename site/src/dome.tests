@@ -1,10 +1,10 @@
-import test_tabs { BrowserTab, css, open_blank_tab, wait }
+import test_tabs { BrowserTab, css, wait }
 import vectors { Vec2, vec2 }
 import ./picture/camera { Camera, per_mm }
 import ./picture/fruit
 import ./player {
   after_turn, click_at, color, drag_by, far_ends, first_cage, in_view, open_cage, open_game,
-  open_on_screen, point_to, skip_turn, spot_of,
+  point_to, skip_turn, spot_of,
 }
 import ./rules/cook
 import ./rules/sugar { Bead }
@@ -127,11 +127,7 @@ test "a drag spins the cage without tilting it, and the choice goes round with i
 test "a tap chooses, but not before the turn has ended, or if the touch is canceled" {
   set_time_limit(120s)
   cage = first_cage()
-  tab = open_blank_tab()
-  tab.add_touch_screen()
-  tab.set_frame_rate(5)
-  tab.resize(390, 800)
-  tab.visit("/?batch=1")
+  tab = open_game(screen: (390, 800), has_touch: true)
   wait(5s)
   spot = spot_of(cage, in_view(cage, after_turn())[0], after_turn()) * 0.39
   tab.finger_down(css("#dome"), spot.x, spot.y)
@@ -159,7 +155,7 @@ test "the berry is drawn to the cage's scale" {
 
 test "the saucer isn't cut off on a screen that's 300 pixels wide" {
   set_time_limit(120s)
-  tab = open_on_screen(300, 700)
+  tab = open_game(screen: (300, 700))
   skip_turn(tab)
   expect color(tab, fruit.saucer).b > 120
 }
@@ -175,7 +171,7 @@ test "the berry is round and to scale on any screen, and after the window is res
   set_time_limit(120s)
   (width, height, ratio) =
     each((390, 800, 3.0), (1920, 1080, 1.0), (240, 700, 1.25), (400, 800, 0.75), (844, 390, 2.0))
-  tab = open_on_screen(width, height, pixel_ratio: ratio)
+  tab = open_game(screen: (width, height), pixel_ratio: ratio)
   skip_turn(tab)
   tab.type("Berry size", "240")
   expect_a_round_berry(tab)

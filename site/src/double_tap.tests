@@ -1,13 +1,13 @@
 // Double taps and double clicks that close a dialog.
 import test_tabs { BrowserTab, becomes_true, css, wait }
 import vectors { Vec2, vec2 }
-import ./player { open_on_screen }
+import ./player { open_game }
 
 with test_tabs
 
 // Batch 1's Trellis has been tried, and a gap has been chosen in its Fan.
 fn open_at_fan(has_touch: Bool) -> BrowserTab {
-  tab = open_on_screen(390, 664, has_touch: has_touch)
+  tab = open_game(screen: (390, 664), has_touch: has_touch)
   for key in ["g", "g", "up", "g"] { tab.press(key) }
   wait(7s)
   tab.press("g")

@@ -1,7 +1,6 @@
 // Every screen and dialog fits the window's width, with a mouse or with a finger's bigger controls.
-import json
 import test_tabs { BrowserTab, becomes_true, css, wait }
-import ./player { look_at, open_on_screen }
+import ./player { look_at, open_game, save }
 import ./rules/notebook { Notebook }
 import ./rules/sample_tries { perfect_at }
 import ./rules/verdict { Verdict }
@@ -27,7 +26,7 @@ fn expect_to_fit(tab: BrowserTab, box: Str) {
 
 test "each stage of a cage fits, and so does the help" {
   set_time_limit(5m)
-  tab = open_on_screen(320, 664, has_touch: each(true, false))
+  tab = open_game(screen: (320, 664), has_touch: each(true, false))
   for keys in ["g g up", "g"] {
     expect_to_fit(tab, "main")
     for key in keys.words() { tab.press(key) }
@@ -41,7 +40,7 @@ test "each stage of a cage fits, and so does the help" {
 
 test "the notebook fits, empty or not, and so do its question, the results and a look back" {
   set_time_limit(5m)
-  tab = open_on_screen(320, 664, has_touch: each(true, false))
+  tab = open_game(screen: (320, 664), has_touch: each(true, false))
   tab.click("Notebook")
   expect_to_fit(tab, ".notebook")
 
@@ -49,7 +48,7 @@ test "the notebook fits, empty or not, and so do its question, the results and a
   perfect = perfect_at(266)
   saved.record(1, List.filled(5, perfect))
   saved.record(99_999_999, List.filled(4, Verdict { ..perfect, berry: 30 }))
-  tab.store(:local, "notebook", json.encode(saved))
+  save(tab, saved)
   expect_to_fit(tab, ".notebook")
   tab.click("Remove Batch 99999999")
   expect_to_fit(tab, ".confirm")

@@ -1,13 +1,12 @@
-import json
-import test_tabs { BrowserTab, becomes_true, css, open_blank_tab, wait }
+import test_tabs { BrowserTab, becomes_true, css, wait }
 import vectors { vec2 }
 import ./picture/camera { Camera }
 import ./player {
-  after_turn, choose, click_at, click_once, color, drag_by, first_cage, habits, in_view, look_at,
-  open_game, open_with, play, skip_turn, spot_of, tab_to,
+  choose, click_at, click_once, color, drag_by, first_cage, habits, in_view, look_at, open_game,
+  play, skip_turn, spot_of, tab_to,
 }
 import ./rules/notebook { Notebook }
-import ./rules/sample_tries { perfect_at }
+import ./rules/sample_tries { notebook_of, perfect_at }
 
 with test_tabs
 
@@ -144,13 +143,8 @@ test "of two gaps with the same width, the first try's is marked, in either tab 
 
 // The verdicts are written as the page saved them before it recorded gaps.
 fn open_with_old(verdicts: [Str]) -> BrowserTab {
-  tab = open_game()
-  tab.store(
-    :local,
-    "notebook",
-    `{"batches":[{"number":1,"verdicts":[` + verdicts.join(",") + `]}],"best":0}`,
-  )
-  tab.reload()
+  text = `{"batches":[{"number":1,"verdicts":[` + verdicts.join(",") + `]}],"best":0}`
+  tab = open_game(saved_text: text)
   tab.click("Notebook")
   tab
 }
@@ -195,7 +189,7 @@ test "a cage is shown under its own batch's name, until a batch is carried on or
   var saved = Notebook()
   saved.record(20270108, [perfect_at(262)])
   saved.record(1, [perfect_at(266)])
-  tab = open_with(saved, 1)
+  tab = open_game(saved: saved)
   for (button, heading) in [
     ("Carry on with Batch 1", "Batch 1"),
     ("Carry on with Batch 20270108", "Batch 20270108"),
@@ -215,20 +209,8 @@ test "a cage is shown under its own batch's name, until a batch is carried on or
 
 test "on a small phone, the keyboard opens a cage, tilts it, measures it and goes back" {
   set_time_limit(120s)
-  var saved = Notebook()
-  saved.record(1, List.filled(5, Verdict {
-    rank: 2,
-    gap: 229,
-    widest: 266,
-    berry: 240,
-    passed: false,
-  }))
-
-  tab = open_blank_tab()
-  tab.store(:local, "notebook", json.encode(saved))
-  tab.resize(320, 450)
-  tab.set_frame_rate(5)
-  tab.visit("/?batch=1")
+  stuck = Verdict { rank: 2, gap: 229, widest: 266, berry: 240, passed: false }
+  tab = open_game(saved: notebook_of(1, 1, List.filled(5, stuck)), screen: (320, 450))
   expect not tab.overflows_horizontally(css("html"))
   list = each(".batches .domes", ".results", ".progress")
   if list == ".batches .domes" {

@@ -1,23 +1,11 @@
 // A tab that's left open overnight.
 import clock { FakeClock }
-import json
-import test_tabs { BrowserTab, becomes_true, css, open_blank_tab, wait }
-import ./player { click_once, names, skip_turn }
-import ./rules/notebook { Notebook }
+import test_tabs { BrowserTab, becomes_true, css, wait }
+import ./player { click_once, names, open_game, skip_turn }
 import ./rules/sample_tries { notebook_of, perfect }
 
 // It's 09:00 UTC on 8 January 2027.
 with test_tabs, Clock = FakeClock { ms: 1_799_398_800_000 }
-
-fn open_today(zone: Str = "UTC", saved: Notebook? = none) -> BrowserTab {
-  tab = open_blank_tab()
-  if saved is some(kept) { tab.store(:local, "notebook", json.encode(kept)) }
-  tab.set_time_zone(zone)
-  tab.set_frame_rate(5)
-  tab.visit("/")
-  expect becomes_true(30s, () => tab.is_visible("Turn the cage"))
-  tab
-}
 
 fn try_trellis(tab: BrowserTab) {
   for key in ["g", "g", "up", "g"] { tab.press(key) }
@@ -27,11 +15,11 @@ fn try_trellis(tab: BrowserTab) {
 
 test "in yesterday's tab, removing today's batch leaves yesterday's" {
   set_time_limit(5m)
-  first = open_today()
+  first = open_game(batch: none)
   try_trellis(first)
   verdict = first.texts(css(".verdict"))
   wait(24h)
-  second = open_today()
+  second = open_game(batch: none)
   try_trellis(second)
   for tab in [first, second] {
     tab.click("Notebook")
@@ -59,7 +47,7 @@ test "whenever midnight comes, names go by the device's date, and the batch that
   open_at_midnight = each(Opened.all)
   (pressed, other) = each((20270108, 20270109), (20270109, 20270108))
   saved = notebook_of(20270108, 20270109, [perfect])
-  tab = open_today(zone: zone, saved: saved)
+  tab = open_game(batch: none, saved: saved, time_zone: zone)
   skip_turn(tab)
   for key in ["up", "b"] { tab.press(key) }
   wait(until_midnight - 5m)

@@ -1,8 +1,6 @@
-import json
 import test_tabs { becomes_true, css, wait }
 import ./player {
-  choose, click_once, first_cage, habits, names, open_game, open_on_screen, open_with, play,
-  skip_turn, totals,
+  choose, click_once, first_cage, habits, names, open_game, play, save, saved_in, skip_turn, totals,
 }
 import ./rules/cook
 import ./rules/notebook { Notebook }
@@ -73,15 +71,15 @@ test "a berry in flight doesn't move its batch up the list, or hide another tab'
   var saved = Notebook()
   saved.record(1, [perfect])
   saved.record(2, List.filled(5, perfect))
-  tab = open_with(saved, 1)
+  tab = open_game(saved: saved)
   for key in ["g", "g", "up", "g"] { tab.press(key) }
   tab.click("Notebook")
   expect names(tab) == ["Batch 2", "Batch 1"] and totals(tab) == ["500 points", "100 points"]
   expect tab.texts(css(".unfinished small")) == ["1 of 5"]
 
-  var elsewhere = json.decode<Notebook>(tab.stored(:local, "notebook") else "")
+  var elsewhere = saved_in(tab)
   elsewhere.record(3, [perfect])
-  tab.store(:local, "notebook", json.encode(elsewhere))
+  save(tab, elsewhere)
   expect names(tab) == ["Batch 3", "Batch 2", "Batch 1"]
   tab.press("escape")
   wait(7s)
@@ -104,7 +102,7 @@ test "a full notebook opens at once, and counts only the batches that it keeps" 
   var saved = Notebook()
   saved.record(1, [miss])
   for number in 2..=61 { saved.record(number, List.filled(5, perfect)) }
-  tab = open_with(saved, 1)
+  tab = open_game(saved: saved)
   tab.click("Notebook")
   expect names(tab).size == 60 and names(tab).last() == "Batch 2"
   expect habits(tab)[5] == "All together | 300 | 300 | 0 | 100 | 0.0 mm"
@@ -115,7 +113,7 @@ test "a full notebook fits a phone that's 320 pixels wide, with no sideways scro
   var saved = Notebook()
   roomy = Verdict { rank: 1, gap: 300, widest: 300, berry: 30, passed: true }
   for number in 99_999_940..=99_999_999 { saved.record(number, [perfect, roomy, perfect, roomy]) }
-  tab = open_with(saved, 1)
+  tab = open_game(saved: saved)
   tab.resize(each(320, 550), 600)
   expect not tab.overflows_horizontally(css("html"))
   tab.click("Notebook")
@@ -127,7 +125,7 @@ test "a full notebook fits a phone that's 320 pixels wide, with no sideways scro
 
 test "on a touch screen, the notebook doesn't scroll sideways" {
   set_time_limit(120s)
-  tab = open_on_screen(390, 664, has_touch: true)
+  tab = open_game(screen: (390, 664), has_touch: true)
   for key in ["g", "g", "up", "g"] { tab.press(key) }
   wait(7s)
   tab.tap("Notebook")

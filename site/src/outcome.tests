@@ -1,8 +1,6 @@
 import test_tabs { css, wait }
 import vectors { vec2 }
-import ./player {
-  after_turn, choose, click_at, first_cage, in_view, open_cage, open_game, play, skip_turn, spot_of,
-}
+import ./player { choose, click_at, first_cage, open_cage, open_game, play, skip_turn }
 import ./rules/cook
 
 with test_tabs

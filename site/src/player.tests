@@ -12,38 +12,44 @@ import ./rules/tracing { open_places }
 
 pub fn first_cage() -> Cage { cook.make_cage(:trellis, 1) }
 
-pub fn open_game() -> BrowserTab { open_cage(:trellis, 1) }
+// Opens a tab at a batch, or at today's if that's none, and waits for its cage or its results. All
+// of a test's tabs share what's saved. `saved_text` is for what today's page wouldn't have written.
+pub fn open_game(
+  batch: BatchNumber? = 1,
+  saved: Notebook? = none,
+  saved_text: Str? = none,
+  screen: (Int, Int) = (1280, 800),
+  pixel_ratio: F64 = 1.0,
+  has_touch: Bool = false,
+  time_zone: Str = "UTC",
+) -> BrowserTab {
+  tab = open_blank_tab()
+  if saved is some(notebook) { save(tab, notebook) }
+  if saved_text is some(text) { tab.store(:local, "notebook", text) }
+  if has_touch { tab.add_touch_screen() }
+  tab.resize(screen.0, screen.1, pixel_ratio: pixel_ratio)
+  tab.set_time_zone(time_zone)
+  tab.set_frame_rate(5)
+  tab.visit(if batch is some(number) { "/?batch={number}" } else { "/" })
+  expect becomes_true(
+    30s,
+    () => ["Turn the cage", "Spin another batch"].any(it => tab.is_visible(it)),
+  )
+  tab
+}
 
 // The batch's earlier cages are already in the notebook, and scored nothing.
 pub fn open_cage(recipe: Recipe, batch: BatchNumber) -> BrowserTab {
-  open_with(notebook_of(batch, batch, List.filled(Int(recipe), miss)), batch)
+  open_game(batch: batch, saved: notebook_of(batch, batch, List.filled(Int(recipe), miss)))
 }
 
-pub fn open_with(saved: Notebook, batch: BatchNumber) -> BrowserTab {
-  tab = open_blank_tab()
-  if saved != Notebook() { tab.store(:local, "notebook", json.encode(saved)) }
-  tab.resize(1280, 800)
-  visit_batch(tab, batch)
-  tab
+// The page takes this for another tab's doing.
+pub fn save(tab: BrowserTab, notebook: Notebook) {
+  tab.store(:local, "notebook", json.encode(notebook))
 }
 
-pub fn open_on_screen(
-  width: Int,
-  height: Int,
-  pixel_ratio: F64 = 1.0,
-  has_touch: Bool = false,
-) -> BrowserTab {
-  tab = open_blank_tab()
-  if has_touch { tab.add_touch_screen() }
-  tab.resize(width, height, pixel_ratio: pixel_ratio)
-  visit_batch(tab, 1)
-  tab
-}
-
-fn visit_batch(tab: BrowserTab, batch: BatchNumber) {
-  tab.set_frame_rate(5)
-  tab.visit("/?batch={batch}")
-  expect becomes_true(30s, () => tab.is_visible("Turn the cage"))
+pub fn saved_in(tab: BrowserTab) -> Notebook {
+  json.decode<Notebook>(tab.stored(:local, "notebook") else "")
 }
 
 pub fn skip_turn(tab: BrowserTab) {

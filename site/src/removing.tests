@@ -1,10 +1,9 @@
 // Removing a batch from the notebook.
-import json
-import test_tabs { BrowserTab, css, open_blank_tab, wait }
+import test_tabs { BrowserTab, css, wait }
 import ./picture/camera { Camera }
 import ./player {
-  choose, click_once, color, habits, in_view, look_at, names, open_cage, open_game, open_with, play,
-  skip_turn, spot_of, tab_to, totals,
+  choose, click_once, color, habits, in_view, look_at, names, open_cage, open_game, play, save,
+  saved_in, skip_turn, spot_of, tab_to, totals,
 }
 import ./rules/cook
 import ./rules/notebook { BatchNumber, Notebook }
@@ -128,12 +127,12 @@ test "a batch can't be removed while its berry flies, but another goes at once" 
 test "while a berry flies in a full notebook, just the batches that are removed go, in any tab" {
   set_time_limit(120s)
   saved = notebook_of(2, 61, [perfect])
-  tab = open_with(saved, 1)
+  tab = open_game(saved: saved)
   for key in ["g", "g", "up", "g"] { tab.press(key) }
   tab.click("Notebook")
-  var elsewhere = json.decode<Notebook>(tab.stored(:local, "notebook") else "")
+  var elsewhere = saved_in(tab)
   elsewhere.remove(60)
-  tab.store(:local, "notebook", json.encode(elsewhere))
+  save(tab, elsewhere)
   remove(tab, "Batch 3")
   expect names(tab)[..2] == ["Batch 61", "Batch 59"] and names(tab)[56..] == ["Batch 4", "Batch 2"]
 
@@ -165,7 +164,7 @@ test "a removal shows in another tab, whose next try doesn't undo it" {
 test "two tabs that ask at once each remove only the batch that they named, and keep the focus" {
   set_time_limit(120s)
   saved = notebook_of(6, 9, [perfect])
-  (first, second) = (open_with(saved, 1), open_game())
+  (first, second) = (open_game(saved: saved), open_game())
   for tab in [first, second] { tab.click("Notebook") }
   second.focus("Remove Batch 9")
   remove(first, "Batch 9")
@@ -182,11 +181,7 @@ test "two tabs that ask at once each remove only the batch that they named, and 
 
 test "a look back goes on when its batch is removed, and so do the results" {
   set_time_limit(120s)
-  var saved = Notebook()
-  saved.record(1, List.filled(5, perfect_at(266)))
-  tab = open_game()
-  tab.store(:local, "notebook", json.encode(saved))
-  tab.reload()
+  tab = open_game(saved: notebook_of(1, 1, List.filled(5, perfect_at(266))))
   look_at(tab, css(".results li:first-child button"))
   tab.click(css(".ranking li:nth-child(2) button"))
   panel = tab.texts(css(".panel"))
@@ -205,11 +200,7 @@ test "on a small phone, the keyboard removes a batch that was saved before gaps 
   set_time_limit(120s)
   verdicts = `"verdicts":[{"rank":3,"gap":220,"widest":266,"berry":200,"passed":true}]`
   batches = [7, 8, 9].map(number => "\{\"number\":{number},{verdicts}}").join(",")
-  tab = open_blank_tab()
-  tab.store(:local, "notebook", `{"batches":[` + batches + `],"best":0}`)
-  tab.resize(320, 450)
-  tab.set_frame_rate(5)
-  tab.visit("/?batch=1")
+  tab = open_game(saved_text: `{"batches":[` + batches + `],"best":0}`, screen: (320, 450))
   for button in ["Notebook", "Remove Batch 8"] {
     tab_to(tab, button)
     tab.press("enter")
@@ -231,13 +222,13 @@ test "another tab's tries stand, and a repeat doesn't list a removed batch even 
   (is_removed, is_cleared) = each((true, false), (false, true), (true, true))
   var saved = Notebook()
   saved.record(1, [perfect])
-  tab = open_with(saved, 1)
+  tab = open_game(saved: saved)
   saved.record(1, List.filled(3, perfect))
-  tab.store(:local, "notebook", json.encode(saved))
+  save(tab, saved)
   tab.click("Notebook")
   expect totals(tab) == ["300 points"]
   if is_removed { remove(tab, "Batch 1") }
-  if is_cleared { tab.store(:local, "notebook", json.encode(Notebook())) }
+  if is_cleared { save(tab, Notebook()) }
   expect tab.is_visible("Nothing tried yet.")
   tab.press("escape")
   expect tab.is_visible("The Fan") and tab.texts(css(".progress button")) == ["100"]
@@ -270,13 +261,6 @@ fn open_and_remove(tab: BrowserTab, name: Str) {
   tab.press("escape")
 }
 
-fn open_new_tab(batch: BatchNumber) -> BrowserTab {
-  tab = open_blank_tab()
-  tab.set_frame_rate(5)
-  tab.visit("/?batch={batch}")
-  tab
-}
-
 test "a finished batch that's removed opens at its results, and looking back doesn't list it" {
   set_time_limit(5m)
   first = open_game()
@@ -286,7 +270,7 @@ test "a finished batch that's removed opens at its results, and looking back doe
   question = first.texts(css(".confirm :is(h2, p)"))
   first.click("Remove it")
   first.reload()
-  for tab in [first, open_new_tab(1)] {
+  for tab in [first, open_game()] {
     expect tab.is_visible("Batch 1 · 278 of 500") and tab.is_visible("Your best batch scored 278.")
     expect not tab.is_visible("Turn the cage") and listed(tab).is_empty()
     look_at(tab, css(".results li:nth-child(2) button"))
@@ -307,7 +291,7 @@ test "a removed batch opens at its next cage, and comes back whole when a berry 
   first.visit("/?batch=4711")
   play_batch(first, 4711, tries_in_4711[..1])
 
-  tab = open_new_tab(1)
+  tab = open_game()
   expect tab.is_visible("Batch 1 · Cage 3 of 5") and tab.is_visible("The Crown")
   expect progress(tab) == ["0", "39", "39 points"] and listed(tab) == ["Batch 4711"]
   skip_turn(tab)
@@ -342,7 +326,7 @@ test "of two tabs at a removed batch's last cage, the first to try it sets the t
   first = open_game()
   play_batch(first, 1, tries_in_1[..4])
   open_and_remove(first, "Batch 1")
-  second = open_new_tab(1)
+  second = open_game()
   expect second.is_visible("The Nest") and progress(second).last() == "186 points"
 
   for (player, berry) in [(first, 260), (second, 270)] {
@@ -362,7 +346,7 @@ test "a removed batch keeps its place among the last 60, and frees no room" {
   set_time_limit(5m)
   removed = each(30, 2)
   saved = notebook_of(2, 61, [perfect])
-  tab = open_with(saved, 1)
+  tab = open_game(saved: saved)
   open_and_remove(tab, "Batch {removed}")
   play_batch(tab, 1, tries_in_1[..1])
   older = List.filled_by(59, i => 61 - i).filter(number => number != removed)
