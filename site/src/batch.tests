@@ -1,6 +1,6 @@
 import json
 import test_tabs { BrowserTab, css, wait }
-import ./player { choose, first_cage, open_game, play, skip_turn }
+import ./player { first_cage, launch, open_game, play }
 import ./rules/cook
 import ./rules/verdict { Verdict }
 
@@ -15,10 +15,7 @@ fn score(tab: BrowserTab) -> Text { tab.texts(css(".progress p")).join("") }
 test "the score doesn't give the verdict away, and a reload in mid-flight gives no second try" {
   set_time_limit(120s)
   tab = open_game()
-  skip_turn(tab)
-  choose(tab, first_cage(), 0)
-  tab.type("Berry size", "300")
-  tab.click("Try the berry")
+  launch(tab, first_cage(), 0, 300)
   wait(1s)
   expect score(tab) == "0 points" and title(tab) == "The Trellis"
   tab.reload()

@@ -1,18 +1,18 @@
 // Double taps and double clicks that close a dialog.
 import test_tabs { BrowserTab, becomes_true, css, wait }
 import vectors { Vec2, vec2 }
-import ./player { open_game }
+import ./player { choose_any_gap, let_it_land, open_game, try_any_gap }
 
 with test_tabs
 
 // Batch 1's Trellis has been tried, and a gap has been chosen in its Fan.
 fn open_at_fan(has_touch: Bool) -> BrowserTab {
   tab = open_game(screen: (390, 664), has_touch: has_touch)
-  for key in ["g", "g", "up", "g"] { tab.press(key) }
-  wait(7s)
+  try_any_gap(tab)
+  let_it_land()
   tab.press("g")
   expect becomes_true(30s, () => tab.is_visible("Turn the cage"))
-  for key in ["g", "g", "up"] { tab.press(key) }
+  choose_any_gap(tab)
   wait(1s)
   tab
 }
@@ -104,7 +104,7 @@ test "however a press closes a dialog, no press in the next half second does any
   }
 
   tab.press("g")
-  wait(7s)
+  let_it_land()
   expect tab.texts(css(".verdict p"))[1]
     == "Your blueberry was 15.0 mm, and your gap admits 18.9 mm. It's the 3rd widest."
 }

@@ -1,6 +1,6 @@
 // Every screen and dialog fits the window's width, with a mouse or with a finger's bigger controls.
 import test_tabs { BrowserTab, becomes_true, css, wait }
-import ./player { look_at, open_game, save }
+import ./player { choose_any_gap, look_at, open_game, save }
 import ./rules/notebook { Notebook }
 import ./rules/sample_tries { perfect_at }
 import ./rules/verdict { Verdict }
@@ -27,11 +27,10 @@ fn expect_to_fit(tab: BrowserTab, box: Str) {
 test "each stage of a cage fits, and so does the help" {
   set_time_limit(5m)
   tab = open_game(screen: (320, 664), has_touch: each(true, false))
-  for keys in ["g g up", "g"] {
-    expect_to_fit(tab, "main")
-    for key in keys.words() { tab.press(key) }
-  }
-
+  expect_to_fit(tab, "main")
+  choose_any_gap(tab)
+  expect_to_fit(tab, "main")
+  tab.press("g")
   expect becomes_true(30s, () => tab.is_visible("Next cage"))
   expect_to_fit(tab, "main")
   tab.click("How to play")

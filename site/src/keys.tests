@@ -1,5 +1,7 @@
 import test_tabs { css, wait }
-import ./player { after_turn, color, first_cage, in_view, open_cage, open_game, skip_turn, spot_of }
+import ./player {
+  after_turn, color, first_cage, in_view, let_it_land, open_cage, open_game, skip_turn, spot_of,
+}
 import ./rules/cook
 import ./rules/recipe { Recipe }
 
@@ -16,7 +18,7 @@ test "the widest gap can be found and filled with the keyboard alone" {
   expect tab.is_visible("Pick the widest gap.")
   for _ in 0..steps { tab.press("left") }
   for key in ["left", "right", "up", "up", "down", "b", "b", "s", "g", "g"] { tab.press(key) }
-  wait(7s)
+  let_it_land()
   expect tab.texts(css(".verdict p"))[1]
     == "Your blueberry was 15.5 mm, and your gap admits 26.6 mm. You found the widest!"
   tab.key_down("g")
@@ -39,7 +41,7 @@ test "the keyboard reaches a widest gap that's part of the way up, or at the top
   }
 
   tab.press("g")
-  wait(7s)
+  let_it_land()
   expect tab.texts(css(".verdict p"))[1]
     == "Your blueberry was 15.0 mm, and your gap admits {width} mm. You found the widest!"
 }

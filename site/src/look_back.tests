@@ -2,9 +2,10 @@ import test_tabs { BrowserTab, becomes_true, css, wait }
 import vectors { vec2 }
 import ./picture/camera { Camera }
 import ./player {
-  choose, click_at, click_once, color, drag_by, first_cage, habits, in_view, look_at, open_game,
-  play, skip_turn, spot_of, tab_to,
+  choose, click_and_outwait_shield, click_at, color, drag_by, first_cage, in_view, let_it_land,
+  look_at, open_game, play, play_batch, skip_turn, spot_of, tab_to, tries_in_1,
 }
+import ./reader { habits }
 import ./rules/notebook { Notebook }
 import ./rules/sample_tries { notebook_of, perfect_at }
 
@@ -14,15 +15,10 @@ fn measured(tab: BrowserTab) -> List<Text> { tab.texts(css(".ranking [aria-press
 
 test "a whole batch is listed and summed up, and one of its cages is studied after a reload" {
   set_time_limit(5m)
-  cages = Recipe.all.map(recipe => cook.make_cage(recipe, 1))
+  fan = cook.make_cage(:fan, 1)
   tab = open_game()
-  for i, (opening, berry, lessons) in [
-    (1, 240, 1), (2, 180, 1), (1, 230, 0), (0, 297, 0), (0, 260, 0),
-  ] {
-    play(tab, cages[i], opening, berry)
-    expect tab.count(css(".lesson")) == lessons
-    tab.click(if i < 4 { "Next cage" } else { "See your results" })
-  }
+  lesson_counts = play_batch(tab, 1, tries_in_1)
+  expect lesson_counts == [1, 1, 0, 0, 0]
 
   tab.click("Notebook")
   expect tab.texts(css(".batches strong")) == ["278 points"] and tab.count(css(".unfinished")) == 0
@@ -38,9 +34,9 @@ test "a whole batch is listed and summed up, and one of its cages is studied aft
   expect measured(tab) == ["1st 21.7 mm"]
 
   // It tilts, so the third gap is found where a tilted camera would see it.
-  facing = Camera.facing(cages[1].openings[0].spot())
+  facing = Camera.facing(fan.openings[0].spot())
   drag_by(tab, 0.0, -345.0)
-  click_at(tab, spot_of(cages[1], 2, Camera { ..facing, up: facing.up - 1.0 }.lens()))
+  click_at(tab, spot_of(fan, 2, Camera { ..facing, up: facing.up - 1.0 }.lens()))
   for key in ["b", "g", "b", "s"] { tab.press(key) }
   wait(5s)
   expect measured(tab) == ["3rd yours 18.9 mm"]
@@ -92,7 +88,7 @@ test "the cage in play keeps its angle, gap and berry, whatever is done while lo
   wait(1s)
   expect spots.map(spot => color(tab, spot)) == colors
   tab.click("Try the berry")
-  wait(7s)
+  let_it_land()
   expect tab.texts(css(".verdict .lead")) == ["Too big by 0.1 mm."]
 }
 
@@ -198,7 +194,7 @@ test "a cage is shown under its own batch's name, until a batch is carried on or
     look_at(tab, "The Trellis, Batch 20270108, 100 points")
     expect tab.is_visible("Batch 20270108 · Cage 1 of 5") and measured(tab) == ["1st yours 26.2 mm"]
     tab.click("Notebook")
-    click_once(tab, button)
+    click_and_outwait_shield(tab, button)
     expect tab.is_visible("{heading} · Cage 2 of 5")
   }
 

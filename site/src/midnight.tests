@@ -1,14 +1,15 @@
 // A tab that's left open overnight.
 import clock { FakeClock }
 import test_tabs { BrowserTab, becomes_true, css, wait }
-import ./player { click_once, names, open_game, skip_turn }
+import ./player { click_and_outwait_shield, open_game, skip_turn, try_any_gap }
+import ./reader { names }
 import ./rules/sample_tries { notebook_of, perfect }
 
 // It's 09:00 UTC on 8 January 2027.
 with test_tabs, Clock = FakeClock { ms: 1_799_398_800_000 }
 
 fn try_trellis(tab: BrowserTab) {
-  for key in ["g", "g", "up", "g"] { tab.press(key) }
+  try_any_gap(tab)
   expect becomes_true(30s, () => tab.is_visible("Next cage"))
   wait(10s)
 }
@@ -74,7 +75,7 @@ test "whenever midnight comes, names go by the device's date, and the batch that
     }
   }
 
-  click_once(tab, "Remove it")
+  click_and_outwait_shield(tab, "Remove it")
   tab.press("escape")
   tab.click("Notebook")
   expect names(tab) == [name_on(today, other)]

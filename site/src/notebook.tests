@@ -1,7 +1,9 @@
 import test_tabs { becomes_true, css, wait }
 import ./player {
-  choose, click_once, first_cage, habits, names, open_game, play, save, saved_in, skip_turn, totals,
+  click_and_outwait_shield, first_cage, launch, let_it_land, open_game, play, save, saved_in,
+  try_any_gap,
 }
+import ./reader { habits, names, totals }
 import ./rules/cook
 import ./rules/notebook { Notebook }
 import ./rules/sample_tries { miss, perfect }
@@ -30,11 +32,10 @@ test "a try is listed once its berry has landed, and an earlier batch can be car
   tab.click("Next cage")
   play(tab, cook.make_cage(:fan, 1), 2, 180)
   tab.visit("/?batch=20270108")
-  skip_turn(tab)
-  choose(tab, cook.make_cage(:trellis, 20270108), 0)
-  tab.type("Berry size", "262")
-  tab.click("Try the berry")
+  launch(tab, cook.make_cage(:trellis, 20270108), 0, 262)
   tab.click("Notebook")
+
+  // The berry waits for as long as the notebook is open.
   wait(7s)
   expect names(tab) == ["Batch 1"] and totals(tab) == ["39 points"]
   expect tab.texts(css(".batches .domes li")) == ["0", "39"]
@@ -42,7 +43,7 @@ test "a try is listed once its berry has landed, and an earlier batch can be car
   expect tab.texts(css(".unfinished small")) == ["2 of 5"]
 
   tab.click("Close the notebook")
-  wait(7s)
+  let_it_land()
   tab.click("Notebook")
   expect names(tab) == ["Batch 20270108", "Batch 1"] and totals(tab) == ["100 points", "39 points"]
   expect tab.texts(css(".unfinished small")) == ["1 of 5", "2 of 5"]
@@ -58,7 +59,7 @@ test "a try is listed once its berry has landed, and an earlier batch can be car
   ]
 
   // This is the batch in play, so it stays at its verdict.
-  click_once(tab, "Carry on with Batch 20270108")
+  click_and_outwait_shield(tab, "Carry on with Batch 20270108")
   expect names(tab).is_empty() and tab.is_visible("Through, with nothing to spare!")
   tab.click("Notebook")
   tab.click("Carry on with Batch 1")
@@ -72,7 +73,7 @@ test "a berry in flight doesn't move its batch up the list, or hide another tab'
   saved.record(1, [perfect])
   saved.record(2, List.filled(5, perfect))
   tab = open_game(saved: saved)
-  for key in ["g", "g", "up", "g"] { tab.press(key) }
+  try_any_gap(tab)
   tab.click("Notebook")
   expect names(tab) == ["Batch 2", "Batch 1"] and totals(tab) == ["500 points", "100 points"]
   expect tab.texts(css(".unfinished small")) == ["1 of 5"]
@@ -82,7 +83,7 @@ test "a berry in flight doesn't move its batch up the list, or hide another tab'
   save(tab, elsewhere)
   expect names(tab) == ["Batch 3", "Batch 2", "Batch 1"]
   tab.press("escape")
-  wait(7s)
+  let_it_land()
   tab.click("Notebook")
   expect names(tab) == ["Batch 3", "Batch 1", "Batch 2"]
   expect tab.texts(css(".unfinished small")) == ["1 of 5", "2 of 5"]
@@ -126,8 +127,8 @@ test "a full notebook fits a phone that's 320 pixels wide, with no sideways scro
 test "on a touch screen, the notebook doesn't scroll sideways" {
   set_time_limit(120s)
   tab = open_game(screen: (390, 664), has_touch: true)
-  for key in ["g", "g", "up", "g"] { tab.press(key) }
-  wait(7s)
+  try_any_gap(tab)
+  let_it_land()
   tab.tap("Notebook")
   for width in [390, 360, 320] {
     tab.resize(width, 664)

@@ -1,6 +1,6 @@
-import test_tabs { css, wait }
+import test_tabs { css }
 import vectors { vec2 }
-import ./player { choose, click_at, first_cage, open_cage, open_game, play, skip_turn }
+import ./player { choose, click_at, first_cage, let_it_land, open_cage, open_game, play, skip_turn }
 import ./rules/cook
 
 with test_tabs
@@ -50,7 +50,7 @@ test "a berry can't be tried without a gap, and a click during its flight change
   tab.click("Bigger berry")
   tab.click("Try the berry")
   click_at(tab, vec2(470.0, 300.0))
-  wait(7s)
+  let_it_land()
   expect tab.texts(css(".verdict p"))[1]
     == "Your blueberry was 15.5 mm, and your gap admits 22.0 mm. It's the 3rd widest."
 }

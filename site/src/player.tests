@@ -132,31 +132,56 @@ pub fn tab_to(tab: BrowserTab, target: Str) {
   panic("the Tab key doesn't reach {target}")
 }
 
-// A click that came sooner after one that closed a dialog would be the second half of a double.
-pub fn click_once(tab: BrowserTab, target: Str) {
+// After a click in a dialog, what's under it is shielded from a double tap for half a second.
+pub fn click_and_outwait_shield(tab: BrowserTab, target: Str) {
   tab.click(target)
   wait(550ms)
 }
 
 pub fn look_at(tab: BrowserTab, target: Str) {
-  click_once(tab, target)
+  click_and_outwait_shield(tab, target)
   expect becomes_true(30s, () => tab.is_visible("Looking back") and tab.count(css(".points")) == 1)
 }
 
-// The names and the totals of the batches in the open notebook.
-pub fn names(tab: BrowserTab) -> List<Text> { tab.texts(css(".batches h4")) }
-pub fn totals(tab: BrowserTab) -> List<Text> { tab.texts(css(".batches strong")) }
-
-// Each row of the open notebook's habits, and then its two counts of lessons.
-pub fn habits(tab: BrowserTab) -> List<Text> {
-  tab.texts(css(".habits td")).chunks(6).map(row => row.join(" | "))
-    + tab.texts(css(".lessons strong"))
-}
-
-pub fn play(tab: BrowserTab, cage: Cage, opening: Int, berry: Int) {
+// The berry is left in flight.
+pub fn launch(tab: BrowserTab, cage: Cage, opening: Int, berry: Int) {
   skip_turn(tab)
   choose(tab, cage, opening)
   tab.type("Berry size", "{berry}")
   tab.click("Try the berry")
-  wait(7s)
+}
+
+// It lasts until the verdict's shading is in, and the camera has settled.
+pub fn let_it_land() { wait(7s) }
+
+pub fn play(tab: BrowserTab, cage: Cage, opening: Int, berry: Int) {
+  launch(tab, cage, opening, berry)
+  let_it_land()
+}
+
+// The opening and the berry that are tried at each cage. Batch 1's score 0, 39, 47, 100 and 92.
+pub const tries_in_1: List<(Int, Int)> = [(1, 240), (2, 180), (1, 230), (0, 297), (0, 260)]
+pub const tries_in_4711: List<(Int, Int)> = [(1, 225), (3, 200), (0, 274), (2, 231), (0, 270)]
+
+// Plays from the first cage, and goes on from each verdict. Returns how many lessons each one gave.
+pub fn play_batch(tab: BrowserTab, batch: BatchNumber, tries: [(Int, Int)]) -> ignorable List<Int> {
+  var lesson_counts = List<Int>()
+  for i, (opening, berry) in tries {
+    play(tab, cook.make_cage(Recipe.all[i], batch), opening, berry)
+    lesson_counts.push(tab.count(css(".lesson")))
+    tab.click(if i < 4 { "Next cage" } else { "See your results" })
+  }
+
+  lesson_counts
+}
+
+// One G starts the turn and another ends it. The up arrow then picks the lowest gap at the front.
+pub fn choose_any_gap(tab: BrowserTab) {
+  for key in ["g", "g", "up"] { tab.press(key) }
+}
+
+// The berry is left in flight, at the size that it starts with.
+pub fn try_any_gap(tab: BrowserTab) {
+  choose_any_gap(tab)
+  tab.press("g")
 }

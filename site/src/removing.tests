@@ -2,31 +2,16 @@
 import test_tabs { BrowserTab, css, wait }
 import ./picture/camera { Camera }
 import ./player {
-  choose, click_once, color, habits, in_view, look_at, names, open_cage, open_game, play, save,
-  saved_in, skip_turn, spot_of, tab_to, totals,
+  choose, click_and_outwait_shield, color, in_view, launch, let_it_land, look_at, open_cage,
+  open_game, play, play_batch, save, saved_in, skip_turn, spot_of, tab_to, tries_in_1,
+  tries_in_4711, try_any_gap,
 }
+import ./reader { habits, names, open_and_read_names, open_and_remove, progress, remove, totals }
 import ./rules/cook
-import ./rules/notebook { BatchNumber, Notebook }
-import ./rules/recipe { Recipe }
+import ./rules/notebook { Notebook }
 import ./rules/sample_tries { notebook_of, perfect, perfect_at }
 
 with test_tabs
-
-// The opening and the berry that are tried at each cage.
-const tries_in_1: List<(Int, Int)> = [(1, 240), (2, 180), (1, 230), (0, 297), (0, 260)]
-const tries_in_4711: List<(Int, Int)> = [(1, 225), (3, 200), (0, 274), (2, 231), (0, 270)]
-
-fn play_batch(tab: BrowserTab, batch: BatchNumber, tries: [(Int, Int)]) {
-  for i, (opening, berry) in tries {
-    play(tab, cook.make_cage(Recipe.all[i], batch), opening, berry)
-    tab.click(if i < 4 { "Next cage" } else { "See your results" })
-  }
-}
-
-fn remove(tab: BrowserTab, name: Str) {
-  tab.click("Remove {name}")
-  click_once(tab, "Remove it")
-}
 
 fn has_focus_in_notebook(tab: BrowserTab) -> Bool { tab.count(css(".notebook:focus-within")) == 1 }
 
@@ -45,7 +30,7 @@ test "a batch is removed only on a yes, and leaves the habits for good but not t
   for escapes in [false, true] {
     tab.click("Remove Batch 1")
     expect tab.is_visible("Remove Batch 1?")
-    if escapes { tab.press("escape") } else { click_once(tab, "Keep it") }
+    if escapes { tab.press("escape") } else { click_and_outwait_shield(tab, "Keep it") }
     expect not tab.is_visible("Remove Batch 1?") and tab.is_focused("Remove Batch 1")
     expect tab.texts(css(".notebook")) == page and tab.stored(:local, "notebook") == saved
   }
@@ -80,18 +65,18 @@ test "the batch in play goes on as it was when it's removed, and its next try br
   tab.click("Notebook")
   remove(tab, "Batch 1")
   expect tab.is_visible("Nothing tried yet.") and has_focus_in_notebook(tab)
-  click_once(tab, "Close the notebook")
+  click_and_outwait_shield(tab, "Close the notebook")
   tab.hover("Try the berry")
   wait(1s)
   expect spots.map(spot => color(tab, spot)) == colors
   expect tab.texts(css(".berry-size")) == ["23.0 mm"]
-  expect tab.texts(css(".progress :is(button, p)")) == ["0", "39", "39 points"]
+  expect progress(tab) == ["0", "39", "39 points"]
 
   tab.click("Try the berry")
   tab.click("Notebook")
   expect tab.is_visible("Nothing tried yet.")
   tab.press("escape")
-  wait(7s)
+  let_it_land()
   tab.click("Notebook")
   expect names(tab) == ["Batch 1"] and totals(tab) == ["86 points"] and tab.is_visible("3 of 5")
   expect habits(tab)[5..]
@@ -104,10 +89,7 @@ test "a batch can't be removed while its berry flies, but another goes at once" 
   play_batch(tab, 1, tries_in_1[..2])
   tab.visit("/?batch=4711")
   play_batch(tab, 4711, tries_in_4711[..1])
-  skip_turn(tab)
-  choose(tab, cook.make_cage(:fan, 4711), 3)
-  tab.type("Berry size", "200")
-  tab.click("Try the berry")
+  launch(tab, cook.make_cage(:fan, 4711), 3, 200)
   tab.click("Notebook")
   expect totals(tab) == ["46 points", "39 points"]
   expect tab.texts(css(".unfinished small")) == ["1 of 5", "2 of 5"]
@@ -116,7 +98,7 @@ test "a batch can't be removed while its berry flies, but another goes at once" 
   expect names(tab) == ["Batch 4711"] and habits(tab)[5] == "All together | 1 | 0 | 0 | 46 | 0.7 mm"
 
   tab.press("escape")
-  wait(7s)
+  let_it_land()
   tab.click("Notebook")
   expect names(tab) == ["Batch 4711"] and tab.is_visible("2 of 5")
   expect habits(tab)[5] == "All together | 2 | 0 | 1 | 23 | 0.7 mm"
@@ -128,7 +110,7 @@ test "while a berry flies in a full notebook, just the batches that are removed 
   set_time_limit(120s)
   saved = notebook_of(2, 61, [perfect])
   tab = open_game(saved: saved)
-  for key in ["g", "g", "up", "g"] { tab.press(key) }
+  try_any_gap(tab)
   tab.click("Notebook")
   var elsewhere = saved_in(tab)
   elsewhere.remove(60)
@@ -244,23 +226,6 @@ test "another tab's tries stand, and a repeat doesn't list a removed batch even 
   }
 }
 
-fn progress(tab: BrowserTab) -> List<Text> { tab.texts(css(".progress :is(button, p)")) }
-
-// Reads the names in the notebook, and closes it again.
-fn listed(tab: BrowserTab) -> List<Text> {
-  tab.click("Notebook")
-  found = names(tab)
-  expect tab.is_visible("Nothing tried yet.") == found.is_empty()
-  tab.press("escape")
-  found
-}
-
-fn open_and_remove(tab: BrowserTab, name: Str) {
-  tab.click("Notebook")
-  remove(tab, name)
-  tab.press("escape")
-}
-
 test "a finished batch that's removed opens at its results, and looking back doesn't list it" {
   set_time_limit(5m)
   first = open_game()
@@ -272,12 +237,12 @@ test "a finished batch that's removed opens at its results, and looking back doe
   first.reload()
   for tab in [first, open_game()] {
     expect tab.is_visible("Batch 1 · 278 of 500") and tab.is_visible("Your best batch scored 278.")
-    expect not tab.is_visible("Turn the cage") and listed(tab).is_empty()
+    expect not tab.is_visible("Turn the cage") and open_and_read_names(tab).is_empty()
     look_at(tab, css(".results li:nth-child(2) button"))
     expect tab.is_visible("The Fan") and tab.texts(css(".points dd")) == ["0 of 30", "39 of 70"]
-    expect listed(tab).is_empty()
+    expect open_and_read_names(tab).is_empty()
     tab.click("Back to the game")
-    expect listed(tab).is_empty()
+    expect open_and_read_names(tab).is_empty()
   }
 
   expect question == ["Remove Batch 1?", "Its first tries still stand."]
@@ -293,13 +258,10 @@ test "a removed batch opens at its next cage, and comes back whole when a berry 
 
   tab = open_game()
   expect tab.is_visible("Batch 1 · Cage 3 of 5") and tab.is_visible("The Crown")
-  expect progress(tab) == ["0", "39", "39 points"] and listed(tab) == ["Batch 4711"]
-  skip_turn(tab)
-  choose(tab, cook.make_cage(:crown, 1), 1)
-  tab.type("Berry size", "230")
-  tab.click("Try the berry")
-  expect listed(tab) == ["Batch 4711"] and tab.is_visible("Gently does it…")
-  wait(7s)
+  expect progress(tab) == ["0", "39", "39 points"] and open_and_read_names(tab) == ["Batch 4711"]
+  launch(tab, cook.make_cage(:crown, 1), 1, 230)
+  expect open_and_read_names(tab) == ["Batch 4711"] and tab.is_visible("Gently does it…")
+  let_it_land()
   tab.click("Notebook")
   expect names(tab) == ["Batch 1", "Batch 4711"] and totals(tab) == ["86 points", "46 points"]
   expect tab.texts(css(".unfinished small")) == ["3 of 5", "1 of 5"]
@@ -317,7 +279,7 @@ test "trying a cage that another tab had tried doesn't bring a removed batch bac
   expect first.texts(css(".points dd")) == ["0 of 30", "0 of 70"]
   first.click("Next cage")
   expect first.is_visible("Batch 1 · 278 of 500")
-  for tab in [first, second] { expect listed(tab).is_empty() }
+  for tab in [first, second] { expect open_and_read_names(tab).is_empty() }
 }
 
 test "of two tabs at a removed batch's last cage, the first to try it sets the total" {
@@ -350,7 +312,7 @@ test "a removed batch keeps its place among the last 60, and frees no room" {
   open_and_remove(tab, "Batch {removed}")
   play_batch(tab, 1, tries_in_1[..1])
   older = List.filled_by(59, i => 61 - i).filter(number => number != removed)
-  expect listed(tab) == ["Batch 1"] + older.map(number => "Batch {number}")
+  expect open_and_read_names(tab) == ["Batch 1"] + older.map(number => "Batch {number}")
   for (batch, cage) in [(30, 2), (2, 1)] {
     tab.visit("/?batch={batch}")
     expect tab.is_visible("Batch {batch} · Cage {cage} of 5")

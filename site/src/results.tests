@@ -1,5 +1,5 @@
 import test_tabs { css, wait }
-import ./player { open_game, play }
+import ./player { open_game, play_batch }
 import ./rules/cook
 import ./rules/recipe { Recipe }
 
@@ -11,10 +11,7 @@ test "a whole batch is played, added up, shared and remembered" {
   expect cages.map(cage => Int(cage.widest())) == [266, 217, 262, 297, 270]
 
   tab = open_game()
-  for i, (opening, berry) in [(1, 200), (0, 217), (0, 400), (1, 400), (0, 150)] {
-    play(tab, cages[i], opening, berry)
-    tab.click(if i < 4 { "Next cage" } else { "See your results" })
-  }
+  play_batch(tab, 1, [(1, 200), (0, 217), (0, 400), (1, 400), (0, 150)])
 
   // The last berry scores 70 × (15 / 27)³, which is 12.
   for _ in 0..2 {
