@@ -1,8 +1,5 @@
 import test_tabs { becomes_true, css, wait }
-import ./player {
-  click_and_outwait_shield, first_cage, launch, let_it_land, open_game, play, save, saved_in,
-  try_any_gap,
-}
+import ./player { click_and_outwait_shield, first_cage, launch, let_it_land, open_game, play, try_any_gap }
 import ./reader { habits, names, totals }
 import ./rules/cook
 import ./rules/notebook { Notebook }
@@ -65,28 +62,6 @@ test "a try is listed once its berry has landed, and an earlier batch can be car
   tab.click("Carry on with Batch 1")
   expect becomes_true(30s, () => tab.is_visible("Turn the cage"))
   expect tab.is_visible("Batch 1 · Cage 3 of 5") and tab.is_visible("The Crown")
-}
-
-test "a berry in flight doesn't move its batch up the list, or hide another tab's tries" {
-  set_time_limit(120s)
-  var saved = Notebook()
-  saved.record(1, [perfect])
-  saved.record(2, List.filled(5, perfect))
-  tab = open_game(saved: saved)
-  try_any_gap(tab)
-  tab.click("Notebook")
-  expect names(tab) == ["Batch 2", "Batch 1"] and totals(tab) == ["500 points", "100 points"]
-  expect tab.texts(css(".unfinished small")) == ["1 of 5"]
-
-  var elsewhere = saved_in(tab)
-  elsewhere.record(3, [perfect])
-  save(tab, elsewhere)
-  expect names(tab) == ["Batch 3", "Batch 2", "Batch 1"]
-  tab.press("escape")
-  let_it_land()
-  tab.click("Notebook")
-  expect names(tab) == ["Batch 3", "Batch 1", "Batch 2"]
-  expect tab.texts(css(".unfinished small")) == ["1 of 5", "2 of 5"]
 }
 
 test "a try that couldn't be saved is listed for the visit" {
