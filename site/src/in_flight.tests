@@ -1,9 +1,6 @@
 // The notebook while a berry flies, when its try has been saved but mustn't show yet.
 import test_tabs { css }
-import ./player {
-  launch, let_it_land, open_game, play_batch, save, saved_in, tries_in_1, tries_in_4711,
-  try_any_gap,
-}
+import ./player { launch, let_it_land, open_game, play_batch, save, saved_in, tries_in_1, tries_in_4711, try_any_gap }
 import ./reader { habits, names, remove, totals }
 import ./rules/cook
 import ./rules/notebook { Notebook }

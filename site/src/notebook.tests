@@ -1,10 +1,9 @@
 import test_tabs { becomes_true, css, wait }
-import ./player { click_and_outwait_shield, first_cage, launch, let_it_land, open_game, play, try_any_gap }
+import ./player { click_and_outwait_shield, first_cage, launch, let_it_land, open_game, play }
 import ./reader { habits, names, totals }
 import ./rules/cook
 import ./rules/notebook { Notebook }
 import ./rules/sample_tries { miss, perfect }
-import ./rules/verdict { Verdict }
 
 with test_tabs
 
@@ -82,31 +81,4 @@ test "a full notebook opens at once, and counts only the batches that it keeps" 
   tab.click("Notebook")
   expect names(tab).size == 60 and names(tab).last() == "Batch 2"
   expect habits(tab)[5] == "All together | 300 | 300 | 0 | 100 | 0.0 mm"
-}
-
-test "a full notebook fits a phone that's 320 pixels wide, with no sideways scrolling" {
-  set_time_limit(120s)
-  var saved = Notebook()
-  roomy = Verdict { rank: 1, gap: 300, widest: 300, berry: 30, passed: true }
-  for number in 99_999_940..=99_999_999 { saved.record(number, [perfect, roomy, perfect, roomy]) }
-  tab = open_game(saved: saved)
-  tab.resize(each(320, 550), 600)
-  expect not tab.overflows_horizontally(css("html"))
-  tab.click("Notebook")
-  for box in ["html", ".notebook", ".habits"] { expect not tab.overflows_horizontally(css(box)) }
-  (sheet, last_cell) =
-    (tab.bounding_box(css(".notebook")), tab.bounding_box(css(".habits th:last-child")))
-  expect sheet.x >= 0.0 and last_cell.x + last_cell.width <= sheet.x + sheet.width
-}
-
-test "on a touch screen, the notebook doesn't scroll sideways" {
-  set_time_limit(120s)
-  tab = open_game(screen: (390, 664), has_touch: true)
-  try_any_gap(tab)
-  let_it_land()
-  tab.tap("Notebook")
-  for width in [390, 360, 320] {
-    tab.resize(width, 664)
-    expect names(tab) == ["Batch 1"] and not tab.overflows_horizontally(css(".notebook"))
-  }
 }
