@@ -73,6 +73,16 @@ class Tab:
         for kind in ["keyDown", "keyUp"]:
             self.call("Input.dispatchKeyEvent", type=kind, key="Enter", text="\r", windowsVirtualKeyCode=13)
 
+    def open_batch(self, site, number, notebook=None):
+        """Starts afresh at a batch, with nothing saved but this notebook."""
+        self.call("Page.navigate", url=f"{site}/icon.svg")
+        self.expect("location.pathname", lambda path: path == "/icon.svg")
+        self.value("localStorage.clear()")
+        if notebook:
+            self.value(f"localStorage.notebook = {json.dumps(json.dumps(notebook))}")
+        self.call("Page.navigate", url=f"{site}/?batch={number}")
+        self.expect_text("Turn the cage")
+
     def point_at(self, x, y):
         box = self.value("document.querySelector('#dome').getBoundingClientRect().toJSON()")
         scale = box["width"] / 1000
@@ -118,3 +128,9 @@ def serve_site():
     server = http.server.ThreadingHTTPServer(("127.0.0.1", 0), files)
     threading.Thread(target=server.serve_forever, daemon=True).start()
     return f"http://127.0.0.1:{server.server_port}"
+
+
+def full_notebook():
+    """Batches 60 down to 1, whose every try is the third gap of batch 1's Fan, with no aim saved."""
+    fan = {"rank": 3, "gap": 189, "widest": 217, "berry": 180, "passed": True}
+    return {"batches": [{"number": number, "verdicts": [fan] * 5} for number in range(60, 0, -1)], "best": 195}

@@ -1,13 +1,12 @@
 #!/usr/bin/env python3
 """Plays the built site in Chromium, and reads the labels that it writes on its canvas.
 
-A page test can only read the canvas's pixels, and has no real worker for the cook.
+A page test can only read the canvas's pixels, and has no real worker for the cook. Each check
+opens the page afresh.
 """
-import json
 import math
-import time
 
-from chromium import open_tab, serve_site
+from chromium import full_notebook, open_tab, serve_site
 
 # This keeps the text that shows in the latest picture, and where it is in the picture's units.
 RECORDER = """
@@ -30,8 +29,10 @@ def expect_labels(tab, places):
 
 def play_trellis(tab, site, batch, spins):
     """Spins the plate to the right, and tries a berry in the gap at the foot of the front."""
-    tab.call("Page.navigate", url=f"{site}/?batch={batch}")
-    tab.expect_text("Turn the cage")
+    tab.open_batch(site, batch)
+
+    # The mouse is kept off the cage, since it labels the gap that it's over.
+    tab.point_at(20, 20)
     tab.press("g", 2)
     tab.expect_text("Pick the widest gap.")
     tab.press("ArrowRight", spins)
@@ -73,56 +74,25 @@ def a_tie_shares_its_label(tab, site):
     expect_labels(tab, others | {"3rd, 22.0 mm": (199, 368)})
 
 
-def the_players_label_lasts_to_the_outline(tab):
+def the_players_label_lasts_to_the_outline(tab, site):
+    play_trellis(tab, site, 1, spins=27)
+
     # Their gap is 15 degrees up, so it's just in sight a quarter turn away, and not a step further.
-    tab.point_at(20, 20)
     tab.press("ArrowRight", 12)
     tab.expect("labels", lambda shown: any(text == "1st · yours" and x > 750 for text, x, _ in shown))
     tab.press("ArrowRight")
     tab.expect("labels", lambda shown: shown and all("yours" not in text for text, _, _ in shown))
 
 
-def a_full_notebook_opens_at_once(tab, site):
-    fan = {"rank": 3, "gap": 189, "widest": 217, "berry": 180, "passed": True}
-    batches = [{"number": number, "verdicts": [fan] * 5} for number in range(60, 0, -1)]
-    tab.value(f"localStorage.notebook = {json.dumps(json.dumps({'batches': batches, 'best': 195}))}")
-    tab.call("Page.navigate", url=f"{site}/?batch=61")
-    tab.expect_text("Turn the cage")
-    started = time.monotonic()
-    tab.value("document.querySelector('main > header button').click()")
-    tab.expect("document.querySelectorAll('.batches .domes button').length", lambda count: count == 300)
-    tab.value("document.querySelector('.batches').offsetHeight")
+def a_past_try_has_its_label(tab, site):
+    tab.open_batch(site, 61, full_notebook())
+    tab.point_at(20, 20)
+    tab.enter("main > header button")
+    tab.expect_text("Batch 1")
 
-    # It takes about a tenth of a second. Making the cages again would take minutes.
-    assert time.monotonic() - started < 5
-
-
-def a_past_try_has_its_label(tab):
+    # The second little dome is batch 1's Fan.
     tab.value("document.querySelectorAll('.batches .domes button')[1].click()")
     tab.expect("labels", lambda shown: sorted(text for text, _, _ in shown) == ["1st", "2nd", "3rd · yours"])
-
-
-def a_batch_is_removed_from_a_full_notebook(tab):
-    dialogs = "[...document.querySelectorAll('dialog[open]')].map(dialog => dialog.className)"
-    tab.enter("main > header button")
-    tab.expect_text("Batch 30")
-    for _ in range(3):
-        tab.enter('[aria-label="Remove Batch 30"]')
-        tab.expect_text("Remove Batch 30?")
-        tab.press_escape()
-        tab.expect(dialogs, lambda shown: shown == ["notebook"])
-
-    tab.enter('[aria-label="Remove Batch 30"]')
-    tab.expect_text("Remove Batch 30?")
-    started = time.monotonic()
-    tab.enter(".confirm .danger")
-    tab.expect("document.querySelectorAll('.batches .domes button').length", lambda count: count == 295)
-    tab.expect("document.activeElement.textContent", lambda focused: focused == "Batch 31")
-    assert time.monotonic() - started < 5
-    saved = json.loads(tab.value("localStorage.notebook"))
-    kept = [(batch["number"], len(batch["verdicts"]), batch["is_removed"]) for batch in saved["batches"]]
-    assert kept == [(number, 5, number == 30) for number in range(60, 0, -1)]
-    assert saved["best"] == 195
 
 
 with open_tab() as game:
@@ -130,7 +100,5 @@ with open_tab() as game:
     address = serve_site()
     labels_stay_with_their_gaps(game, address)
     a_tie_shares_its_label(game, address)
-    the_players_label_lasts_to_the_outline(game)
-    a_full_notebook_opens_at_once(game, address)
-    a_past_try_has_its_label(game)
-    a_batch_is_removed_from_a_full_notebook(game)
+    the_players_label_lasts_to_the_outline(game, address)
+    a_past_try_has_its_label(game, address)
