@@ -1,7 +1,9 @@
 import json
 import test_tabs { BrowserTab, css, wait }
-import ./player { first_cage, launch, open_game, play }
+import ./player { first_cage, launch, open_game, play, save }
+import ./reader { names, open_and_read_names, progress, totals, unfinished }
 import ./rules/cook
+import ./rules/sample_tries { miss, notebook_of, perfect }
 import ./rules/verdict { Verdict }
 
 with test_tabs
@@ -79,12 +81,51 @@ test "a batch goes on scoring if the site's data is cleared part of the way thro
   expect score(tab) == "129 points" and title(tab) == "The Crown"
 }
 
-test "an address with no batch, or a nonsense one, gets today's" {
+test "a notebook that can't be read is started afresh" {
+  set_time_limit(120s)
+  tab = open_game(saved_text: each("not a notebook", "[1, 2]"))
+  expect title(tab) == "The Trellis" and score(tab) == "0 points"
+  expect open_and_read_names(tab).is_empty()
+  play(tab, first_cage(), 0, 266)
+  tab.reload()
+  expect title(tab) == "The Fan"
+  tab.click("Notebook")
+  expect names(tab) == ["Batch 1"] and totals(tab) == ["100 points"]
+  expect unfinished(tab) == ["1 of 5"]
+}
+
+test "if another tab starts a cleared batch afresh, this one keeps its score until it tries a berry" {
+  set_time_limit(120s)
+  (tried_there, expected) = each((1, "0, 39, 39 points"), (2, "0, 0, 0 points"))
+  tab = open_game(saved: notebook_of(1, 1, [perfect]))
+  save(tab, notebook_of(1, 1, List.filled(tried_there, miss)))
+  expect progress(tab) == ["100", "100 points"]
+  play(tab, cook.make_cage(:fan, 1), 2, 180)
+  expect progress(tab).join(", ") == expected
+}
+
+test "going on from a verdict takes up such a fresh start only if it has got further" {
+  set_time_limit(120s)
+  (tried_there, next, expected) = each((1, "The Fan", "29 points"), (2, "The Crown", "200 points"))
+  tab = open_game()
+  play(tab, first_cage(), 1, 200)
+  save(tab, notebook_of(1, 1, List.filled(tried_there, perfect)))
+  expect score(tab) == "29 points"
+  tab.click("Next cage")
+  expect title(tab) == next and score(tab) == expected
+}
+
+test "an address gives the batch that it names, and one with none or a nonsense one gets today's" {
   set_time_limit(120s)
   tab = open_game()
   expect tab.is_visible("Batch 1 · Cage 1 of 5")
-  for address in ["/", "/?batch=jam", "/?batch=-4"] {
-    tab.visit(address)
+  for (written, name) in [("99999999", "Batch 99999999"), ("007", "Batch 7")] {
+    tab.visit("/?batch={written}")
+    expect tab.is_visible("{name} · Cage 1 of 5")
+  }
+
+  for query in ["", "?batch=jam", "?batch=-4", "?batch=0", "?batch=1.5", "?batch=100000000"] {
+    tab.visit("/{query}")
     expect tab.is_visible("Today's batch · Cage 1 of 5")
   }
 }

@@ -2,7 +2,10 @@ import test_tabs { BrowserTab, css, wait }
 import vectors { Vec2, vec2 }
 import ./picture/camera { Camera, per_mm }
 import ./picture/fruit
-import ./player { after_turn, click_at, color, drag_by, far_ends, first_cage, in_view, open_cage, open_game, point_to, skip_turn, spot_of }
+import ./player {
+  after_turn, click_at, color, drag_by, far_ends, first_cage, in_view, open_cage, open_game,
+  point_to, skip_turn, spot_of,
+}
 import ./rules/cook
 import ./rules/sugar { Bead }
 

@@ -1,5 +1,7 @@
 import test_tabs { css, wait }
-import ./player { after_turn, color, first_cage, in_view, let_it_land, open_cage, open_game, skip_turn, spot_of }
+import ./player {
+  after_turn, color, first_cage, in_view, let_it_land, open_cage, open_game, skip_turn, spot_of,
+}
 import ./rules/cook
 import ./rules/recipe { Recipe }
 

@@ -1,7 +1,10 @@
 import test_tabs { BrowserTab, becomes_true, css, wait }
 import vectors { vec2 }
 import ./picture/camera { Camera }
-import ./player { choose, click_and_outwait_shield, click_at, color, drag_by, first_cage, in_view, let_it_land, look_at, open_game, play, play_batch, skip_turn, spot_of, tab_to, tries_in_1 }
+import ./player {
+  choose, click_and_outwait_shield, click_at, color, drag_by, first_cage, in_view, let_it_land,
+  look_at, open_game, play, play_batch, skip_turn, spot_of, tab_to, tries_in_1,
+}
 import ./reader { habits }
 import ./rules/notebook { Notebook }
 import ./rules/sample_tries { notebook_of, perfect_at }

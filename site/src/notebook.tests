@@ -1,6 +1,6 @@
 import test_tabs { becomes_true, css, wait }
 import ./player { click_and_outwait_shield, first_cage, launch, let_it_land, open_game, play }
-import ./reader { habits, names, totals }
+import ./reader { habits, names, totals, unfinished }
 import ./rules/cook
 import ./rules/notebook { Notebook }
 import ./rules/sample_tries { miss, perfect }
@@ -36,13 +36,13 @@ test "a try is listed once its berry has landed, and an earlier batch can be car
   expect names(tab) == ["Batch 1"] and totals(tab) == ["39 points"]
   expect tab.texts(css(".batches .domes li")) == ["0", "39"]
   expect habits(tab)[5] == "All together | 2 | 0 | 1 | 20 | 0.9 mm"
-  expect tab.texts(css(".unfinished small")) == ["2 of 5"]
+  expect unfinished(tab) == ["2 of 5"]
 
   tab.click("Close the notebook")
   let_it_land()
   tab.click("Notebook")
   expect names(tab) == ["Batch 20270108", "Batch 1"] and totals(tab) == ["100 points", "39 points"]
-  expect tab.texts(css(".unfinished small")) == ["1 of 5", "2 of 5"]
+  expect unfinished(tab) == ["1 of 5", "2 of 5"]
   expect habits(tab) == [
     "The Trellis | 2 | 1 | 1 | 50 | 0.0 mm",
     "The Fan | 1 | 0 | 0 | 39 | 0.9 mm",

@@ -1,6 +1,7 @@
 import test_tabs { css }
 import vectors { vec2 }
 import ./player { choose, click_at, first_cage, let_it_land, open_cage, open_game, play, skip_turn }
+import ./reader { progress, totals }
 import ./rules/cook
 
 with test_tabs
@@ -29,6 +30,17 @@ test "a berry through the runner-up scores by its weight" {
     "The widest was down by the rim, where gaps look squashed.",
   ]
   expect tab.texts(css(".points dd")) == ["0 of 30", "29 of 70"]
+}
+
+test "a tiny berry scores nothing, and one a tenth bigger scores a single point" {
+  set_time_limit(120s)
+  (berry, spare, points) = each((64, "16.5 mm", "0 points"), (65, "16.4 mm", "1 point"))
+  tab = open_game()
+  play(tab, first_cage(), 1, berry)
+  expect tab.texts(css(".verdict .lead")) == ["Through, with {spare} to spare."]
+  expect progress(tab).last() == points and tab.is_visible("The Trellis, Batch 1, {points}")
+  tab.click("Notebook")
+  expect totals(tab) == [points]
 }
 
 test "a berry that's a tenth too big is stopped, and comes back to its saucer" {

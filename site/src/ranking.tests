@@ -4,7 +4,10 @@ import vectors { Vec2, vec2 }
 import ./picture/camera { Camera, Lens, per_mm }
 import ./picture/rest { resting_place }
 import ./picture/shades { shade }
-import ./player { click_at, color, drag_by, far_ends, first_cage, in_view, look_at, open_cage, open_game, play, spot_of }
+import ./player {
+  click_at, color, drag_by, far_ends, first_cage, in_view, look_at, open_cage, open_game, play,
+  spot_of,
+}
 import ./rules/cage { Berry, Cage }
 import ./rules/cook
 import ./rules/recipe { Recipe }

@@ -9,6 +9,9 @@ pub fn progress(tab: BrowserTab) -> List<Text> { tab.texts(css(".progress :is(bu
 pub fn names(tab: BrowserTab) -> List<Text> { tab.texts(css(".batches h4")) }
 pub fn totals(tab: BrowserTab) -> List<Text> { tab.texts(css(".batches strong")) }
 
+// How far each unfinished one has got, as in "2 of 5".
+pub fn unfinished(tab: BrowserTab) -> List<Text> { tab.texts(css(".unfinished small")) }
+
 // Each row of the open notebook's habits, and then its two counts of lessons.
 pub fn habits(tab: BrowserTab) -> List<Text> {
   tab.texts(css(".habits td")).chunks(6).map(row => row.join(" | "))

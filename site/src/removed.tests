@@ -1,7 +1,11 @@
 // A batch that has been removed: where it opens, what brings it back, and when it's forgotten.
 import test_tabs { css }
-import ./player { launch, let_it_land, look_at, open_game, play, play_batch, save, tries_in_1, tries_in_4711 }
-import ./reader { habits, names, open_and_read_names, open_and_remove, progress, remove, totals }
+import ./player {
+  launch, let_it_land, look_at, open_game, play, play_batch, save, tries_in_1, tries_in_4711,
+}
+import ./reader {
+  habits, names, open_and_read_names, open_and_remove, progress, remove, totals, unfinished,
+}
 import ./rules/cook
 import ./rules/notebook { Notebook }
 import ./rules/sample_tries { notebook_of, perfect }
@@ -46,7 +50,7 @@ test "a removed batch opens at its next cage, and comes back whole when a berry 
   let_it_land()
   tab.click("Notebook")
   expect names(tab) == ["Batch 1", "Batch 4711"] and totals(tab) == ["86 points", "46 points"]
-  expect tab.texts(css(".unfinished small")) == ["3 of 5", "1 of 5"]
+  expect unfinished(tab) == ["3 of 5", "1 of 5"]
   expect habits(tab)[5..]
     == ["All together | 4 | 0 | 1 | 33 | 0.8 mm", "2 rim lessons", "1 sprawl lesson"]
 }
@@ -89,6 +93,25 @@ test "another tab's tries stand, and a repeat doesn't list a removed batch even 
   } else {
     expect totals(tab) == ["300 points"] and tab.is_visible("3 of 5")
   }
+}
+
+test "a first try brings a removed batch back whole, even if storage is cleared" {
+  set_time_limit(5m)
+  tab = open_game()
+  play_batch(tab, 1, tries_in_1[..1])
+  open_and_remove(tab, "Batch 1")
+  tab.store(:local, "notebook", none)
+  play(tab, cook.make_cage(:fan, 1), 2, 180)
+  for reloads in [false, true] {
+    if reloads { tab.reload() }
+    tab.click("Notebook")
+    expect names(tab) == ["Batch 1"] and totals(tab) == ["39 points"]
+    expect unfinished(tab) == ["2 of 5"]
+    expect habits(tab)[5] == "All together | 2 | 0 | 1 | 20 | 0.9 mm"
+  }
+
+  tab.press("escape")
+  expect tab.is_visible("The Crown")
 }
 
 test "of two tabs at a removed batch's last cage, the first to try it sets the total" {

@@ -1,7 +1,10 @@
 // Removing a batch: the question, and what changes at once. removed.tests has what comes after.
 import test_tabs { BrowserTab, css, wait }
 import ./picture/camera { Camera }
-import ./player { choose, click_and_outwait_shield, color, in_view, let_it_land, look_at, open_cage, open_game, play_batch, skip_turn, spot_of, tab_to, tries_in_1, tries_in_4711 }
+import ./player {
+  choose, click_and_outwait_shield, color, in_view, let_it_land, look_at, open_cage, open_game,
+  play_batch, skip_turn, spot_of, tab_to, tries_in_1, tries_in_4711,
+}
 import ./reader { habits, names, progress, remove, totals }
 import ./rules/cook
 import ./rules/sample_tries { notebook_of, perfect, perfect_at }

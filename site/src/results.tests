@@ -1,7 +1,9 @@
 import test_tabs { css, wait }
-import ./player { open_game, play_batch }
+import ./player { open_game, play_batch, save }
 import ./rules/cook
 import ./rules/recipe { Recipe }
+import ./rules/sample_tries { notebook_of }
+import ./rules/verdict { Verdict }
 
 with test_tabs
 
@@ -37,4 +39,30 @@ test "a whole batch is played, added up, shared and remembered" {
   expect tab.texts(css(".progress p")) == ["0 points"] and tab.is_visible("Turn the cage")
   tab.back()
   expect tab.is_visible("Batch 1 · 201 of 500")
+}
+
+fn try_that_scores(points: Int) -> Verdict {
+  (rank, gap) = if points >= 30 { (1, 400) } else { (2, 360) }
+  List
+      .filled_by(gap - 29, i => Verdict { rank, gap, widest: 400, berry: 30 + i, passed: true })
+      .first_where(verdict => verdict.points() == points)
+    else panic("some berry scores {points}")
+}
+
+test "the results are headed by the standing that their total has earned" {
+  set_time_limit(120s)
+  tab = open_game()
+  for (lowest, highest, standing) in [
+    (0, 129, "Pot Washer"),
+    (130, 249, "Apprentice"),
+    (250, 349, "Pastry Cook"),
+    (350, 439, "Head Pâtissier"),
+    (440, 500, "Sugar Sculptor"),
+  ] {
+    for total in [lowest, highest] {
+      save(tab, notebook_of(1, 1, List.filled_by(5, i => try_that_scores((total + i) / 5))))
+      tab.reload()
+      expect tab.texts(css(".panel hgroup > *")) == ["Batch 1 · {total} of 500", standing]
+    }
+  }
 }
