@@ -2,18 +2,13 @@
 // scored.
 import router
 import storage
-import time
+import ./calendar
 import ./game
 import ./look_back
-import ./rules/notebook { BatchNumber, Notebook, batch_of_the_day }
+import ./rules/notebook { BatchNumber, Notebook }
 import ./rules/recipe { Recipe }
 import ./rules/verdict { Verdict }
 
-// This is read once, so that midnight doesn't take away a cage that's being played.
-var todays_at_load = batch_of_today()
-
-// The names go by this, which `check_date` brings up to date.
-var todays = @todays_at_load
 var cages_cleared = 0
 
 // The tab keeps its own copy of these, in case the batch has to make room or storage is cleared.
@@ -24,8 +19,7 @@ var before_latest_try = Notebook()
 var after_latest_try = Notebook()
 
 live saved = storage.slot("notebook", Notebook())
-pub live number = number_in_address() else @todays_at_load
-pub live name = name_of(@number)
+pub live number = number_in_address() else calendar.todays_at_load
 pub live best = @saved.value.best
 live recorded = @saved.value.verdicts(@number)
 live is_removed = @saved.value.is_removed(@number)
@@ -43,16 +37,6 @@ pub live landed = if game.stage == :trying {
   @before_latest_try.caught_up(@after_latest_try, @saved.value, @number)
 } else {
   @saved.value
-}
-
-fn batch_of_today() -> BatchNumber {
-  batch_of_the_day(time.date(Clock.now() + 1m * Window.utc_offset_minutes()))
-}
-
-pub fn check_date() { @todays = batch_of_today() }
-
-pub fn name_of(number: BatchNumber) -> Text {
-  if number == @todays { "Today's batch" } else { "Batch {number}" }
 }
 
 fn number_in_address() -> BatchNumber? { BatchNumber.of(try (try router.query("batch")).to_int()) }

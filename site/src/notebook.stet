@@ -2,6 +2,7 @@
 import icons { Icon }
 import widgets/dialog
 import ./batch
+import ./calendar
 import ./double_tap { Shield }
 import ./game
 import ./habits { HabitsTable }
@@ -12,7 +13,7 @@ import ./rules/recipe { Recipe }
 
 pub view NotebookButton() {
   fn open() {
-    batch.check_date()
+    calendar.check_date()
     game.pause(:notebook)
   }
 
@@ -29,8 +30,8 @@ view Pages(batches: List<Batch>) {
     numbers = batches.map(kept => kept.number)
     row = numbers.find(number) else return
     nearest_first = numbers[row..] + numbers[..row].reversed()
-    batch.check_date()
-    question = "Remove {batch.name_of(number)}?"
+    calendar.check_date()
+    question = "Remove {calendar.name_of(number)}?"
     if await dialog.confirm(
       question,
       detail: "Its first tries still stand.",
@@ -73,7 +74,7 @@ view Pages(batches: List<Batch>) {
 }
 
 view Entry(kept: Batch, on.remove) {
-  live name = batch.name_of(kept.number)
+  live name = calendar.name_of(kept.number)
   live is_in_flight = batch.has_berry_in_flight(kept.number)
 
   fn open(past: PastTry) {

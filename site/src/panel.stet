@@ -1,6 +1,7 @@
 // The words and controls beside the cage, for each stage of a round.
 import icons { Icon }
 import ./batch
+import ./calendar
 import ./game
 import ./look_back
 import ./outcome { Outcome, PastOutcome }
@@ -33,7 +34,7 @@ pub view Panel() {
 
 view Heading(number: BatchNumber, recipe: Recipe) {
   <hgroup>
-    <p>"{batch.name_of(number)} · Cage {Int(recipe) + 1} of {Recipe.all.size}"</p>
+    <p>"{calendar.name_of(number)} · Cage {Int(recipe) + 1} of {Recipe.all.size}"</p>
     <h2>{wording.title(recipe)}</h2>
   </hgroup>
 }

@@ -1,5 +1,6 @@
 // A little dome for each cage of the batch, with what it scored, and the total so far.
 import ./batch
+import ./calendar
 import ./look_back { PastTry }
 import ./rules/recipe { Recipe }
 import ./wording
@@ -33,7 +34,7 @@ pub view LittleDome(past: PastTry, on.open: PastTry) {
 
   <button
     class="plain"
-    aria-label="{@title}, {batch.name_of(past.batch)}, {@points.with_noun("point", "points")}"
+    aria-label="{@title}, {calendar.name_of(past.batch)}, {@points.with_noun("point", "points")}"
     data-tip={@title}
     on.click={on.open(past)}
   >

@@ -3,6 +3,7 @@ import browser
 import icons { Icon }
 import widgets/toasts
 import ./batch
+import ./calendar
 import ./look_back { PastTry }
 import ./rules/notebook { cages_in_a_batch }
 import ./rules/recipe { Recipe }
@@ -25,7 +26,7 @@ action copy_challenge() {
 
 pub view Results() {
   <hgroup role="status">
-    <p>"{batch.name} · {batch.total} of {perfect_total}"</p>
+    <p>"{calendar.name_of(batch.number)} · {batch.total} of {perfect_total}"</p>
     <h2>{wording.standing(batch.total)}</h2>
   </hgroup>
   <ul class="results">
