@@ -2,6 +2,7 @@ import json
 import test_tabs { BrowserTab, css, wait }
 import ./player { first_cage, launch, open_game, play, save }
 import ./reader { names, open_and_read_names, progress, totals, unfinished }
+import ./rules/notebook { Batch }
 import ./rules/cook
 import ./rules/sample_tries { miss, notebook_of, perfect }
 import ./rules/verdict { Verdict }
@@ -42,7 +43,7 @@ test "the points that are shown are those that count, whether or not the tab hea
   set_time_limit(120s)
   (berry, points) = each((133, 8), (200, 29), (266, 70))
   var elsewhere = Notebook()
-  elsewhere.record(1, [Verdict { rank: 1, gap: 266, widest: 266, berry, passed: true }])
+  elsewhere.record(Batch(1, [Verdict { rank: 1, gap: 266, widest: 266, berry, passed: true }]))
   tab = open_game()
   tab.store(:local, "notebook", json.encode(elsewhere), is_heard: each(true, false))
   play(tab, first_cage(), 0, 200)

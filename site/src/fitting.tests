@@ -2,6 +2,7 @@
 import test_tabs { BrowserTab, becomes_true, css, wait }
 import ./player { choose_any_gap, let_it_land, look_at, open_game, save, try_any_gap }
 import ./reader { names }
+import ./rules/notebook { Batch }
 import ./rules/sample_tries { notebook_of, perfect, perfect_at }
 import ./rules/verdict { Verdict }
 
@@ -60,7 +61,7 @@ test "the notebook fits, whether it's empty, has one try or is full" {
 test "a finished batch fits in the notebook, and so do the question, the results and a look back" {
   set_time_limit(5m)
   var saved = notebook_of(1, 1, List.filled(5, perfect_at(266)))
-  saved.record(99_999_999, List.filled(4, Verdict { ..perfect_at(266), berry: 30 }))
+  saved.record(Batch(99_999_999, List.filled(4, Verdict { ..perfect_at(266), berry: 30 })))
   tab = open_game(saved: saved, screen: (320, 664), has_touch: each(true, false))
   tab.click("Notebook")
   expect_to_fit(tab, ".notebook")

@@ -6,7 +6,7 @@ import ./player {
 }
 import ./reader { habits, names, progress, remove, totals, unfinished }
 import ./rules/cook
-import ./rules/notebook { Notebook }
+import ./rules/notebook { Batch, Notebook }
 import ./rules/sample_tries { notebook_of, perfect }
 
 with test_tabs
@@ -14,8 +14,8 @@ with test_tabs
 test "a berry in flight doesn't move its batch up the list, or hide another tab's tries" {
   set_time_limit(120s)
   var saved = Notebook()
-  saved.record(1, [perfect])
-  saved.record(2, List.filled(5, perfect))
+  saved.record(Batch(1, [perfect]))
+  saved.record(Batch(2, List.filled(5, perfect)))
   tab = open_game(saved: saved)
   try_any_gap(tab)
   tab.click("Notebook")
@@ -23,7 +23,7 @@ test "a berry in flight doesn't move its batch up the list, or hide another tab'
   expect unfinished(tab) == ["1 of 5"]
 
   var elsewhere = saved_in(tab)
-  elsewhere.record(3, [perfect])
+  elsewhere.record(Batch(3, [perfect]))
   save(tab, elsewhere)
   expect names(tab) == ["Batch 3", "Batch 2", "Batch 1"]
   tab.press("escape")

@@ -6,7 +6,7 @@ import ./player {
   look_at, open_game, play, play_batch, skip_turn, spot_of, tab_to, tries_in_1,
 }
 import ./reader { habits }
-import ./rules/notebook { Notebook }
+import ./rules/notebook { Batch, Notebook }
 import ./rules/sample_tries { notebook_of, perfect_at }
 
 with test_tabs
@@ -183,8 +183,8 @@ test "a try at a cage that has since changed shows its figures with no cage, and
 test "a cage is shown under its own batch's name, until a batch is carried on or the address changes" {
   set_time_limit(120s)
   var saved = Notebook()
-  saved.record(20270108, [perfect_at(262)])
-  saved.record(1, [perfect_at(266)])
+  saved.record(Batch(20270108, [perfect_at(262)]))
+  saved.record(Batch(1, [perfect_at(266)]))
   tab = open_game(saved: saved)
   for (button, heading) in [
     ("Carry on with Batch 1", "Batch 1"),

@@ -75,8 +75,8 @@ test "a try that couldn't be saved is listed for the visit" {
 test "a full notebook opens at once, and counts only the batches that it keeps" {
   set_time_limit(120s)
   var saved = Notebook()
-  saved.record(1, [miss])
-  for number in 2..=61 { saved.record(number, List.filled(5, perfect)) }
+  saved.record(Batch(1, [miss]))
+  for number in 2..=61 { saved.record(Batch(number, List.filled(5, perfect))) }
   tab = open_game(saved: saved)
   tab.click("Notebook")
   expect names(tab).size == 60 and names(tab).last() == "Batch 2"

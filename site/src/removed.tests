@@ -7,7 +7,7 @@ import ./reader {
   habits, names, open_and_read_names, open_and_remove, progress, remove, totals, unfinished,
 }
 import ./rules/cook
-import ./rules/notebook { Notebook }
+import ./rules/notebook { Batch, Notebook }
 import ./rules/sample_tries { notebook_of, perfect }
 
 with test_tabs
@@ -72,9 +72,9 @@ test "another tab's tries stand, and a repeat doesn't list a removed batch even 
   set_time_limit(5m)
   (is_removed, is_cleared) = each((true, false), (false, true), (true, true))
   var saved = Notebook()
-  saved.record(1, [perfect])
+  saved.record(Batch(1, [perfect]))
   tab = open_game(saved: saved)
-  saved.record(1, List.filled(3, perfect))
+  saved.record(Batch(1, List.filled(3, perfect)))
   save(tab, saved)
   tab.click("Notebook")
   expect totals(tab) == ["300 points"]

@@ -22,6 +22,10 @@ pub data Batch { number: BatchNumber, verdicts: List<Verdict>, is_removed: Bool 
 
 Batch is Json
 
+pub fn Batch.new(number: BatchNumber, take verdicts: List<Verdict>) -> Batch {
+  Batch { number, verdicts }
+}
+
 // The batch that was played last comes last. `best` is the best total of any that was finished.
 pub type Notebook { batches: List<Batch> = [], pub readonly best: Int = 0 }
   // Whatever is done to a notebook, a first try stands while its batch is among the last 60 tried.
@@ -50,6 +54,11 @@ pub fn Notebook.verdicts(self, number: BatchNumber) -> List<Verdict> {
 
 pub fn Notebook.is_removed(self, number: BatchNumber) -> Bool {
   @batches.last_where(batch => batch.number == number)?.is_removed else false
+}
+
+// A batch that isn't kept has no tries.
+pub fn Notebook.batch(self, number: BatchNumber) -> Batch {
+  @batches.last_where(batch => batch.number == number) else Batch(number, [])
 }
 
 pub fn Notebook.is_listed(self, number: BatchNumber) -> Bool {
@@ -107,7 +116,7 @@ pub fn Notebook.caught_up(
       }
     }
 
-    if batch.number != except { notebook.record(batch.number, batch.verdicts) }
+    if batch.number != except { notebook.record(batch) }
     if batch.is_removed { notebook.remove(batch.number) }
   }
 
@@ -118,19 +127,21 @@ spec fn was_forgotten(number: BatchNumber, older: Notebook, newer: Notebook) -> 
   not older.verdicts(number).is_empty() and not newer.batches.any(batch => batch.number == number)
 }
 
-// Only the first try at a cage counts, even if it's played again in another tab. `played` starts at
-// the batch's first cage, since the notebook may have been cleared after that one was saved.
-pub fn Notebook.record(edit self, number: BatchNumber, played: [Verdict]) {
-  require played.size <= cages_in_a_batch
+// Only the first try at a cage counts, even if it's played again in another tab. `played` is a
+// tab's whole copy of the batch, since the notebook may have been cleared after its earlier tries.
+pub fn Notebook.record(edit self, played: Batch) {
+  spec number = played.number
   spec earlier = (old self).verdicts(number)
+  spec has_new_try = played.verdicts.size > earlier.size
 
   // A cage that has been tried is never left without a verdict.
-  claim @verdicts(number).size >= played.size
+  claim @verdicts(number).size >= played.verdicts.size
 
-  // A first try is kept, after the earlier cages' verdicts, and lists its batch even if that was
-  // removed. Any other try changes nothing.
-  claim if played.size > earlier.size {
-    @verdicts(number) == earlier + played[earlier.size..] and @is_listed(number)
+  // A try that the notebook lacks is kept, after the earlier cages' verdicts, and lists its batch
+  // unless the copy is marked as removed. Any other try changes nothing.
+  claim if has_new_try {
+    @verdicts(number) == earlier + played.verdicts[earlier.size..]
+      and @is_listed(number) == not played.is_removed
   } else {
     identical(self, old self)
   }
@@ -153,20 +164,20 @@ pub fn Notebook.record(edit self, number: BatchNumber, played: [Verdict]) {
 
   // The best total changes only when a batch is finished with a better one.
   claim @best >= old @best
-  claim if played.size > earlier.size and played.size == cages_in_a_batch {
+  claim if has_new_try and played.verdicts.size == cages_in_a_batch {
     @best == max(old @best, total(@verdicts(number)))
   } else {
     @best == old @best
   }
 
-  kept = @verdicts(number)
-  if played.size <= kept.size { return }
-  verdicts = kept + played[kept.size..]
+  kept = @verdicts(played.number)
+  if played.verdicts.size <= kept.size { return }
+  verdicts = kept + played.verdicts[kept.size..]
   if verdicts.size == cages_in_a_batch { @best = max(@best, total(verdicts)) }
 
-  @batches.retain(batch => batch.number != number)
+  @batches.retain(batch => batch.number != played.number)
   if @batches.size >= batches_kept { _ = @batches.remove(0) }
-  @batches.push(Batch { number, verdicts })
+  @batches.push(Batch { ..played, verdicts })
 }
 
 pub fn Notebook.remove(edit self, number: BatchNumber) {

@@ -4,10 +4,10 @@ const stuck = Verdict { rank: 1, gap: 200, widest: 200, berry: 210, passed: fals
 
 test "only the first try at a cage counts, and each batch has its own" {
   var notebook = Notebook()
-  notebook.record(7, [stuck])
-  notebook.record(8, [perfect])
-  notebook.record(7, [perfect])
-  notebook.record(7, [perfect, perfect])
+  notebook.record(Batch(7, [stuck]))
+  notebook.record(Batch(8, [perfect]))
+  notebook.record(Batch(7, [perfect]))
+  notebook.record(Batch(7, [perfect, perfect]))
   expect notebook.verdicts(7) == [stuck, perfect] and notebook.verdicts(8) == [perfect]
   expect notebook.best == 0
 }
@@ -15,9 +15,9 @@ test "only the first try at a cage counts, and each batch has its own" {
 test "the best total outlasts its batch" {
   var notebook = Notebook()
   played = [perfect, stuck, perfect, perfect, perfect]
-  for count in 1..=5 { notebook.record(1, played[..count]) }
+  for count in 1..=5 { notebook.record(Batch(1, played[..count])) }
   for number in 2..=61 {
-    for count in 1..=5 { notebook.record(number, List.filled(count, stuck)) }
+    for count in 1..=5 { notebook.record(Batch(number, List.filled(count, stuck))) }
   }
 
   expect notebook.best == 430
@@ -28,8 +28,8 @@ expect time.Date.parse("2027-01-08").map(batch_of_the_day) == 20270108
 
 test "the batch that was tried last is listed first, and a second try doesn't move one" {
   var notebook = notebook_of(7, 9, [stuck])
-  notebook.record(8, [stuck, perfect])
-  notebook.record(7, [perfect])
+  notebook.record(Batch(8, [stuck, perfect]))
+  notebook.record(Batch(7, [perfect]))
   expect notebook.listed().map(batch => (batch.number, total(batch.verdicts)))
     == [(8, 130), (9, 30), (7, 30)]
 }
@@ -38,21 +38,21 @@ test "a full notebook lists just what it did, until the try that's held back is 
   before = notebook_of(1, 60, [stuck])
   number = each(1, 30, 61)
   var after = copy before
-  after.record(number, [stuck, perfect])
+  after.record(Batch(number, [stuck, perfect]))
   expect before.caught_up(after, after, number).listed() == before.listed()
   expect before.caught_up(after, after, 99).listed() == after.listed()
 }
 
 test "a removed batch leaves the others in order and the best total, and can come back whole" {
   var notebook = Notebook()
-  notebook.record(7, [stuck])
-  notebook.record(8, [perfect, stuck])
-  notebook.record(9, List.filled(5, perfect))
-  notebook.record(10, [perfect])
+  notebook.record(Batch(7, [stuck]))
+  notebook.record(Batch(8, [perfect, stuck]))
+  notebook.record(Batch(9, List.filled(5, perfect)))
+  notebook.record(Batch(10, [perfect]))
   for number in [8, 9, 9, 11] { notebook.remove(number) }
   expect notebook.listed().map(batch => batch.number) == [10, 7] and notebook.best == 500
 
-  notebook.record(8, [perfect, stuck, perfect])
+  notebook.record(Batch(8, [perfect, stuck, perfect]))
   expect notebook.listed().map(batch => (batch.number, total(batch.verdicts)))
     == [(8, 230), (10, 100), (7, 30)]
 }
@@ -64,15 +64,15 @@ fn totals(notebook: Notebook) -> List<(Int, Int)> {
 test "while a try is held back, a removed batch goes at once, and a first try brings it back whole" {
   before = notebook_of(7, 9, [stuck])
   var with_try = copy before
-  with_try.record(8, [stuck, perfect])
+  with_try.record(Batch(8, [stuck, perfect]))
   var newer = copy with_try
   newer.remove(7)
   expect totals(before.caught_up(with_try, newer, 8)) == [(9, 30), (8, 30)]
 
   newer.remove(9)
-  newer.record(9, [perfect])
+  newer.record(Batch(9, [perfect]))
   expect totals(before.caught_up(with_try, newer, 8)) == [(8, 30)]
-  newer.record(9, [perfect, perfect])
+  newer.record(Batch(9, [perfect, perfect]))
   expect totals(before.caught_up(with_try, newer, 8)) == [(9, 130), (8, 30)]
 
   // Another tab can remove the very batch whose try is held back.
@@ -83,17 +83,17 @@ test "while a try is held back, a removed batch goes at once, and a first try br
 test "while a try is held back, a forgotten batch goes at once, and comes back with just its new tries" {
   before = notebook_of(7, 9, [stuck])
   var with_try = copy before
-  with_try.record(8, [stuck, perfect])
+  with_try.record(Batch(8, [stuck, perfect]))
   var newer = Notebook()
   expect totals(before.caught_up(with_try, newer, 8)).is_empty()
-  newer.record(9, [perfect, perfect])
+  newer.record(Batch(9, [perfect, perfect]))
   expect totals(before.caught_up(with_try, newer, 8)) == [(9, 200)]
 }
 
 test "removing one batch from a full notebook while a try is held back takes away no other" {
   before = notebook_of(1, 60, [stuck])
   var with_try = copy before
-  with_try.record(61, [perfect])
+  with_try.record(Batch(61, [perfect]))
   removed = each(2, 30, 60)
   var newer = copy with_try
   newer.remove(removed)
@@ -138,7 +138,7 @@ fn Expected.try_cage(edit self, number: BatchNumber, cage: Int, verdict: Verdict
 test "first tries stand and the list is right, whatever is played or removed" (steps: List<Step>) {
   var notebook = Notebook(), expected = Expected {}
   for number in 1..=59 {
-    notebook.record(number, [stuck])
+    notebook.record(Batch(number, [stuck]))
     expected.try_cage(number, 0, stuck)
   }
 
@@ -147,7 +147,7 @@ test "first tries stand and the list is right, whatever is played or removed" (s
       :play(batch, cages, scores) => {
         verdict = if scores { perfect } else { stuck }
         for cage in 0..cages {
-          notebook.record(drawn_batches[batch], List.filled(cage + 1, verdict))
+          notebook.record(Batch(drawn_batches[batch], List.filled(cage + 1, verdict)))
           expected.try_cage(drawn_batches[batch], cage, verdict)
         }
       }

@@ -1,6 +1,6 @@
 // Tries and notebooks for the tests to start from.
 import ./cage { Berry, Cage }
-import ./notebook { BatchNumber, Notebook }
+import ./notebook { Batch, BatchNumber, Notebook }
 import ./round { Round }
 import ./tried { TriedCage }
 import ./verdict { Verdict }
@@ -18,7 +18,7 @@ pub const miss = Verdict { rank: 2, gap: 100, widest: 200, berry: 150, passed: f
 // Batches `first` to `last` were played in that order, each with the same tries.
 pub fn notebook_of(first: BatchNumber, last: BatchNumber, tries: [Verdict]) -> Notebook {
   var notebook = Notebook()
-  for number in first..=last { notebook.record(number, tries) }
+  for number in first..=last { notebook.record(Batch(number, tries)) }
 
   notebook
 }
