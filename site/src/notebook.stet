@@ -10,6 +10,7 @@ import ./look_back { PastTry }
 import ./progress { LittleDome }
 import ./rules/notebook { Batch, BatchNumber, cages_in_a_batch, total }
 import ./rules/recipe { Recipe }
+import ./saved_notebook
 
 pub view NotebookButton() {
   fn open() {
@@ -20,7 +21,7 @@ pub view NotebookButton() {
   <button class="ghost" on.click={open()}>
     <Icon name={icons.notebook_text}/><span>"Notebook"</span>
   </button>
-  if game.cover == :notebook { <Pages batches={batch.landed.listed()}/> }
+  if game.cover == :notebook { <Pages batches={saved_notebook.listed()}/> }
 }
 
 view Pages(batches: List<Batch>) {
@@ -39,11 +40,12 @@ view Pages(batches: List<Batch>) {
       decline: "Keep it",
       is_destructive: true,
     ) {
-      batch.remove(number)
+      saved_notebook.remove(number)
     }
 
     // The focus can't go back to a button that has gone, whichever tab removed its batch.
-    match nearest_first.first_where(other => batch.landed.is_listed(other)) {
+    still_listed = saved_notebook.listed().map(kept => kept.number)
+    match nearest_first.first_where(other => still_listed.has(other)) {
       some(nearest) => if nearest != number { Window.focus("batch-{nearest}") }
       none => Window.focus("notebook-title")
     }
@@ -75,7 +77,7 @@ view Pages(batches: List<Batch>) {
 
 view Entry(kept: Batch, on.remove) {
   live name = calendar.name_of(kept.number)
-  live is_in_flight = batch.has_berry_in_flight(kept.number)
+  live is_in_flight = saved_notebook.has_berry_in_flight(kept.number)
 
   fn open(past: PastTry) {
     look_back.open(past)

@@ -8,6 +8,7 @@ import ./look_back { PastTry }
 import ./rules/notebook { cages_in_a_batch }
 import ./rules/recipe { Recipe }
 import ./rules/verdict { most_points }
+import ./saved_notebook
 import ./wording
 
 const perfect_total = cages_in_a_batch * most_points
@@ -43,7 +44,7 @@ pub view Results() {
       </li>
     }
   </ul>
-  <p>"Your best batch scored {batch.best}."</p>
+  <p>"Your best batch scored {saved_notebook.best}."</p>
   <button class="primary" on.click={batch.start_another()}>"Spin another batch"</button>
   <button on.click={copy_challenge()}><Icon name={icons.link}/>"Challenge a friend"</button>
 }

@@ -81,50 +81,9 @@ pub fn Notebook.listed(self) -> List<Batch> {
   listed.filter(batch => not batch.verdicts.is_empty() and not batch.is_removed)
 }
 
-// This notebook, with all that has happened in a newer one, apart from the tries in one batch.
-// `with_try` is what this one became when the first of those was recorded.
-pub fn Notebook.caught_up(
-  self,
-  with_try: Notebook,
-  newer: Notebook,
-  except: BatchNumber,
-) -> Notebook {
-  // No try in that batch is ever learned of, though the batch may go.
-  claim result.verdicts(except) == @verdicts(except) or result.verdicts(except).is_empty()
-
-  // A batch that has been removed or forgotten since the try isn't listed here either.
-  claim every number: BatchNumber {
-    if newer.is_removed(number) or was_forgotten(number, with_try, newer) {
-      not result.is_listed(number)
-    }
-  }
-
-  // A batch that made room for the try stays. One that has been forgotten since goes, even if it
-  // has been started afresh.
-  batches = @batches.filter(batch => {
-    (then, now) = (with_try.verdicts(batch.number), newer.verdicts(batch.number))
-    made_room = then.is_empty() and now.is_empty()
-    made_room or now.starts_with(@verdicts(batch.number))
-  })
-
-  var notebook = Notebook { ..self, batches }
-  for at, batch in newer.batches {
-    invariant every number: BatchNumber {
-      if (newer.is_removed(number) or was_forgotten(number, with_try, newer))
-          and not newer.batches[at..].any(later => later.number == number) {
-        not notebook.is_listed(number)
-      }
-    }
-
-    if batch.number != except { notebook.record(batch) }
-    if batch.is_removed { notebook.remove(batch.number) }
-  }
-
-  notebook
-}
-
-spec fn was_forgotten(number: BatchNumber, older: Notebook, newer: Notebook) -> Bool {
-  not older.verdicts(number).is_empty() and not newer.batches.any(batch => batch.number == number)
+// Whether a try in this batch could be recorded without pushing out another.
+pub fn Notebook.has_room_for(self, number: BatchNumber) -> Bool {
+  @batches.count(batch => batch.number != number) < batches_kept
 }
 
 // Only the first try at a cage counts, even if it's played again in another tab. `played` is a

@@ -1,6 +1,4 @@
-import ./sample_tries { notebook_of, perfect }
-
-const stuck = Verdict { rank: 1, gap: 200, widest: 200, berry: 210, passed: false }
+import ./sample_tries { notebook_of, perfect, stuck }
 
 test "only the first try at a cage counts, and each batch has its own" {
   var notebook = Notebook()
@@ -34,15 +32,6 @@ test "the batch that was tried last is listed first, and a second try doesn't mo
     == [(8, 130), (9, 30), (7, 30)]
 }
 
-test "a full notebook lists just what it did, until the try that's held back is let in" {
-  before = notebook_of(1, 60, [stuck])
-  number = each(1, 30, 61)
-  var after = copy before
-  after.record(Batch(number, [stuck, perfect]))
-  expect before.caught_up(after, after, number).listed() == before.listed()
-  expect before.caught_up(after, after, 99).listed() == after.listed()
-}
-
 test "a removed batch leaves the others in order and the best total, and can come back whole" {
   var notebook = Notebook()
   notebook.record(Batch(7, [stuck]))
@@ -55,50 +44,6 @@ test "a removed batch leaves the others in order and the best total, and can com
   notebook.record(Batch(8, [perfect, stuck, perfect]))
   expect notebook.listed().map(batch => (batch.number, total(batch.verdicts)))
     == [(8, 230), (10, 100), (7, 30)]
-}
-
-fn totals(notebook: Notebook) -> List<(Int, Int)> {
-  notebook.listed().map(batch => (Int(batch.number), total(batch.verdicts)))
-}
-
-test "while a try is held back, a removed batch goes at once, and a first try brings it back whole" {
-  before = notebook_of(7, 9, [stuck])
-  var with_try = copy before
-  with_try.record(Batch(8, [stuck, perfect]))
-  var newer = copy with_try
-  newer.remove(7)
-  expect totals(before.caught_up(with_try, newer, 8)) == [(9, 30), (8, 30)]
-
-  newer.remove(9)
-  newer.record(Batch(9, [perfect]))
-  expect totals(before.caught_up(with_try, newer, 8)) == [(8, 30)]
-  newer.record(Batch(9, [perfect, perfect]))
-  expect totals(before.caught_up(with_try, newer, 8)) == [(9, 130), (8, 30)]
-
-  // Another tab can remove the very batch whose try is held back.
-  newer.remove(8)
-  expect totals(before.caught_up(with_try, newer, 8)) == [(9, 130)]
-}
-
-test "while a try is held back, a forgotten batch goes at once, and comes back with just its new tries" {
-  before = notebook_of(7, 9, [stuck])
-  var with_try = copy before
-  with_try.record(Batch(8, [stuck, perfect]))
-  var newer = Notebook()
-  expect totals(before.caught_up(with_try, newer, 8)).is_empty()
-  newer.record(Batch(9, [perfect, perfect]))
-  expect totals(before.caught_up(with_try, newer, 8)) == [(9, 200)]
-}
-
-test "removing one batch from a full notebook while a try is held back takes away no other" {
-  before = notebook_of(1, 60, [stuck])
-  var with_try = copy before
-  with_try.record(Batch(61, [perfect]))
-  removed = each(2, 30, 60)
-  var newer = copy with_try
-  newer.remove(removed)
-  expect before.caught_up(with_try, newer, 61).listed()
-    == before.listed().filter(batch => batch.number != removed)
 }
 
 // The notebook starts with batches 1 to 59, so these are its oldest, its newest, and some new ones.

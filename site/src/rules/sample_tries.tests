@@ -12,6 +12,9 @@ pub fn perfect_at(widest: Berry) -> Verdict {
 
 pub const perfect = perfect_at(200)
 
+// Its berry stuck in the widest gap, so it scores 30.
+pub const stuck = Verdict { rank: 1, gap: 200, widest: 200, berry: 210, passed: false }
+
 // Its berry stuck in the wrong gap, so it scores nothing.
 pub const miss = Verdict { rank: 2, gap: 100, widest: 200, berry: 150, passed: false }
 
