@@ -1,5 +1,5 @@
 // The state of the cage that's being played, and the clock that moves it along.
-import worker
+import ./kitchen
 import ./look_back
 import ./motion
 import ./picture/bowl { making_seconds }
@@ -8,7 +8,6 @@ import ./picture/rest { first_view }
 import ./picture/scene { Scene, Subject, reveal_seconds }
 import ./picture/turntable { Turntable, camera_in_turn, turn_seconds }
 import ./rules/cage { largest_berry, smallest_berry }
-import ./rules/cook
 import ./rules/recipe { Recipe }
 import ./rules/round { Round, Stage }
 import ./rules/tried { TriedCage }
@@ -45,13 +44,12 @@ table length_of(stage: Stage?) -> F64 {
   else           => 0.0
 }
 
-// The cook may survey a dozen cages before one will do, so that happens off the page's thread.
 pub action serve(recipe: Recipe, seed: Int) {
   restart if running
 
   @current = none
   @table.glide_to(camera_in_turn(0.0))
-  cage = await worker.run(() => cook.make_cage(recipe, seed)) else cook.make_cage(recipe, seed)
+  cage = await kitchen.order_cage(recipe, seed)
   @current = Round(cage)
   @seconds = if motion.prefers_stillness() { making_seconds } else { 0.0 }
 }

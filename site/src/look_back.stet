@@ -1,11 +1,10 @@
 // The state of the tried cage that the player is looking back at. It has a turntable of its own,
 // and imports neither the game nor the batch, so it can't disturb them.
-import worker
+import ./kitchen
 import ./motion
 import ./picture/rest { first_view }
 import ./picture/scene { Scene, Subject, reveal_seconds }
 import ./picture/turntable { Turntable, camera_in_turn }
-import ./rules/cook
 import ./rules/notebook { BatchNumber }
 import ./rules/recipe { Recipe }
 import ./rules/tried { TriedCage }
@@ -36,8 +35,7 @@ pub action open(past: PastTry) {
   @subject = :bowl
   @table = Turntable(camera_in_turn(0.0))
   @inspected = 0
-  (recipe, seed) = (past.recipe, past.batch)
-  cage = await worker.run(() => cook.make_cage(recipe, seed)) else cook.make_cage(recipe, seed)
+  cage = await kitchen.order_cage(past.recipe, past.batch)
   if TriedCage.recall(Frozen.of(cage), past.verdict) is some(tried) {
     @table = Turntable(first_view(tried))
     @subject = :judged(tried)

@@ -6,6 +6,7 @@ import ./player {
   look_at, open_game, play, play_batch, skip_turn, spot_of, tab_to, tries_in_1,
 }
 import ./reader { habits }
+import ./rules/cook
 import ./rules/notebook { Batch, Notebook }
 import ./rules/sample_tries { notebook_of, perfect_at }
 
