@@ -2,10 +2,11 @@
 import ./kitchen
 import ./look_back
 import ./motion
+import ./on_show { OnShow, Viewing }
 import ./picture/bowl { making_seconds }
 import ./picture/flight { Flight, flight_seconds, meets_sugar_at }
 import ./picture/rest { first_view }
-import ./picture/scene { Scene, Subject, reveal_seconds }
+import ./picture/scene { Subject, reveal_seconds }
 import ./picture/turntable { Turntable, camera_in_turn, turn_seconds }
 import ./rules/cage { largest_berry, smallest_berry }
 import ./rules/recipe { Recipe }
@@ -16,24 +17,15 @@ import ./rules/tried { TriedCage }
 pub type Cover = help | notebook
 
 pub var current: Round? = none
-pub var table = Turntable(camera_in_turn(0.0))
+var viewing = Viewing {}
 var seconds = 0.0
 pub var cover: Cover? = none
-
-// The opening that the player last asked about, once the cage has been judged.
-var inspected = 0
 
 pub live is_paused = @cover is not none or look_back.is_open
 pub live stage = @current?.stage
 pub live choice = @current?.choice
 pub live has_met_sugar = @stage == :trying and @seconds >= meets_sugar_at
-
-pub live picture = Scene {
-  subject: Subject.of(@current),
-  camera: @table.camera,
-  seconds: @seconds,
-  inspected: @inspected,
-}
+pub live shown = OnShow { subject: Subject.of(@current), seconds: @seconds, viewing: @viewing }
 
 // How long each stage's own animation lasts.
 table length_of(stage: Stage?) -> F64 {
@@ -48,7 +40,7 @@ pub action serve(recipe: Recipe, seed: Int) {
   restart if running
 
   @current = none
-  @table.glide_to(camera_in_turn(0.0))
+  @viewing.table.glide_to(camera_in_turn(0.0))
   cage = await kitchen.order_cage(recipe, seed)
   @current = Round(cage)
   @seconds = if motion.prefers_stillness() { making_seconds } else { 0.0 }
@@ -64,17 +56,16 @@ pub fn start_turn() {
 pub fn end_turn() {
   if edit @current is some(round) and round.stage == :turning {
     round.end_turn()
-    @table = Turntable(camera_in_turn(turn_seconds))
+    @viewing.table = Turntable(camera_in_turn(turn_seconds))
     @seconds = 0.0
   }
 }
 
-pub fn pick(opening: Int) {
-  if @stage == :judged { @inspected = opening }
+pub fn choose(opening: Int) {
   if edit @current is some(round) { round.choose(opening) }
 }
 
-pub fn move_table(move: fn(edit Turntable)) { move(edit @table) }
+pub fn handle(change: fn(edit Viewing)) { change(edit @viewing) }
 
 pub fn size_berry(width: Int) {
   if edit @current is some(round) { round.size_berry(width.clamp(smallest_berry, largest_berry)) }
@@ -89,7 +80,7 @@ pub fn try_berry() {
   if edit @current is some(round) and round.stage == :choosing {
     round.try_berry()
     flight = Flight.of(TriedCage.of(round) else return) else return
-    @table.glide_to(flight.camera())
+    @viewing.table.glide_to(flight.camera())
     @seconds = 0.0
   }
 }
@@ -98,8 +89,8 @@ fn end_try() {
   if edit @current is some(round) and round.stage == :trying {
     round.end_try()
     @seconds = 0.0
-    @inspected = 0
-    @table.glide_to(first_view(TriedCage.of(round) else return))
+    @viewing.inspected = 0
+    @viewing.table.glide_to(first_view(TriedCage.of(round) else return))
   }
 }
 
@@ -108,15 +99,15 @@ pub fn pause(cover: Cover) { @cover = cover }
 pub fn resume() { @cover = none }
 
 task animate {
-  run while not @is_paused and (@seconds < length_of(@stage) or @table.is_moving())
+  run while not @is_paused and (@seconds < length_of(@stage) or @viewing.table.is_moving())
 
   await motion.each_frame(elapsed => advance(elapsed))
 }
 
 fn advance(elapsed: F64) {
   @seconds = min(@seconds + elapsed, length_of(@stage))
-  motion.advance_table(edit @table, elapsed)
-  if @stage == :turning { @table = Turntable(camera_in_turn(@seconds)) }
+  @viewing.advance(elapsed)
+  if @stage == :turning { @viewing.table = Turntable(camera_in_turn(@seconds)) }
   if @seconds < length_of(@stage) { return }
   match @stage {
     some(:turning) => end_turn()

@@ -3,43 +3,46 @@
 import vectors { Vec2 }
 import ./game
 import ./look_back
+import ./on_show { Viewing }
 import ./picture/camera { Camera }
-import ./picture/scene { Scene }
-import ./picture/turntable { Turntable }
 import ./rules/cage { Cage }
 
 // Where the mouse is in the picture, unless it's dragging.
 var pointer: Vec2<F64>? = none
 
-live scene = if look_back.is_open { look_back.picture } else { game.picture }
-live table = if look_back.is_open { look_back.table } else { game.table }
-live is_judged = @scene.subject is :judged(_)
+live shown = if look_back.is_open { look_back.shown } else { game.shown }
+live is_judged = @shown.subject is :judged(_)
 live held_cage = cage_to_handle()
 
 pub live can_be_handled = @held_cage is not none
-pub live inspected = @scene.inspected
+pub live inspected = @shown.viewing.inspected
 pub live pointed = if @pointer is some(place) { opening_under(place) } else { none }
-pub live picture = Scene { ..@scene, pointed: @pointed }
+pub live picture = @shown.scene(@pointed)
 
 fn cage_to_handle() -> Frozen<Cage>? {
-  match @scene.subject {
+  match @shown.subject {
     :in_play(round) if round.stage == :choosing => round.cage
     :judged(tried) => tried.cage
     else => none
   }
 }
 
-fn pick(opening: Int) {
-  if look_back.is_open { look_back.pick(opening) } else { game.pick(opening) }
+fn handle(change: fn(edit Viewing)) {
+  if not @can_be_handled { return }
+  if look_back.is_open { look_back.handle(change) } else { game.handle(change) }
 }
 
-fn move_table(move: fn(edit Turntable)) {
-  if not @can_be_handled { return }
-  if look_back.is_open { look_back.move_table(move) } else { game.move_table(move) }
+// A look back never has a cage in play, so it can't choose the game's gap.
+fn pick(opening: Int) {
+  if @shown.subject is :in_play(_) {
+    game.choose(opening)
+  } else {
+    handle(it => it.inspected = opening)
+  }
 }
 
 fn opening_under(place: Vec2<F64>) -> Int? {
-  (try @held_cage).opening_at(try @scene.camera.lens().point_at(place))
+  (try @held_cage).opening_at(try @shown.camera().lens().point_at(place))
 }
 
 pub fn point_at(place: Vec2<F64>?) { @pointer = place }
@@ -50,7 +53,7 @@ pub fn tap(place: Vec2<F64>) {
 
 // Moves up or down the line of openings at the front of the cage.
 pub fn pick_at_front(step: Int) {
-  front = (@held_cage else return).openings_up_from(@table.goal().round)
+  front = (@held_cage else return).openings_up_from(@shown.viewing.table.goal().round)
   picked = if @is_judged { some(@inspected) } else { game.choice }
   from =
     front.find_where(opening => opening == picked) else (if step > 0 { -1 } else { front.size })
@@ -59,25 +62,25 @@ pub fn pick_at_front(step: Int) {
 
 // Turns an opening to face the player, so that it's seen with no foreshortening.
 pub fn inspect(opening: Int) {
-  :judged(tried) = @scene.subject else return
+  :judged(tried) = @shown.subject else return
   facing = Camera.facing(tried.cage.openings[opening].spot())
   pick(opening)
-  move_table(table => table.glide_to(facing))
+  handle(it => it.table.glide_to(facing))
 }
 
 // The cage can be spun while the player chooses, but it can't be tilted until it has been judged.
 pub fn drag(across: F64, down: F64) {
   allowed = if @is_judged { down } else { 0.0 }
-  move_table(table => table.drag(across, allowed))
+  handle(it => it.table.drag(across, allowed))
 }
 
 pub fn spin(angle: F64) {
-  goal = @table.goal()
-  move_table(table => table.glide_to(Camera { ..goal, round: goal.round + angle }))
+  goal = @shown.viewing.table.goal()
+  handle(it => it.table.glide_to(Camera { ..goal, round: goal.round + angle }))
 }
 
 pub fn tilt(angle: F64) {
-  if @is_judged { move_table(table => table.tilt(angle)) }
+  if @is_judged { handle(it => it.table.tilt(angle)) }
 }
 
-pub fn fling(across_a_second: F64) { move_table(table => table.fling(across_a_second)) }
+pub fn fling(across_a_second: F64) { handle(it => it.table.fling(across_a_second)) }

@@ -1,12 +1,7 @@
 // What the cage in play and a cage that's looked back at both need in order to move.
-import ./picture/turntable { Turntable }
 
 // Then the making is skipped, and the camera cuts instead of gliding.
 pub fn prefers_stillness() -> Bool { Window.matches_media("(prefers-reduced-motion: reduce)") }
-
-pub fn advance_table(edit table: Turntable, elapsed: F64) {
-  if prefers_stillness() { table = Turntable(table.goal()) } else { table.advance(elapsed) }
-}
 
 // Gives `advance` the seconds that each frame took, until the caller is stopped.
 pub fn each_frame(advance: fn(F64)) {

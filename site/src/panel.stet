@@ -73,7 +73,7 @@ view Ready(recipe: Recipe) {
 
 view Turning() {
   <p class="lead" role="status">"Watch closely."</p>
-  <progress aria-label="The turn" value={game.picture.seconds / turntable.turn_seconds}></progress>
+  <progress aria-label="The turn" value={game.shown.seconds / turntable.turn_seconds}></progress>
   <button on.click={game.end_turn()}>"I've seen enough"</button>
 }
 

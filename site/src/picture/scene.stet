@@ -33,7 +33,7 @@ pub data Scene {
   camera: Camera,
   seconds: F64,
   inspected: Int,
-  pointed: Int? = none,
+  pointed: Int?,
 }
 
 pub fn Scene.draw(self, pen: Pen, units_per_pixel: F64) {
