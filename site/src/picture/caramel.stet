@@ -4,7 +4,7 @@ import browser
 import vectors { Vec2, vec2 }
 import ../rules/sugar { Bead, Strand }
 import ./camera { Lens, dome_size, per_mm }
-import ./shapes { Pen, add_polygon, glow }
+import ./shapes { Pen, glow }
 
 const beads_per_joint = 3
 const toward_light = vec2(-0.6, -0.8)

@@ -86,6 +86,6 @@ test "seen head on, the widest berry that a gap admits just grazes the painted s
     lens = Camera.facing(opening.spot()).lens()
     edges = edge_places(painted(Ribbons(cage.strands, lens).near))
     room = edges.map(edge => (edge - lens.center).length()).min() else panic("there's no paint")
-    expect room.is_near(fruit.radius(opening.width), 0.15 * per_mm)
+    expect room.is_near(fruit.painted_radius(opening.width), 0.15 * per_mm)
   }
 }

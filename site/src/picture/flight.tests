@@ -11,7 +11,9 @@ test "the berry that's shown never overlaps a strand, and ends up inside only if
       end = flight.position(flight_seconds)
       expect (end.length() + flight.radius < 0.951) == (excess <= 0)
       expect excess > 0
-        or ((end - flight.rest).length() < 1e-9 and (end.z - flight.radius).abs() < 1e-9)
+        or (flight.rest is some(rest)
+          and (end - rest).length() < 1e-9
+          and (end.z - flight.radius).abs() < 1e-9)
       for step in 0..=70 {
         expect least_room_mm(flight, cage.beads, F64(step) / 20.0) > -1e-6
       }

@@ -3,7 +3,8 @@ import browser
 import math { tau }
 import vectors { Vec2, vec2 }
 import ../rules/cage { Berry }
-import ./camera { per_mm }
+import ../rules/sugar { dome_radius_mm }
+import ./camera { dome_size }
 import ./shapes { Pen, add_polygon, begin_disk, glow }
 
 pub const saucer = vec2(868.0, 748.0)
@@ -24,10 +25,14 @@ pub table kind(berry: Berry) -> Fruit {
   else      => :grape
 }
 
-pub fn radius(width: Int) -> F64 { F64(width) / 20.0 * per_mm }
+// A width is in tenths of a millimeter, and this is in dome radii.
+pub fn radius(width: Int) -> F64 { F64(width) / 20.0 / dome_radius_mm }
+
+// The same, in the picture's units.
+pub fn painted_radius(width: Int) -> F64 { radius(width) * dome_size }
 
 pub fn draw(pen: Pen, center: Vec2<F64>, berry: Berry) {
-  size = radius(berry)
+  size = painted_radius(berry)
   fruit = kind(berry)
   lit = center + vec2(-0.35, -0.42) * size
   begin_disk(pen, center, size)
@@ -40,7 +45,7 @@ pub fn draw(pen: Pen, center: Vec2<F64>, berry: Berry) {
 
 // A dark edge sets a berry off from a shade of its own color.
 pub fn draw_halo(pen: Pen, center: Vec2<F64>, berry: Berry) {
-  begin_disk(pen, center, radius(berry) + 5.0)
+  begin_disk(pen, center, painted_radius(berry) + 5.0)
   pen.fill_style = "#150c0b"
   pen.fill()
 }
@@ -60,8 +65,8 @@ fn draw_calyx(pen: Pen, center: Vec2<F64>, size: F64, color: Str) {
 
 // The saucer's rings are 10, 20, 30 and 40 mm across.
 pub fn draw_saucer(pen: Pen) {
-  begin_disk(pen, saucer, radius(420))
-  pen.fill_style = glow(pen, saucer, radius(420), ["#100b0d", "#1a1112", "#2b1c18"])
+  begin_disk(pen, saucer, painted_radius(420))
+  pen.fill_style = glow(pen, saucer, painted_radius(420), ["#100b0d", "#1a1112", "#2b1c18"])
   pen.fill()
   pen.line_width = 2
   pen.stroke_style = "#9a7338"
@@ -69,7 +74,7 @@ pub fn draw_saucer(pen: Pen) {
   pen.line_width = 1
   pen.stroke_style = "#9a733855"
   for width in 100..=400 by 100 {
-    begin_disk(pen, saucer, radius(width))
+    begin_disk(pen, saucer, painted_radius(width))
     pen.stroke()
   }
 }

@@ -3,10 +3,10 @@ import browser
 import math { tau }
 import vectors { Vec2, Vec3 }
 import ../rules/cage { Cage }
-import ../rules/sugar { dome_radius_mm }
 import ../rules/survey { Opening }
 import ./camera { Lens, dome_size }
 import ./easing { progress }
+import ./fruit
 import ./labels { Label }
 import ./shades { shade }
 import ./shapes { Pen, add_polygon }
@@ -46,24 +46,28 @@ pub fn shade_all(pen: Pen, lens: Lens, cage: Cage, shown: F64) {
   }
 }
 
-// The middle and the radius of the widest berry that an opening admits, as it's halfway through.
-pub fn widest_berry(opening: Opening) -> (Vec3<F64>, F64) {
-  radius = F64(opening.width) / 20.0 / dome_radius_mm
-  (opening.spot() * (1.0 - radius * radius).sqrt(), radius)
+// It goes round the widest berry that an opening admits, as that's halfway through. Its lengths are
+// in dome radii.
+pub data Ring { center: Vec3<F64>, radius: F64 }
+
+pub fn Ring.of(opening: Opening) -> Ring {
+  radius = fruit.radius(opening.width)
+  Ring { center: opening.spot() * (1.0 - radius * radius).sqrt(), radius }
 }
 
 pub fn draw_ring(pen: Pen, lens: Lens, opening: Opening, opacity: F64) {
   aim = opening.spot()
-  (center, radius) = widest_berry(opening)
+  ring = Ring.of(opening)
   across = aim.unit_perpendicular() else return
-  ring = List.filled_by(ring_corners, i => {
+  corners = List.filled_by(ring_corners, i => {
     angle = F64(i) / F64(ring_corners) * tau
-    lens.project(center + (across * angle.cos() + aim.cross(across) * angle.sin()) * radius)
+    outward = across * angle.cos() + aim.cross(across) * angle.sin()
+    lens.project(ring.center + outward * ring.radius)
   })
 
   pen.global_alpha = opacity
   pen.begin_path()
-  add_polygon(pen, ring)
+  add_polygon(pen, corners)
   pen.fill_style = "#fff3"
   pen.fill()
   pen.stroke_style = "#150c0b99"
@@ -77,11 +81,11 @@ pub fn draw_ring(pen: Pen, lens: Lens, opening: Opening, opacity: F64) {
 
 // It fades toward the dome's outline.
 pub fn label(lens: Lens, opening: Opening, text: Str) -> Label {
-  (center, radius) = widest_berry(opening)
+  ring = Ring.of(opening)
   Label {
     text,
-    ring_center: lens.project(center),
-    ring_radius: radius * dome_size,
+    ring_center: lens.project(ring.center),
+    ring_radius: ring.radius * dome_size,
     size: labels.usual_size,
     opacity: progress(lens.nearness(opening.spot()), 0.1, 0.3),
   }

@@ -6,7 +6,7 @@ import ../rules/survey { Opening }
 import ../rules/tried { TriedCage }
 import ./camera { Camera, Lens, dome_size }
 import ./fruit
-import ./gaps
+import ./gaps { Ring }
 
 // No sugar comes this near the middle of the dome.
 pub const inner_radius = 0.95
@@ -33,7 +33,7 @@ pub fn first_view(tried: TriedCage) -> Camera {
 fn Rest.of(tried: TriedCage) -> Rest {
   openings = tried.cage.openings
   others = tried.notable(0).filter(i => i != 0).map(i => openings[i])
-  radius = fruit.radius(tried.verdict.berry) / dome_size
+  radius = fruit.radius(tried.verdict.berry)
   Rest.clear_of(openings[0], others, radius, point => tried.cage.opening_at(point) is not none)
 }
 
@@ -77,7 +77,7 @@ fn places_on_plate(radius: F64) -> List<Vec3<F64>> {
 
 // How much further from a gap's ring the berry would have to be, in the picture.
 fn crowding(lens: Lens, opening: Opening, place: Vec3<F64>, radius: F64) -> F64 {
-  (center, ring_radius) = gaps.widest_berry(opening)
-  apart = (lens.project(place) - lens.project(center)).length() / dome_size
-  max(0.0, ring_radius + radius + margin - apart)
+  ring = Ring.of(opening)
+  apart = (lens.project(place) - lens.project(ring.center)).length() / dome_size
+  max(0.0, ring.radius + radius + margin - apart)
 }

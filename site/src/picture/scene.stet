@@ -7,7 +7,7 @@ import ../wording { millimeters, ordinal }
 import ./bowl
 import ./camera { Camera, Lens, picture_height, picture_width }
 import ./caramel { Ribbons }
-import ./flight { Flight, meets_sugar_at }
+import ./flight { Flight, meets_sugar_at, stoppers_of }
 import ./fruit
 import ./gaps
 import ./labels { Area, Label }
@@ -65,7 +65,6 @@ fn Scene.draw_in_play(self, pen: Pen, lens: Lens, round: Round) {
 }
 
 fn Scene.draw_judged(self, pen: Pen, lens: Lens, tried: TriedCage, units_per_pixel: F64) {
-  flight = Flight.of(tried)
   (berry, passed) = (tried.verdict.berry, tried.verdict.passed)
   if not passed { fruit.draw_saucer(pen) }
   ribbons = Ribbons(tried.cage.strands, lens)
@@ -77,7 +76,7 @@ fn Scene.draw_judged(self, pen: Pen, lens: Lens, tried: TriedCage, units_per_pix
   if passed { fruit.draw_halo(pen, resting, berry) }
   fruit.draw(pen, resting, berry)
   ribbons.draw_near(pen, lens)
-  caramel.redden(pen, lens, flight?.stoppers else [])
+  caramel.redden(pen, lens, stoppers_of(tried))
 
   marked = @marked(tried)
   names = marked.map(opening => @label(lens, tried, opening, units_per_pixel))
@@ -86,7 +85,7 @@ fn Scene.draw_judged(self, pen: Pen, lens: Lens, tried: TriedCage, units_per_pix
   }
 
   labels.draw_all(pen, names, [
-    Area { center: resting, half: vec2(1.0, 1.0) * fruit.radius(berry) },
+    Area { center: resting, half: vec2(1.0, 1.0) * fruit.painted_radius(berry) },
   ])
 }
 
@@ -116,7 +115,7 @@ fn draw_flight(pen: Pen, lens: Lens, round: Round, flight: Flight, time: F64) {
 
   // The sugar that's nearer than the berry is painted over it again.
   pen.save()
-  begin_disk(pen, center, fruit.radius(round.berry) + 1.0)
+  begin_disk(pen, center, fruit.painted_radius(round.berry) + 1.0)
   pen.clip()
   Ribbons(round.cage.strands, lens, cut_at: max(0.0, lens.nearness(position))).draw_near(pen, lens)
   pen.restore()

@@ -4,7 +4,7 @@
 import vectors { Vec2, Vec3, vec2 }
 import ./chart
 import ./patches { Patches }
-import ./sugar { Bead, Point, dome_radius_mm }
+import ./sugar { Bead, dome_radius_mm }
 
 // How far short of the most room a search may stop.
 pub table Care | tolerance_mm: F64 {

@@ -1,7 +1,7 @@
 // A slow second opinion on which places share a gap, which uses neither the chart nor the patches.
 // It draws a line between every two beads that touch, and floods what those lines enclose. Its map
 // is the dome as seen from the bottom of its sphere, with cells from 0.1 to 0.2 mm wide.
-import vectors { Vec2, Vec3, vec2, vec3 }
+import vectors { Vec3, vec2, vec3 }
 import ./sugar { Bead }
 
 const side = 1240
