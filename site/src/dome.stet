@@ -90,7 +90,7 @@ pub view Dome() {
     id="dome"
     role="img"
     aria-label={
-      if handling.picture.subject is :nothing { "An empty plate" } else { "A cage of caramel" }
+      if handling.picture.subject is :changed_cage { "An empty plate" } else { "A cage of caramel" }
     }
     class.handled={handling.can_be_handled}
     class.pointing={handling.pointed is not none}

@@ -15,7 +15,7 @@ pub data PastTry { batch: BatchNumber, recipe: Recipe, verdict: Verdict }
 
 pub var opened: PastTry? = none
 
-// It's the bowl until the cage has been made again, and nothing if the cage has changed.
+// It's the bowl until the cage has been made again.
 pub var subject = Subject.bowl
 var viewing = Viewing {}
 
@@ -33,7 +33,7 @@ pub action open(past: PastTry) {
     @viewing.table = Turntable(first_view(tried))
     @subject = :judged(tried)
   } else {
-    @subject = :nothing
+    @subject = :changed_cage
   }
 }
 

@@ -31,7 +31,7 @@ pub view PastOutcome(verdict: Verdict, subject: Subject) {
       <Ranking tried={tried}/>
       <Points verdict={verdict}/>
     }
-    :nothing => {
+    :changed_cage => {
       <Words verdict={verdict} lessons={[]}/>
       <p role="status">"This cage has changed since you tried it."</p>
       <p>"Its widest gap admitted {wording.millimeters(verdict.widest)}."</p>

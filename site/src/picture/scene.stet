@@ -17,8 +17,9 @@ import ./shapes { Pen, begin_disk }
 
 pub const reveal_seconds = 1.8
 
-// What's on the plate. It's the bowl while the cook is at work.
-pub type Subject = nothing | bowl | in_play(Round) | judged(TriedCage)
+// What's on the plate. It's the bowl while the cook is at work. A cage that has changed since its
+// try can't be shown, so then the plate is empty.
+pub type Subject = bowl | in_play(Round) | judged(TriedCage) | changed_cage
 
 pub fn Subject.of(current: Round?) -> Subject {
   round = current else return :bowl
@@ -28,20 +29,14 @@ pub fn Subject.of(current: Round?) -> Subject {
 
 // `seconds` is the time since the round's stage began. `inspected` is the opening that the player
 // last asked about, and `pointed` is the one that's under the pointer.
-pub data Scene {
-  subject: Subject,
-  camera: Camera,
-  seconds: F64,
-  inspected: Int,
-  pointed: Int?,
-}
+pub data Scene { subject: Subject, camera: Camera, seconds: F64, inspected: Int, pointed: Int? }
 
 pub fn Scene.draw(self, pen: Pen, units_per_pixel: F64) {
   lens = @camera.lens()
   pen.clear_rect(0, 0, picture_width, picture_height)
   plate.draw(pen, lens)
   match @subject {
-    :nothing => {}
+    :changed_cage => {}
     :bowl => bowl.draw(pen, lens)
     :in_play(round) if round.stage == :ready =>
       bowl.draw_making(pen, lens, round.cage.strands, @seconds)

@@ -21,11 +21,11 @@ pub type Cage {
   pub readonly strands: List<Strand>,
   pub readonly beads: List<Bead>,
   pub readonly openings: List<Opening>,
-  dome: Patches,
+  patches: Patches,
 }
   claim @beads == @strands.flat_map(strand => strand.beads)
   claim every opening in @openings { is_measured(opening, @beads) }
-  claim every opening in @openings { is_in_its_patch(opening, @dome) }
+  claim every opening in @openings { is_in_its_patch(opening, @patches) }
   claim share_no_patch(@openings)
   // The first opening beats every other by at least a tenth, and by at least 1.5 mm.
   claim @openings.size >= 2
@@ -50,12 +50,12 @@ pub fn clearly_beats(best: Width, runner_up: Width) -> Bool {
 // last tenth is too close to call.
 pub fn Cage.offer(take strands: List<Strand>) -> Cage? {
   beads = sugar.all_beads(strands)
-  dome = Patches(beads)
-  openings = survey.openings(beads, dome)
+  patches = Patches(beads)
+  openings = survey.openings(beads, patches)
   if openings.size < 2 or not clearly_beats(openings[0].width, openings[1].width) { return none }
   if Berry.of(openings[0].width) is none { return none }
   if not ceiling.passes_nowhere(beads, openings[0].width + 1) { return none }
-  Cage { strands, beads, openings, dome }
+  Cage { strands, beads, openings, patches }
 }
 
 pub fn Cage.widest(self) -> Berry { @openings[0].width }
@@ -82,10 +82,10 @@ pub proof fn ranks_follow_widths(cage: Cage, a: Int, b: Int) {
 pub fn Cage.opening_at(self, direction: Vec3<F64>) -> Int? {
   // Every place in an opening's patch picks that opening, and no other place does.
   claim every i, opening in @openings {
-    (result == i) == (@dome.at(chart.flatten(direction)) == opening.patch)
+    (result == i) == (@patches.at(chart.flatten(direction)) == opening.patch)
   }
 
-  patch = try @dome.at(chart.flatten(direction))
+  patch = try @patches.at(chart.flatten(direction))
   @openings.find_where(opening => opening.patch == patch)
 }
 

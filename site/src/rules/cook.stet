@@ -22,12 +22,12 @@ pub fn make_cage(recipe: Recipe, seed: Int) -> Cage {
 // A glance at the patches with the most area spares most cages a full survey. It also weeds out
 // the easy ones, where the winner is far ahead and has the most area too.
 fn looks_promising(beads: [Bead]) -> Bool {
-  dome = Patches(beads)
+  patches = Patches(beads)
   obstacles = beads.map(bead => Obstacle(bead))
-  var largest = List.filled_by(dome.all.size, i => i).sorted_by(i => -dome.all[i].area_mm2)
+  var largest = List.filled_by(patches.all.size, i => i).sorted_by(i => -patches.all[i].area_mm2)
   largest.truncate(patches_in_a_glance)
   widths = largest
-    .filter_map(patch => roomiest.spot(dome, patch, obstacles, :glance))
+    .filter_map(patch => roomiest.spot(patches, patch, obstacles, :glance))
     .map(spot => fit.widest_berry(beads, Aim.at(Point.toward(spot))))
   [.., runner_up, best] = widths.sorted() else return false
   is_easy = best == widths[0] and best * 100 > runner_up * 120

@@ -3,7 +3,7 @@
 // proposes where to aim, and fit.stet decides what passes there.
 import vectors { Vec2, Vec3, vec2 }
 import ./chart
-import ./patches { Patches }
+import ./patches { Patches, cell_mm }
 import ./sugar { Bead, dome_radius_mm }
 
 // How far short of the most room a search may stop.
@@ -13,7 +13,7 @@ pub table Care | tolerance_mm: F64 {
 }
 
 // No square is searched for less room than this, or the search of a chink would hardly end.
-const least_room_mm = patches.cell_mm + 0.02
+const least_room_mm = cell_mm + 0.02
 
 // Only a gap as wide as the dome has so flat a peak that this many squares could hold it.
 const most_squares = 50_000
@@ -57,7 +57,7 @@ fn Square.split(self) -> List<Square> {
 // Room changes no faster than the aim moves. From a center that's outside the patch, the way in
 // leads through a solid cell, where there's hardly any.
 fn Square.most_room(self, is_in_patch: Bool) -> F64 {
-  to_corner(@half_side) + (if is_in_patch { @room } else { min(@room, patches.cell_mm) })
+  to_corner(@half_side) + (if is_in_patch { @room } else { min(@room, cell_mm) })
 }
 
 fn square_around(outline: [Vec3<F64>], obstacles: [Obstacle]) -> Square {
@@ -67,24 +67,24 @@ fn square_around(outline: [Vec3<F64>], obstacles: [Obstacle]) -> Square {
     high = high.max(chart.flatten(direction))
   }
 
-  Square((low + high) / 2.0, (high - low).max_abs_component() / 2.0 + patches.cell_mm, obstacles)
+  Square((low + high) / 2.0, (high - low).max_abs_component() / 2.0 + cell_mm, obstacles)
 }
 
 // It's none if the patch is a mere chink, with no more room than a cell of the grid.
-pub fn spot(dome: Patches, patch: Int, obstacles: [Obstacle], care: Care) -> Vec3<F64>? {
-  var best: Vec2<F64>? = none, best_room = patches.cell_mm
-  var squares: List<Square> = [square_around(dome.all[patch].outline, obstacles)]
+pub fn spot(patches: Patches, patch: Int, obstacles: [Obstacle], care: Care) -> Vec3<F64>? {
+  var best: Vec2<F64>? = none, best_room = cell_mm
+  var squares: List<Square> = [square_around(patches.all[patch].outline, obstacles)]
   while 0 < squares.size <= most_squares {
     for square in squares {
-      if square.room > best_room and dome.at(square.center) == patch {
+      if square.room > best_room and patches.at(square.center) == patch {
         best = square.center
         best_room = square.room
       }
     }
 
     to_beat = max(best_room + care.tolerance_mm, least_room_mm)
-    squares.retain(square => square.most_room(dome.at(square.center) == patch) > to_beat)
-    squares.retain(square => dome.reaches(patch, square.center, square.half_side))
+    squares.retain(square => square.most_room(patches.at(square.center) == patch) > to_beat)
+    squares.retain(square => patches.reaches(patch, square.center, square.half_side))
     squares = squares.flat_map(square => square.split())
   }
 

@@ -22,9 +22,9 @@ pub spec fn is_measured(opening: Opening, beads: [Bead]) -> Bool {
 }
 
 // The opening's patch holds its spot, and gives it its outline.
-pub spec fn is_in_its_patch(opening: Opening, dome: Patches) -> Bool {
-  dome.at(chart.flatten(opening.spot())) == opening.patch
-    and dome.all.get(opening.patch) is some(patch)
+pub spec fn is_in_its_patch(opening: Opening, patches: Patches) -> Bool {
+  patches.at(chart.flatten(opening.spot())) == opening.patch
+    and patches.all.get(opening.patch) is some(patch)
     and identical(opening.outline, patch.outline)
 }
 
@@ -35,27 +35,27 @@ pub spec fn share_no_patch(found: [Opening]) -> Bool {
 }
 
 // The widest opening comes first.
-pub fn openings(beads: [Bead], dome: Patches) -> List<Opening> {
+pub fn openings(beads: [Bead], patches: Patches) -> List<Opening> {
   claim every opening in result { is_measured(opening, beads) }
-  claim every opening in result { is_in_its_patch(opening, dome) }
+  claim every opening in result { is_in_its_patch(opening, patches) }
   claim share_no_patch(result)
   claim every later in 0..result.size {
     every earlier in 0..later { result[earlier].width >= result[later].width }
   }
 
   // No patch is left out, unless it's a chink.
-  claim every patch in 0..dome.all.size {
-    measure(beads, beads.map(bead => Obstacle(bead)), dome, patch) is none
+  claim every patch in 0..patches.all.size {
+    measure(beads, beads.map(bead => Obstacle(bead)), patches, patch) is none
       or any opening in result { opening.patch == patch }
   }
 
   obstacles = beads.map(bead => Obstacle(bead))
   var found = List<Opening>()
-  for number in 0..dome.all.size {
+  for number in 0..patches.all.size {
     invariant every opening in found { opening.patch < number }
     invariant share_no_patch(found)
 
-    if measure(beads, obstacles, dome, number) is some(opening) { found.push(opening) }
+    if measure(beads, obstacles, patches, number) is some(opening) { found.push(opening) }
   }
 
   found.sort_by(opening => -opening.width)
@@ -63,21 +63,21 @@ pub fn openings(beads: [Bead], dome: Patches) -> List<Opening> {
 }
 
 // It's none only for a chink, where the search finds no spot that would pass 1 mm.
-fn measure(beads: [Bead], obstacles: [Obstacle], dome: Patches, patch: Int) -> Opening? {
-  require 0 <= patch < dome.all.size
+fn measure(beads: [Bead], obstacles: [Obstacle], patches: Patches, patch: Int) -> Opening? {
+  require 0 <= patch < patches.all.size
   claim (result is not none)
-    == (roomiest.spot(dome, patch, obstacles, :survey) is some(spot)
+    == (roomiest.spot(patches, patch, obstacles, :survey) is some(spot)
       and fit.passes(beads, Aim.toward(spot), 10))
   claim if result is some(opening) {
-    opening.patch == patch and is_measured(opening, beads) and is_in_its_patch(opening, dome)
+    opening.patch == patch and is_measured(opening, beads) and is_in_its_patch(opening, patches)
   }
 
-  aim = Aim.toward(try roomiest.spot(dome, patch, obstacles, :survey))
+  aim = Aim.toward(try roomiest.spot(patches, patch, obstacles, :survey))
   width = fit.widest_berry(beads, aim)
   if width < narrowest { return none }
-  shape = dome.all[patch]
+  shape = patches.all[patch]
   opening = Opening { patch, aim, width, area_mm2: shape.area_mm2, outline: shape.outline }
-  if dome.at(chart.flatten(opening.spot())) != patch {
+  if patches.at(chart.flatten(opening.spot())) != patch {
     panic("a spot with so much room can't be rounded out of its patch")
   }
 

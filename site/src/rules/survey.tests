@@ -51,12 +51,12 @@ test "a sliver is found and measured, however thin it is and whichever way it ru
 test "no spot on the dome admits more than its opening is said to" {
   set_time_limit(120s)
   beads = spun_beads(each(Recipe.all), each(1, 2))
-  dome = Patches(beads)
-  widths = Map.of(openings(beads, dome), opening => (opening.patch, opening.width))
+  patches = Patches(beads)
+  widths = Map.of(openings(beads, patches), opening => (opening.patch, opening.width))
   var rng = random.new(3)
   for _ in 0..3000 {
     spot = place(rng.float() * 360.0, rng.float().asin().to_degrees())
-    patch = dome.at(chart.flatten(spot)) else -1
+    patch = patches.at(chart.flatten(spot)) else -1
     expect fit.widest_berry(beads, Aim.toward(spot)) <= (widths.get(patch) else narrowest - 1)
   }
 }
