@@ -31,12 +31,25 @@ pub fn HeldTry.listed(self, saved: Notebook) -> List<Batch> {
       and (batch.number == @pushed_out or not saved.verdicts(batch.number).is_empty())
   }
 
-  // No batch is listed twice, so the habits count no try twice.
+  // No batch is listed twice, or with any tries but its own.
   claim every number: BatchNumber { result.count(batch => batch.number == number) <= 1 }
+  claim every batch in result {
+    batch.verdicts == saved.verdicts(batch.number)
+      or batch.verdicts == @before.verdicts(batch.number)
+  }
 
   tried_since = saved.listed()
     .filter(batch => batch.number != @number and batch.verdicts != @before.verdicts(batch.number))
-  tried_since + @before.listed().filter(batch => @stays_in_place(batch, saved))
+  in_place = @before.listed().filter(batch => @stays_in_place(batch, saved))
+
+  // The two parts have no batch in common.
+  prove every newer in tried_since {
+    every older in in_place { newer.number != older.number }
+  }
+
+  prove every number: BatchNumber { tried_since.count(batch => batch.number == number) <= 1 }
+  prove every number: BatchNumber { in_place.count(batch => batch.number == number) <= 1 }
+  tried_since + in_place
 }
 
 fn HeldTry.stays_in_place(self, batch: Batch, saved: Notebook) -> Bool {
