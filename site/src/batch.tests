@@ -2,8 +2,8 @@ import json
 import test_tabs { BrowserTab, css, wait }
 import ./player { first_cage, launch, open_game, play, save }
 import ./reader { names, open_and_read_names, progress, totals, unfinished }
-import ./rules/notebook { Batch, Notebook }
 import ./rules/cook
+import ./rules/notebook { Batch, Notebook }
 import ./rules/sample_tries { miss, notebook_of, perfect }
 import ./rules/verdict { Verdict }
 

@@ -1,11 +1,30 @@
-import test_tabs { css, wait }
+import test_tabs { becomes_true, css, wait }
 import ./player {
   after_turn, color, first_cage, in_view, let_it_land, open_cage, open_game, skip_turn, spot_of,
 }
+import ./reader { progress }
 import ./rules/cook
 import ./rules/recipe { Recipe }
 
 with test_tabs
+
+test "README.md's example plays as it's shown" {
+  set_time_limit(120s)
+  tab = open_game()
+  tab.press("g")
+  expect becomes_true(10s, () => tab.is_visible("Pick the widest gap."))
+  for (key, times) in [("left", 20), ("up", 1), ("b", 20), ("g", 1)] {
+    for _ in 0..times { tab.press(key) }
+  }
+
+  let_it_land()
+  expect tab.texts(css(".verdict p")) == [
+    "Through, with 1.6 mm to spare.",
+    "Your gooseberry was 25.0 mm, and your gap admits 26.6 mm. You found the widest!",
+  ]
+  expect tab.texts(css(".points dd")) == ["30 of 30", "58 of 70"]
+  expect progress(tab) == ["88", "88 points"]
+}
 
 test "the widest gap can be found and filled with the keyboard alone" {
   set_time_limit(120s)
