@@ -38,7 +38,7 @@ pub fn open_game(
   tab
 }
 
-// The batch's earlier cages are already in the notebook, and scored nothing.
+// The notebook is replaced by one with just the batch's earlier cages, which scored nothing.
 pub fn open_cage(recipe: Recipe, batch: BatchNumber) -> BrowserTab {
   open_game(batch: batch, saved: notebook_of(batch, batch, List.filled(Int(recipe), miss)))
 }

@@ -2,8 +2,8 @@
 import test_tabs { BrowserTab, css, wait }
 import ./picture/camera { Camera }
 import ./player {
-  choose, click_and_outwait_shield, color, in_view, let_it_land, look_at, open_cage, open_game,
-  play_batch, skip_turn, spot_of, tab_to, tries_in_1, tries_in_4711,
+  choose, click_and_outwait_shield, color, in_view, let_it_land, look_at, open_game, play_batch,
+  skip_turn, spot_of, tab_to, tries_in_1, tries_in_4711,
 }
 import ./reader { habits, names, progress, remove, totals }
 import ./rules/cook
@@ -86,7 +86,7 @@ test "a removal shows in another tab, whose next try doesn't undo it" {
   first = open_game()
   play_batch(first, 1, tries_in_1[..2])
   first.visit("/?batch=4711")
-  second = open_cage(:trellis, 4711)
+  second = open_game(batch: 4711)
   for tab in [first, second] { tab.click("Notebook") }
   expect names(second) == ["Batch 1"]
   remove(first, "Batch 1")
